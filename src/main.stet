@@ -1,0 +1,86 @@
+// The command line, which either runs the server or sends it one of the teacher's commands.
+import cli
+import net
+import system
+import tasks
+import server/listener
+import server/saved_state
+import ./names { Description, GroupName }
+import ./state { database }
+import ./talk
+import ./teacher
+
+// A news server for an evening school. The commands after `serve` need it to be running.
+data Options {
+  socket: cli.File?,  // where the server takes the teacher's commands (teacher.sock by default)
+  action: Action,
+}
+
+Options is cli.Cli { action as "COMMAND" }
+
+type Action =
+  | serve(Serve)                                      // run the server
+  | group(name: GroupName, description: Description)  // add a course's group, or describe it anew
+
+data Serve {
+  listen: net.Address,  // where newsreaders connect
+  data: cli.File?,      // the folder that holds the posts (data by default)
+}
+
+// The exit code is 2 for a bad option, 3 if the data is in use, 4 if it's damaged, and 1 for any
+// other failure.
+fn main() -> u8 {
+  system.private_file_modes()  // This keeps other users from the posts and the teacher's socket.
+  options = cli.read<Options>("classnews")
+  socket = net.socket_at(options.socket?.path() else "teacher.sock")
+  request: teacher.Request = match options.action {
+    :serve(serving) => {
+      serve(serving.listen, socket, serving.data?.path() else "data")
+      return 0
+    }
+    :group(name, description) => :set_group(name, description)
+  }
+
+  match teacher.ask(socket, request) {
+    :done(message) => {
+      Console.print(message)
+      0
+    }
+    :failed(message) => {
+      Log.line("classnews: {message}")
+      1
+    }
+  }
+}
+
+fn serve(address: net.Address, socket: net.Host, data: Path) {
+  with saved_state.Store = database.open_in(data, saved_state.Options {}) {
+    database.upkeep().run(() => {
+      _ = tasks.all(() => serve_teachers(socket), () => serve_newsreaders(address))
+    })
+  }
+}
+
+fn serve_teachers(socket: net.Host) {
+  has_listened = listener.serve(
+    socket,
+    0,
+    teacher.options,
+    _ => {},
+    connection => teacher.handle_connection(edit connection),
+    (_, _) => {},
+  )
+  if not has_listened { tasks.quit(1) }
+}
+
+fn serve_newsreaders(address: net.Address) {
+  has_listened = listener.serve(
+    address.host,
+    address.port,
+    talk.options,
+    port => Console.line("listening on {address.line_with_port(port)}"),
+    connection => talk.handle_connection(edit connection),
+    talk.send_goodbye,
+  )
+  if not has_listened { tasks.quit(1) }
+}

@@ -1,0 +1,23 @@
+// The names and numbers that identify things. Each is checked once, where it's read.
+
+// This leaves room for a name and three numbers in one 512-byte line of the protocol.
+const max_group_name_size = 255
+
+pub type GroupName = Text
+  where is_group_name(it), "must be words joined by dots, such as evening.french-1"
+
+pub type Description = Text
+  where 1 <= it.size <= 1_000 and not it.has_controls(), "must be one line of up to 1,000 bytes"
+
+// RFC 5536, section 3.1.4.
+fn is_group_name(text: Str) -> Bool {
+  text.size <= max_group_name_size and text.split('.').all(word => is_name_word(word))
+}
+
+fn is_name_word(word: Str) -> Bool {
+  not word.is_empty() and word.bytes.all(c => c.is_letter() or c.is_digit() or c is '+' | '-' | '_')
+}
+
+expect GroupName.of("evening.c++_1") is not none
+expect GroupName.of(each("", "a..b", ".a", "a b", "a,b", "a:1", "a*", "a".repeat(256))) is none
+expect Description.of(each("", "two\r\nlines", "a\ttab")) is none

@@ -1,0 +1,44 @@
+// Helpers for scenes, which run the real main on a simulated network, disk and clock.
+import server/scenarios { connect_to, run_command, write_bytes }
+import ./main
+
+// Runs the scene against a server that has the groups `art` and `french`.
+pub fn with_school(scene: fn()) {
+  scenarios.run(main.main, settings: ["serve", "--listen", "127.0.0.1:8090"], () => {
+    expect teach("group art Drawing") == "added art"
+    expect teach("group french Conversation") == "added french"
+    scene()
+  })
+}
+
+// Runs one of the teacher's commands, and returns what it prints.
+pub fn teach(arguments: Str) -> Text {
+  result = run_command(arguments)
+  "{result.stdout}{result.stderr}".trim_end()
+}
+
+// Opens a new connection for this student, and reads the greeting.
+pub fn connect(student: Str) {
+  connect_to(student, 8090)
+  expect write_bytes(student, "", 10s).bytes().starts_with("200 ")
+}
+
+// Sends a line, and returns the lines of the response.
+pub fn ask(student: Str, line: Str) -> List<Text> {
+  response = write_bytes(student, "{line}\r\n", 10s).bytes().utf8_lossy()
+  expect response.count("\n") == response.count("\r\n")
+  response.lines().map(each_line => copy each_line)
+}
+
+// Returns the response's first line, or "" if there was none.
+pub fn status(student: Str, line: Str) -> Text { ask(student, line).first() else "" }
+
+pub fn code(student: Str, line: Str) -> Text { status(student, line).first_bytes(3) }
+
+// Returns the lines between the status and the final dot of a response that must have this code.
+pub fn block(student: Str, line: Str, expected_code: Str) -> List<Text> {
+  lines = ask(student, line)
+  expect lines[0].first_bytes(3) == expected_code
+  expect lines[lines.size - 1] == "."
+  copy lines[1..lines.size - 1]
+}

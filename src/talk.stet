@@ -1,0 +1,73 @@
+// Handles one newsreader's connection: it reads each command, and sends the response.
+import net
+import server/listener { Connection }
+import ./commands { Command }
+import ./refusal { Refusal }
+import ./state { database }
+import ./wire { send_block, send_line }
+
+// RFC 3977 allows a command 512 bytes, including its CRLF.
+const max_command_size = 510
+
+const greeting = "200 classnews is ready, and posting is allowed"
+const capabilities: List<Text> = ["VERSION 2", "IMPLEMENTATION classnews", "LIST ACTIVE"]
+
+pub const options: listener.Options = listener.Options {
+  idle_timeout: 10m,
+  request_read_timeout: 10m,
+  shutdown_timeout: 4s,
+  memory_per_connection: 128 << 10,
+}
+
+type Outcome = stay_open | close
+
+pub fn handle_connection(edit connection: Connection) {
+  send_line(edit connection, greeting)
+  loop {
+    connection.mark_idle()  // A shutdown doesn't wait for a connection that is between commands.
+    outcome = respond(edit connection, read_command(edit connection)) catch Refusal(refusal) {
+      send_line(edit connection, refusal.line)
+      continue
+    }
+
+    if outcome is :close { return }
+  }
+}
+
+fn read_command(edit connection: Connection) -> Command {
+  line = connection.read_line(max_command_size) catch :too_long {
+    connection.skip_line()
+    fail Refusal.line_too_long
+  }
+
+  commands.parse(line)
+}
+
+fn respond(edit connection: Connection, command: Command) -> Outcome {
+  // Each response comes from one snapshot of what's on disk, however long it takes to send.
+  state = database.state()
+  match command {
+    :capabilities => send_block(edit connection, "101 Capabilities follow", capabilities)
+    :mode_reader => send_line(edit connection, greeting)
+    :help => send_block(edit connection, "100 Help follows", commands.usages)
+    :list => {
+      lines = state.groups.all().map(row => "{row.key()} 0 1 y")
+      send_block(edit connection, "215 List follows", lines)
+    }
+    :quit => {
+      send_line(edit connection, "205 Goodbye")
+      return :close
+    }
+  }
+
+  :stay_open
+}
+
+// RFC 3977 asks for no response when an idle connection is closed.
+pub fn send_goodbye(socket: net.Conn, reason: listener.EndReason) {
+  match reason {
+    :full => _ = Net.write(socket, "400 The server is busy, so try again later\r\n")
+    :draining => _ = Net.write(socket, "400 The server is shutting down\r\n")
+    :idle | :too_long | :stopped(_) | :closed | :aborted => {}
+  }
+}

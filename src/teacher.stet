@@ -1,0 +1,63 @@
+// Both ends of the teacher's commands. Only the running server can open the store, so a command
+// sends it one line of JSON through a Unix socket, and gets one line back. The
+// socket's permissions are all that decides who is a teacher.
+import json { Json }
+import net
+import server/listener
+import server/rules
+import ./names { Description, GroupName }
+import ./state { database }
+
+const max_line_size = 4_096
+const answer_timeout = 60s
+
+pub type Request = set_group(GroupName, Description)
+pub type Answer = done(Text) | failed(Text)
+
+Request is Json
+Answer is Json
+
+pub const options: listener.Options = listener.Options { max_connections: 32, shutdown_timeout: 4s }
+
+// ## The command's end
+
+pub fn ask(server: net.Host, request: Request) -> Answer {
+  socket = net.connect(server, 0) catch e {
+    return :failed("can't reach the server ({e}). Is it running, with the same --socket?")
+  }
+
+  var connection = listener.wrap_outgoing(socket.id(), answer_timeout)
+  {
+    connection.send("{json.encode(request)}\n")
+    json.decode<Answer>(connection.read_line(max_line_size).utf8_lossy())
+  } catch _ {
+    :failed("the server didn't answer, so this may or may not have been done")
+  }
+}
+
+// ## The server's end
+
+pub fn handle_connection(edit connection: listener.Connection) {
+  connection.mark_idle()
+  line = connection.read_line(max_line_size).utf8_lossy()
+  answer: Answer = match json.try_decode<Request>(line) {
+    some(request) => carry_out(request)
+    none => :failed("the server didn't understand the request")
+  }
+
+  connection.send("{json.encode(answer)}\n")
+}
+
+fn carry_out(request: Request) -> Answer {
+  database.change(rules.no_caller(), (state, tx) => {
+    match request {
+      :set_group(name, description) => {
+        is_new = state.set_group(name, description, tx.now)
+        Answer.done(if is_new { "added {name}" } else { "changed the description of {name}" })
+      }
+    }
+  }) catch e {
+    outcome = if e.had_no_effect() { "wasn't" } else { "may not have been" }
+    :failed("the change {outcome} saved: {e}")
+  }
+}

@@ -1,0 +1,38 @@
+// Lines and multi-line blocks, as they go over a connection (RFC 3977, section 3.1.1).
+import server/listener { Connection }
+
+// A long block is sent in pieces of about this size, so that it's never in memory all at once.
+const piece_size = 16 << 10
+
+pub fn send_line(edit connection: Connection, line: Str) { connection.send("{line}\r\n") }
+
+// A multi-line response that's being sent.
+pub type Block { unsent: List<u8> }
+
+pub fn Block.new(status: Str) -> Block { Block { unsent: concat([status, "\r\n"]) } }
+
+pub fn Block.add(edit self, edit connection: Connection, line: [u8]) {
+  @unsent.extend(stuffed(line))
+  @unsent.extend("\r\n")
+  if @unsent.size >= piece_size {
+    connection.send(@unsent)
+    @unsent.clear()
+  }
+}
+
+pub fn Block.finish(take self, edit connection: Connection) {
+  connection.send(concat([@unsent, ".\r\n"]))
+}
+
+pub fn send_block(edit connection: Connection, status: Str, lines: [Text]) {
+  var block = Block(status)
+  for line in lines { block.add(edit connection, line) }
+  block.finish(edit connection)
+}
+
+// Doubles a leading dot, so that the line can't be taken for the end of its block.
+fn stuffed(line: [u8]) -> List<u8> {
+  var sent = copy line
+  if line.first() == some('.') { sent.insert(0, '.') }
+  sent
+}
