@@ -9,6 +9,16 @@ pub type GroupName = Text
 pub type Description = Text
   where 1 <= it.size <= 1_000 and not it.has_controls(), "must be one line of up to 1,000 bytes"
 
+pub type MessageId = Text where is_message_id(it)
+
+// RFC 3977, section 3.6.
+fn is_message_id(text: Str) -> Bool {
+  3 <= text.size <= 250
+    and text.starts_with("<")
+    and text.find('>') == some(text.size - 1)
+    and text.bytes.all(c => c is '!'..='~')
+}
+
 // RFC 5536, section 3.1.4.
 fn is_group_name(text: Str) -> Bool {
   text.size <= max_group_name_size and text.split('.').all(word => is_name_word(word))
@@ -21,3 +31,5 @@ fn is_name_word(word: Str) -> Bool {
 expect GroupName.of("evening.c++_1") is not none
 expect GroupName.of(each("", "a..b", ".a", "a b", "a,b", "a:1", "a*", "a".repeat(256))) is none
 expect Description.of(each("", "two\r\nlines", "a\ttab")) is none
+expect MessageId.of(each("<a>", "<a@b>", "<{"a".repeat(248)}>")) is not none
+expect MessageId.of(each("", "<>", "a@b", "<a b>", "<a>b>", "<é>", "<{"a".repeat(249)}>")) is none

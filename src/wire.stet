@@ -36,3 +36,13 @@ fn stuffed(line: [u8]) -> List<u8> {
   if line.first() == some('.') { sent.insert(0, '.') }
   sent
 }
+
+// Calls `visit` with each line of the text, without its CRLF.
+pub fn each_line<E>(text: [u8], visit: fn([u8]) fails E) fails E {
+  var rest = text
+  while not rest.is_empty() {
+    (line, after) = rest.cut_bytes("\r\n")
+    visit(line)
+    rest = after else return
+  }
+}
