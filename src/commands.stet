@@ -1,10 +1,10 @@
 // Parses a newsreader's command line (RFC 3977, section 9.2).
 import ./refusal { Refusal }
 
-pub type Command = capabilities | mode_reader | help | quit | list
+pub type Command = capabilities | mode_reader | help | quit | list | post
 
 // Each command's keyword and arguments, as HELP shows them.
-pub const usages: List<Text> = ["CAPABILITIES", "HELP", "LIST", "MODE READER", "QUIT"]
+pub const usages: List<Text> = ["CAPABILITIES", "HELP", "LIST", "MODE READER", "POST", "QUIT"]
 
 pub fn parse(line: [u8]) -> Command fails Refusal {
   words = line.words().list()
@@ -18,6 +18,7 @@ pub fn parse(line: [u8]) -> Command fails Refusal {
     ("HELP", []) => :help
     ("QUIT", []) => :quit
     ("LIST", []) => :list
+    ("POST", []) => :post
     else => fail Refusal.bad_syntax
   }
 }

@@ -9,6 +9,10 @@ pub type GroupName = Text
 pub type Description = Text
   where 1 <= it.size <= 1_000 and not it.has_controls(), "must be one line of up to 1,000 bytes"
 
+// RFC 3977, section 6.
+pub const max_article_number = 2_147_483_647
+pub type ArticleNumber = Int where 1 <= it <= max_article_number
+
 pub type MessageId = Text where is_message_id(it)
 
 // RFC 3977, section 3.6.

@@ -27,6 +27,8 @@ pub table Rejection | reason: Str {
   bad_message_id    | "The Message-ID is malformed"
   control_message   | "Control messages aren't accepted, so ask a teacher to remove a post"
   unknown_group     | "Newsgroups names a group that isn't here"
+  out_of_numbers    | "A group has used all of its article numbers"
+  duplicate         | "An article with that Message-ID has already been posted"
 }
 
 // The content is as it was sent, so it has a CRLF wherever it was folded.

@@ -42,3 +42,14 @@ pub fn block(student: Str, line: Str, expected_code: Str) -> List<Text> {
   expect lines[lines.size - 1] == "."
   copy lines[1..lines.size - 1]
 }
+
+// The text of a short article.
+pub fn article(id: Str, groups: Str) -> Text {
+  "From: ann@example.org\r\nSubject: Homework\r\nNewsgroups: {groups}\r\nMessage-ID: {id}\r\n\r\nHi\r\n"
+}
+
+// Posts a text that's already dot-stuffed, and returns the response.
+pub fn post_text(student: Str, text: Str) -> Text {
+  expect code(student, "POST") == "340"
+  status(student, "{text}.")
+}

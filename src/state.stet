@@ -1,11 +1,37 @@
 // The stored data, and the rules that every change to it has to follow.
 import server/saved_state
 import server/store
-import ./names { Description, GroupName }
+import ./names { ArticleNumber, Description, GroupName, MessageId, max_article_number }
+import ./posting { Header, Post, Rejection }
 
-pub data Group { description: Description, created: Moment }
+pub data Group {
+  description: Description,
+  created: Moment,
+  // How many numbers have ever been given out. It can't be worked out from the group's articles,
+  // since the latest may be gone.
+  numbers_used: NumberCount = 0,
+}
 
-pub type State { pub readonly groups: store.Table<Text, Group> = store.Table() }
+type NumberCount = Int where 0 <= it <= max_article_number
+
+pub data Place { group: GroupName, number: ArticleNumber }
+
+// All of an article but its body, which an overview doesn't need to read.
+pub data Article {
+  arrived: Moment,
+  places: List<Place>,
+  headers: List<Header>,
+  body_size: Size,
+  body_lines: Size,
+}
+
+pub type State {
+  pub readonly groups: store.Table<Text, Group> = store.Table(),
+  // The message ID of the article that has each number in each group.
+  pub readonly numbers: store.Table<(Text, Int), Text> = store.Table(),
+  pub readonly articles: store.Table<Text, Article> = store.Table(),
+  bodies: store.Table<Text, List<u8>> = store.Table(),
+}
 
 pub State is store.Tables
 
@@ -13,12 +39,89 @@ pub const database = saved_state.Database<State>.new()
 
 pub State is saved_state.Stored {
   // This runs after every change, and nothing is saved if a rule is broken.
-  fn rules(_before: State, _after: State, edit _tx: saved_state.Tx) {}
+  fn rules(before: State, after: State, edit tx: saved_state.Tx) {
+    counts_only_rise = after.groups.all_changes(before.groups, (name, _, _) => {
+      after.numbers_used(name) >= before.numbers_used(name)
+    })
+
+    tx.guard_rule("a group never forgets a number that it has used", counts_only_rise)
+
+    numbers_are_fresh = after.numbers.all_changes(before.numbers, (key, _, id) => {
+      (group, number) = key
+      id is none or before.numbers_used(group) < number <= after.numbers_used(group)
+    })
+
+    tx.guard_rule("an article only gets a number that was never used", numbers_are_fresh)
+  }
 }
+
+// ## Groups
 
 // Adds a group and returns true, or changes only the description of one that's already there.
 pub fn State.set_group(edit self, name: GroupName, description: Description, now: Moment) -> Bool {
   if @groups.update(name, group => { group.description = description }) { return false }
   @groups.insert(name, Group { description, created: now })
   true
+}
+
+fn State.numbers_used(self, group: Str) -> Int { @groups.get(group)?.numbers_used else 0 }
+
+// How many articles a group has, and its water marks.
+pub data Extent { count: Int, low: Int, high: Int }
+
+// An empty group's low mark is its next number, so that the mark never goes down (RFC 3977, 6.1.1).
+pub fn State.extent(self, group: Str) -> Extent {
+  used = @numbers_used(group)
+  Extent {
+    count: @numbers.count_under(group),
+    low: @number_after(group, 0) else used + 1,
+    high: @number_before(group, used + 1) else used,
+  }
+}
+
+// The lowest number above this one that has an article.
+pub fn State.number_after(self, group: Str, number: Int) -> Int? {
+  @numbers.all().under(group).after((group, number)).limit(1).keys().first().map(key => key.1)
+}
+
+// The highest number below this one that has an article.
+pub fn State.number_before(self, group: Str, number: Int) -> Int? {
+  earlier = @numbers.all().under(group).before((group, number)).reversed()
+  earlier.limit(1).keys().first().map(key => key.1)
+}
+
+// ## Posting
+
+// Gives the post the next number in each of its groups. If this fails, discard the State.
+pub fn State.add(edit self, take post: Post, now: Moment) fails Rejection {
+  if @articles.has(post.id) { fail Rejection.duplicate }
+
+  var places = List<Place>()
+  for group in post.groups {
+    places.push(Place { group, number: @give_number(group, post.id) })
+  }
+
+  @articles.insert(post.id, Article {
+    arrived: now,
+    places,
+    headers: post.headers + [xref_header(places)],
+    body_size: post.body.size,
+    body_lines: post.body.count(c => c == '\n'),
+  })
+
+  @bodies.insert(post.id, post.body)
+}
+
+fn State.give_number(edit self, name: GroupName, id: MessageId) -> ArticleNumber fails Rejection {
+  group = @groups.get(name) else fail Rejection.unknown_group
+  number = ArticleNumber.of(group.numbers_used + 1) else fail Rejection.out_of_numbers
+  @groups.put(name, Group { ..group, numbers_used: number })
+  @numbers.insert((name, number), id)
+  number
+}
+
+// With this, a newsreader marks a cross-posted article as read in all of its groups.
+fn xref_header(places: [Place]) -> Header {
+  locations = places.map(place => "{place.group}:{place.number}").join(" ")
+  Header { name: "Xref", content: "{posting.server_name} {locations}".bytes }
 }

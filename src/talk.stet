@@ -2,6 +2,7 @@
 import net
 import server/listener { Connection }
 import ./commands { Command }
+import ./receiving
 import ./refusal { Refusal }
 import ./state { database }
 import ./wire { send_block, send_line }
@@ -10,7 +11,7 @@ import ./wire { send_block, send_line }
 const max_command_size = 510
 
 const greeting = "200 classnews is ready, and posting is allowed"
-const capabilities: List<Text> = ["VERSION 2", "IMPLEMENTATION classnews", "LIST ACTIVE"]
+const capabilities: List<Text> = ["VERSION 2", "IMPLEMENTATION classnews", "POST", "LIST ACTIVE"]
 
 pub const options: listener.Options = listener.Options {
   idle_timeout: 10m,
@@ -51,9 +52,14 @@ fn respond(edit connection: Connection, command: Command) -> Outcome {
     :mode_reader => send_line(edit connection, greeting)
     :help => send_block(edit connection, "100 Help follows", commands.usages)
     :list => {
-      lines = state.groups.all().map(row => "{row.key()} 0 1 y")
+      lines = state.groups.all().map(row => {
+        extent = state.extent(row.key())
+        "{row.key()} {extent.high} {extent.low} y"
+      })
+
       send_block(edit connection, "215 List follows", lines)
     }
+    :post => receiving.post(edit connection)
     :quit => {
       send_line(edit connection, "205 Goodbye")
       return :close

@@ -37,6 +37,31 @@ fn stuffed(line: [u8]) -> List<u8> {
   sent
 }
 
+// Reads a block up to its final dot, and returns its lines, each ending with CRLF. Returns none if
+// that's over `max_size` bytes, but still reads to the end, so that the rest isn't run as commands.
+pub fn read_block(edit connection: Connection, max_size: Size) -> List<u8>? {
+  var text = List<u8>(), fits = true
+  loop {
+    sent = connection.read_line(max_size) catch :too_long {
+      connection.skip_line()
+      fits = false
+      continue
+    }
+
+    line = unstuffed(sent) else return if fits { text } else { none }
+    if text.size + line.size + 2 > max_size { fits = false }
+    if fits {
+      text.extend(line)
+      text.extend("\r\n")
+    }
+  }
+}
+
+// Returns the line that was meant, or none for the dot that ends a block.
+fn unstuffed(sent: [u8]) -> [u8]? {
+  if sent.first() != some('.') { sent } else if sent.size > 1 { sent[1..] } else { none }
+}
+
 // Calls `visit` with each line of the text, without its CRLF.
 pub fn each_line<E>(text: [u8], visit: fn([u8]) fails E) fails E {
   var rest = text

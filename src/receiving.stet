@@ -1,0 +1,35 @@
+// The POST command (RFC 3977, section 6.3.1).
+import error
+import uuid
+import server/listener { Connection }
+import server/rules
+import ./posting { Rejection }
+import ./state { database }
+import ./wire { send_line }
+
+// Receives an article, and accepts it only once it's on disk.
+pub fn post(edit connection: Connection) {
+  send_line(edit connection, "340 Send the article, and end it with a dot on a line of its own")
+  text = wire.read_block(edit connection, posting.max_article_size)
+  response = save(text) catch e {
+    match e {
+      Rejection(rejection) => "441 {rejection.reason}"
+      error.Error(failure) => {
+        Log.line("can't save a post: {failure}")
+
+        // The post may be on disk, so neither 240 nor 441 would be true.
+        if not failure.had_no_effect() { fail listener.EndReason.aborted }
+        "441 The article can't be saved now, so try again later"
+      }
+    }
+  }
+
+  send_line(edit connection, response)
+}
+
+fn save(text: List<u8>?) -> Text {
+  whole_text = text else fail Rejection.too_large
+  article = posting.parse(whole_text, Clock.now(), uuid.v4(Random.bytes(16)))
+  database.change(rules.no_caller(), (state, tx) => state.add(article, tx.now))
+  "240 {article.id} Article received"
+}

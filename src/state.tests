@@ -1,0 +1,40 @@
+import uuid
+
+fn post_to(edit state: State, id: Str) {
+  text = "From: ann\r\nSubject: Hi\r\nNewsgroups: art\r\nMessage-ID: {id}\r\n"
+  state.add(posting.parse(text, Moment.epoch(), uuid.nil), Moment.epoch())
+}
+
+// In its group `art`, the numbers 1 and 2 have been used, and only 3 is left.
+fn sample() -> State {
+  var state = State {}
+  _ = state.set_group("art", "Drawing", Moment.epoch())
+  _ = state.groups.update("art", group => { group.numbers_used = 2 })
+  post_to(edit state, "<3@ann>")
+  state
+}
+
+fn is_allowed(make_edit: fn(edit State) fails Rejection) -> Bool {
+  before = sample()
+  var after = copy before, tx = saved_state.fake_tx("", Moment.epoch())
+  make_edit(edit after)
+  saved_state.run_rules(before, after, edit tx)
+  tx.broken_rule is none
+}
+
+test "the rules refuse any change that could let a number be used twice" {
+  expect is_allowed(state => post_to(edit state, "<4@ann>"))
+  expect not is_allowed(state => state.numbers.put(("art", each(2, 3, 4)), "<other@ann>"))
+  expect not is_allowed(state => state.groups.remove("art"))
+  expect not is_allowed(state => {
+    _ = state.groups.update("art", group => { group.numbers_used = 2 })
+  })
+}
+
+test "a group that has used the protocol's last number takes no more posts" {
+  var state = sample()
+  _ = state.groups.update("art", group => { group.numbers_used = max_article_number - 1 })
+  post_to(edit state, "<last@ann>")
+  expect state.extent("art") == Extent { count: 2, low: 3, high: 2_147_483_647 }
+  expect post_to(edit state, "<more@ann>") fails :out_of_numbers
+}
