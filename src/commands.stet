@@ -1,10 +1,50 @@
 // Parses a newsreader's command line (RFC 3977, section 9.2).
+import ./cursor { Direction, Target }
+import ./names { MessageId, max_article_number }
 import ./refusal { Refusal }
 
-pub type Command = capabilities | mode_reader | help | quit | list | post
+pub type Command =
+  | capabilities
+  | mode_reader
+  | help
+  | quit
+  | group(Text)
+  | list_group(Text?, Range)
+  | step(Direction)
+  | fetch(Part, Target)
+  | post
+  | list
+
+// How much of an article is sent, and the code of the response.
+pub table Part | code: Int {
+  article      | 220
+  head         | 221
+  body         | 222
+  stat         | 223
+}
+
+// It includes both ends, and is empty if `high` is below `low`.
+pub data Range { low: Int, high: Int }
+
+const every_number = Range { low: 1, high: max_article_number }
 
 // Each command's keyword and arguments, as HELP shows them.
-pub const usages: List<Text> = ["CAPABILITIES", "HELP", "LIST", "MODE READER", "POST", "QUIT"]
+pub const usages: List<Text> = [
+  "ARTICLE [message-id|number]",
+  "BODY [message-id|number]",
+  "CAPABILITIES",
+  "GROUP newsgroup",
+  "HEAD [message-id|number]",
+  "HELP",
+  "LAST",
+  "LIST",
+  "LISTGROUP [newsgroup [range]]",
+  "MODE READER",
+  "NEXT",
+  "POST",
+  "QUIT",
+  "STAT [message-id|number]",
+]
 
 pub fn parse(line: [u8]) -> Command fails Refusal {
   words = line.words().list()
@@ -17,8 +57,52 @@ pub fn parse(line: [u8]) -> Command fails Refusal {
     ("MODE", [mode]) if mode.equals_no_case_ascii("READER") => :mode_reader
     ("HELP", []) => :help
     ("QUIT", []) => :quit
-    ("LIST", []) => :list
+    ("GROUP", [name]) => :group(parse_group(name))
+    ("LISTGROUP", []) => :list_group(none, every_number)
+    ("LISTGROUP", [name]) => :list_group(parse_group(name), every_number)
+    ("LISTGROUP", [name, range]) => :list_group(parse_group(name), parse_range(range))
+    ("NEXT", []) => :step(:forward)
+    ("LAST", []) => :step(:back)
+    ("ARTICLE", _) => :fetch(:article, parse_target(arguments))
+    ("HEAD", _) => :fetch(:head, parse_target(arguments))
+    ("BODY", _) => :fetch(:body, parse_target(arguments))
+    ("STAT", _) => :fetch(:stat, parse_target(arguments))
     ("POST", []) => :post
+    ("LIST", []) => :list
     else => fail Refusal.bad_syntax
   }
+}
+
+// The protocol allows more names than a teacher can give, and those are just not found.
+fn parse_group(word: Str) -> Text fails Refusal {
+  if word.has_controls() or word.bytes.any(c => c is '!' | '*' | ',' | '?' | '['..=']') {
+    fail Refusal.bad_syntax
+  }
+
+  word
+}
+
+fn parse_target(arguments: [Str]) -> Target fails Refusal {
+  match arguments {
+    [] => :current
+    [word] => if MessageId.of(word) is some(id) { :id(id) } else { :number(parse_number(word)) }
+    else => fail Refusal.bad_syntax
+  }
+}
+
+fn parse_range(word: Str) -> Range fails Refusal {
+  (first, last) = word.cut('-')
+  low = parse_number(first)
+  high = match last {
+    none => low
+    some("") => max_article_number
+    some(digits) => parse_number(digits)
+  }
+
+  Range { low, high }
+}
+
+fn parse_number(word: Str) -> Int fails Refusal {
+  if word.size > 16 { fail Refusal.bad_syntax }
+  word.parse_digits(10) else fail Refusal.bad_syntax
 }

@@ -53,3 +53,16 @@ pub fn post_text(student: Str, text: Str) -> Text {
   expect code(student, "POST") == "340"
   status(student, "{text}.")
 }
+
+pub fn post(student: Str, id: Str, groups: Str) {
+  expect post_text(student, article(id, groups)).starts_with("240 ")
+}
+
+// Runs the scene once Ann has connected, and has posted `<1@art>`, `<2@art>` and so on.
+pub fn with_posts(count: Int, scene: fn()) {
+  with_school(() => {
+    connect("ann")
+    for number in 1..=count { post("ann", "<{number}@art>", "art") }
+    scene()
+  })
+}

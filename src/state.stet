@@ -90,6 +90,31 @@ pub fn State.number_before(self, group: Str, number: Int) -> Int? {
   earlier.limit(1).keys().first().map(key => key.1)
 }
 
+// Both ends are included.
+pub fn State.numbers_between(
+  self,
+  group: Str,
+  low: Int,
+  high: Int,
+) -> store.Iter<(Text, Int), Text> {
+  @numbers.all().from((group, low)).through((group, high))
+}
+
+// ## Articles
+
+pub fn State.article(self, id: Str) -> Article {
+  @articles.get(id) else panic("an ID that was found in this State has an article")
+}
+
+pub fn State.body(self, id: Str) -> List<u8> {
+  @bodies.get(id) else panic("an ID that was found in this State has a body")
+}
+
+// The lines of the headers, each ending with CRLF.
+pub fn Article.head(self) -> List<u8> {
+  @headers.flat_map(header => concat([header.name, ": ", header.content, "\r\n"]))
+}
+
 // ## Posting
 
 // Gives the post the next number in each of its groups. If this fails, discard the State.

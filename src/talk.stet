@@ -2,6 +2,8 @@
 import net
 import server/listener { Connection }
 import ./commands { Command }
+import ./cursor { Cursor }
+import ./reading
 import ./receiving
 import ./refusal { Refusal }
 import ./state { database }
@@ -24,9 +26,14 @@ type Outcome = stay_open | close
 
 pub fn handle_connection(edit connection: Connection) {
   send_line(edit connection, greeting)
+  var cursor = Cursor()
   loop {
     connection.mark_idle()  // A shutdown doesn't wait for a connection that is between commands.
-    outcome = respond(edit connection, read_command(edit connection)) catch Refusal(refusal) {
+    outcome = respond(
+      edit connection,
+      edit cursor,
+      read_command(edit connection),
+    ) catch Refusal(refusal) {
       send_line(edit connection, refusal.line)
       continue
     }
@@ -44,13 +51,17 @@ fn read_command(edit connection: Connection) -> Command {
   commands.parse(line)
 }
 
-fn respond(edit connection: Connection, command: Command) -> Outcome {
+fn respond(edit connection: Connection, edit cursor: Cursor, command: Command) -> Outcome {
   // Each response comes from one snapshot of what's on disk, however long it takes to send.
   state = database.state()
   match command {
     :capabilities => send_block(edit connection, "101 Capabilities follow", capabilities)
     :mode_reader => send_line(edit connection, greeting)
     :help => send_block(edit connection, "100 Help follows", commands.usages)
+    :group(name) => reading.group(edit connection, edit cursor, state, name)
+    :list_group(name, range) => reading.list_group(edit connection, edit cursor, state, name, range)
+    :step(direction) => reading.step(edit connection, edit cursor, state, direction)
+    :fetch(part, target) => reading.fetch(edit connection, edit cursor, state, part, target)
     :list => {
       lines = state.groups.all().map(row => {
         extent = state.extent(row.key())

@@ -1,0 +1,61 @@
+// The commands that select a group, and that fetch and step through its articles (RFC 3977,
+// sections 6.1 and 6.2).
+import server/listener { Connection }
+import ./commands { Part, Range }
+import ./cursor { Cursor, Direction, Target }
+import ./state { State }
+import ./wire { Block, send_line }
+
+pub fn group(edit connection: Connection, edit cursor: Cursor, state: State, name: Str) {
+  cursor.select(state, name)
+  send_line(edit connection, group_status(state, name))
+}
+
+pub fn list_group(
+  edit connection: Connection,
+  edit cursor: Cursor,
+  state: State,
+  named: Text?,
+  range: Range,
+) {
+  name = named else cursor.current_group()
+  cursor.select(state, name)
+
+  var block = Block(group_status(state, name))
+  for row in state.numbers_between(name, range.low, range.high) {
+    block.add(edit connection, "{row.key().1}")
+  }
+
+  block.finish(edit connection)
+}
+
+fn group_status(state: State, name: Str) -> Text {
+  extent = state.extent(name)
+  "211 {extent.count} {extent.low} {extent.high} {name}"
+}
+
+pub fn step(edit connection: Connection, edit cursor: Cursor, state: State, direction: Direction) {
+  found = cursor.step(state, direction)
+  send_line(edit connection, "223 {found.number} {found.id}")
+}
+
+pub fn fetch(
+  edit connection: Connection,
+  edit cursor: Cursor,
+  state: State,
+  part: Part,
+  target: Target,
+) {
+  found = cursor.fetch(state, target)
+  status = "{part.code} {found.number} {found.id}"
+  text = match part {
+    :stat => return send_line(edit connection, status)
+    :head => state.article(found.id).head()
+    :body => state.body(found.id)
+    :article => concat([state.article(found.id).head(), "\r\n", state.body(found.id)])
+  }
+
+  var block = Block(status)
+  wire.each_line(text, line => block.add(edit connection, line))
+  block.finish(edit connection)
+}
