@@ -19,8 +19,9 @@ data Options {
 Options is cli.Cli { action as "COMMAND" }
 
 type Action =
-  | serve(Serve)                                      // run the server
+  | serve(Serve)  // run the server
   | group(name: GroupName, description: Description)  // add a course's group, or describe it anew
+  | remove(post: Text)  // remove a post, given as <MESSAGE-ID> or GROUP:NUMBER
 
 data Serve {
   listen: net.Address,  // where newsreaders connect
@@ -39,9 +40,14 @@ fn main() -> u8 {
       return 0
     }
     :group(name, description) => :set_group(name, description)
+    :remove(post) => {
+      name = teacher.parse_post_name(post)
+        else fail cli.invalid("classnews", "name the post as <MESSAGE-ID> or GROUP:NUMBER")
+      :remove(name)
+    }
   }
 
-  match teacher.ask(socket, request) {
+  match teacher.send_request(socket, request) {
     :done(message) => {
       Console.print(message)
       0

@@ -31,6 +31,9 @@ pub type State {
   pub readonly numbers: store.Table<(Text, Int), Text> = store.Table(),
   pub readonly articles: store.Table<Text, Article> = store.Table(),
   bodies: store.Table<Text, List<u8>> = store.Table(),
+  // When each article that's gone was removed. A newsreader that never heard its post accepted
+  // will send it again, and that mustn't bring it back.
+  removed: store.Table<Text, Moment> = store.Table(),
 }
 
 pub State is store.Tables
@@ -52,6 +55,21 @@ pub State is saved_state.Stored {
     })
 
     tx.guard_rule("an article only gets a number that was never used", numbers_are_fresh)
+
+    removals_are_final = after.articles.all_changes(before.articles, (id, _, article) => {
+      if article is none { after.removed.has(id) } else { not after.removed.has(id) }
+    }) and after.removed.all_old_rows(before.removed, _ => false)
+
+    tx.guard_rule("a removed article never comes back", removals_are_final)
+
+    articles_are_fixed = after.articles.all_changes(before.articles, (_, earlier, later) => {
+      earlier is none or later is none
+    })
+      and after.bodies.all_changes(before.bodies, (_, earlier, later) => {
+        earlier is none or later is none
+      })
+
+    tx.guard_rule("a stored article is never edited", articles_are_fixed)
   }
 }
 
@@ -119,7 +137,7 @@ pub fn Article.head(self) -> List<u8> {
 
 // Gives the post the next number in each of its groups. If this fails, discard the State.
 pub fn State.add(edit self, take post: Post, now: Moment) fails Rejection {
-  if @articles.has(post.id) { fail Rejection.duplicate }
+  if @articles.has(post.id) or @removed.has(post.id) { fail Rejection.duplicate }
 
   var places = List<Place>()
   for group in post.groups {
@@ -149,4 +167,16 @@ fn State.give_number(edit self, name: GroupName, id: MessageId) -> ArticleNumber
 fn xref_header(places: [Place]) -> Header {
   locations = places.map(place => "{place.group}:{place.number}").join(" ")
   Header { name: "Xref", content: "{posting.server_name} {locations}".bytes }
+}
+
+// ## Removing
+
+// Takes an article out of all its groups. Returns false if there's no such article.
+pub fn State.remove(edit self, id: Str, now: Moment) -> Bool {
+  article = @articles.get(id) else return false
+  for place in article.places { @numbers.remove((place.group, place.number)) }
+  @articles.remove(id)
+  @bodies.remove(id)
+  @removed.insert(id, now)
+  true
 }

@@ -9,8 +9,8 @@ fn post_to(edit state: State, id: Str) {
 fn sample() -> State {
   var state = State {}
   _ = state.set_group("art", "Drawing", Moment.epoch())
-  _ = state.groups.update("art", group => { group.numbers_used = 2 })
-  post_to(edit state, "<3@ann>")
+  for number in 1..=3 { post_to(edit state, "<{number}@ann>") }
+  for id in ["<1@ann>", "<2@ann>"] { expect state.remove(id, Moment.epoch()) }
   state
 }
 
@@ -37,4 +37,12 @@ test "a group that has used the protocol's last number takes no more posts" {
   post_to(edit state, "<last@ann>")
   expect state.extent("art") == Extent { count: 2, low: 3, high: 2_147_483_647 }
   expect post_to(edit state, "<more@ann>") fails :out_of_numbers
+}
+
+test "the rules refuse a change that edits an article, or could bring one back" {
+  expect is_allowed(state => { _ = state.remove("<3@ann>", Moment.epoch()) })
+  expect not is_allowed(state => state.articles.remove("<3@ann>"))
+  expect not is_allowed(state => state.bodies.put("<3@ann>", "Edited\r\n".bytes))
+  expect not is_allowed(state => state.articles.put("<2@ann>", state.article("<3@ann>")))
+  expect not is_allowed(state => state.removed.remove("<2@ann>"))
 }

@@ -5,13 +5,14 @@ import json { Json }
 import net
 import server/listener
 import server/rules
-import ./names { Description, GroupName }
-import ./state { database }
+import ./names { ArticleNumber, Description, GroupName, MessageId }
+import ./state { database, State }
 
 const max_line_size = 4_096
 const answer_timeout = 60s
 
-pub type Request = set_group(GroupName, Description)
+pub type Request = set_group(GroupName, Description) | remove(PostName)
+pub type PostName = by_id(MessageId) | by_number(GroupName, ArticleNumber)
 pub type Answer = done(Text) | failed(Text)
 
 Request is Json
@@ -21,7 +22,15 @@ pub const options: listener.Options = listener.Options { max_connections: 32, sh
 
 // ## The command's end
 
-pub fn ask(server: net.Host, request: Request) -> Answer {
+// Reads `<id@host>` or `group:number`, which is how a post's Xref header names it.
+pub fn parse_post_name(text: Str) -> PostName? {
+  if MessageId.of(text) is some(id) { return :by_id(id) }
+  (group, digits) = text.cut(':')
+  number = try (try digits).parse_digits(10)
+  :by_number(try GroupName.of(group), try ArticleNumber.of(number))
+}
+
+pub fn send_request(server: net.Host, request: Request) -> Answer {
   socket = net.connect(server, 0) catch e {
     return :failed("can't reach the server ({e}). Is it running, with the same --socket?")
   }
@@ -50,14 +59,30 @@ pub fn handle_connection(edit connection: listener.Connection) {
 
 fn carry_out(request: Request) -> Answer {
   database.change(rules.no_caller(), (state, tx) => {
-    match request {
-      :set_group(name, description) => {
-        is_new = state.set_group(name, description, tx.now)
-        Answer.done(if is_new { "added {name}" } else { "changed the description of {name}" })
-      }
-    }
+    tx.allow_when_full()  // A teacher has to be able to make room.
+    apply(edit state, request, tx.now)
   }) catch e {
     outcome = if e.had_no_effect() { "wasn't" } else { "may not have been" }
     :failed("the change {outcome} saved: {e}")
+  }
+}
+
+fn apply(edit state: State, request: Request, now: Moment) -> Answer {
+  match request {
+    :set_group(name, description) => {
+      is_new = state.set_group(name, description, now)
+      :done(if is_new { "added {name}" } else { "changed the description of {name}" })
+    }
+    :remove(name) => {
+      if id_of(state, name) is some(id) and state.remove(id, now) { return :done("removed {id}") }
+      :failed("there's no such post, though it may have been removed or have expired")
+    }
+  }
+}
+
+fn id_of(state: State, name: PostName) -> Text? {
+  match name {
+    :by_id(id) => id
+    :by_number(group, number) => state.numbers.get((group, number))
   }
 }

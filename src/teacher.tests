@@ -1,0 +1,100 @@
+import tasks
+import server/scenarios { current_failure, power_loss, run_command, start }
+import ./school { article, ask, block, code, connect, post, post_text, status, teach, with_posts }
+
+with scenarios
+
+test "stepping skips removed articles, and goes on from a removed current one" {
+  with_posts(5, () => {
+    _ = ask("ann", "GROUP art")
+    expect teach("remove art:2") == "removed <2@art>"
+    expect teach("remove <4@art>") == "removed <4@art>"
+    expect status("ann", "NEXT") == "223 3 <3@art>"
+
+    _ = teach("remove art:3")
+    expect code("ann", "ARTICLE") == "420"
+    expect status("ann", "NEXT") == "223 5 <5@art>"
+    expect status("ann", "LAST") == "223 1 <1@art>"
+    expect ask("ann", "LISTGROUP") == ["211 2 1 5 art", "1", "5", "."]
+  })
+}
+
+test "a removed post leaves all of its groups, and can't be posted again" {
+  with_posts(0, () => {
+    post("ann", "<1@ann>", "art,french")
+    _ = teach("remove french:1")
+    expect code("ann", "ARTICLE <1@ann>") == "430"
+    expect post_text("ann", article("<1@ann>", "art")).starts_with("441 ")
+    expect block("ann", "LIST", "215") == ["art 1 2 y", "french 1 2 y"]
+  })
+}
+
+test "numbers go on rising after a group empties and the power fails" {
+  with_posts(2, () => {
+    _ = teach("remove art:2")
+    expect status("ann", "GROUP art") == "211 1 1 1 art"
+    _ = teach("remove art:1")
+    power_loss()
+    start([])
+
+    connect("ann")
+    expect status("ann", "GROUP art") == "211 0 3 2 art"
+    post("ann", "<3@art>", "art")
+    expect status("ann", "GROUP art") == "211 1 3 3 art"
+    expect code("ann", "STAT 2") == "423"
+  })
+}
+
+test "a teacher is told if there's no such post" {
+  with_posts(1, () => {
+    for name in ["art:2", "french:1", "<2@art>"] {
+      result = run_command("remove {name}")
+      expect result.exit_code == 1 and result.stderr.contains("no such post")
+    }
+
+    for name in ["art", "art:0", "1@art"] { expect run_command("remove {name}").exit_code == 2 }
+    expect status("ann", "GROUP art") == "211 1 1 1 art"
+  })
+}
+
+test "a newsreader can't remove a post" {
+  with_posts(1, () => {
+    expect code("ann", json.encode(Request.remove(:by_id("<1@art>")))) == "500"
+    expect post_text("ann", "Control: cancel <1@art>\r\n{article("<2@art>", "art")}")
+      .starts_with("441 ")
+    _ = post_text("ann", "Supersedes: <1@art>\r\n{article("<3@art>", "art")}")
+    expect code("ann", "STAT <1@art>") == "223"
+  })
+}
+
+test "when two teachers remove the latest post as another arrives, its number isn't reused" {
+  with_posts(1, () => {
+    (exit_codes, _) = simulate(
+      only: [],
+      () => tasks.all(
+        () => tasks.map_index(2, _ => run_command("remove art:1").exit_code),
+        () => post("ann", "<2@art>", "art"),
+      ),
+    )
+    expect exit_codes.sorted() == [0, 1]
+    expect status("ann", "GROUP art") == "211 1 2 2 art"
+  })
+}
+
+test "whatever fails, a confirmed removal is kept, and its number isn't reused" {
+  with_posts(1, () => {
+    was_confirmed = simulate(() => run_command("remove art:1").exit_code == 0)
+
+    // `simulate` follows a process crash with a power cut, and then doesn't run the server again.
+    if current_failure() is some(:process_crash(_)) { start([]) }
+
+    connect("bo")
+    post("bo", "<2@art>", "art")
+    power_loss()
+    start([])
+    connect("bo")
+    numbers = block("bo", "LISTGROUP art", "211")
+    expect numbers == ["2"] or (numbers == ["1", "2"] and not was_confirmed)
+    expect status("bo", "STAT 2") == "223 2 <2@art>"
+  })
+}
