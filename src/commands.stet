@@ -2,6 +2,7 @@
 import ./cursor { Direction, Target }
 import ./names { MessageId, max_article_number }
 import ./refusal { Refusal }
+import ./wildmat { Wildmat }
 
 pub type Command =
   | capabilities
@@ -13,7 +14,9 @@ pub type Command =
   | step(Direction)
   | fetch(Part, Target)
   | post
-  | list
+  | list_groups(GroupList, Wildmat)
+
+pub type GroupList = active | active_times | newsgroups
 
 // How much of an article is sent, and the code of the response.
 pub table Part | code: Int {
@@ -37,7 +40,7 @@ pub const usages: List<Text> = [
   "HEAD [message-id|number]",
   "HELP",
   "LAST",
-  "LIST",
+  "LIST [ACTIVE|ACTIVE.TIMES|NEWSGROUPS [wildmat]]",
   "LISTGROUP [newsgroup [range]]",
   "MODE READER",
   "NEXT",
@@ -68,7 +71,26 @@ pub fn parse(line: [u8]) -> Command fails Refusal {
     ("BODY", _) => :fetch(:body, parse_target(arguments))
     ("STAT", _) => :fetch(:stat, parse_target(arguments))
     ("POST", []) => :post
-    ("LIST", []) => :list
+    ("LIST", []) => parse_list("ACTIVE", [])
+    ("LIST", [kind, ..]) => parse_list(kind.upper_ascii(), arguments[1..])
+    else => fail Refusal.bad_syntax
+  }
+}
+
+fn parse_list(kind: Str, arguments: [Str]) -> Command fails Refusal {
+  match (kind, arguments) {
+    ("ACTIVE", _) => :list_groups(:active, parse_filter(arguments))
+    ("ACTIVE.TIMES", _) => :list_groups(:active_times, parse_filter(arguments))
+    ("NEWSGROUPS", _) => :list_groups(:newsgroups, parse_filter(arguments))
+    ("DISTRIB.PATS", []) => fail Refusal.not_kept
+    else => fail Refusal.bad_syntax
+  }
+}
+
+fn parse_filter(arguments: [Str]) -> Wildmat fails Refusal {
+  match arguments {
+    [] => wildmat.everything()
+    [word] => wildmat.parse(word) else fail Refusal.bad_syntax
     else => fail Refusal.bad_syntax
   }
 }

@@ -10,4 +10,5 @@ pub table Refusal     | line: Str {
   unknown_command     | "500 Unknown command"
   bad_syntax          | "501 Syntax error"
   line_too_long       | "501 Command line too long"
+  not_kept            | "503 That information isn't kept here"
 }

@@ -3,6 +3,7 @@ import net
 import server/listener { Connection }
 import ./commands { Command }
 import ./cursor { Cursor }
+import ./lists
 import ./reading
 import ./receiving
 import ./refusal { Refusal }
@@ -13,7 +14,13 @@ import ./wire { send_block, send_line }
 const max_command_size = 510
 
 const greeting = "200 classnews is ready, and posting is allowed"
-const capabilities: List<Text> = ["VERSION 2", "IMPLEMENTATION classnews", "POST", "LIST ACTIVE"]
+
+const capabilities: List<Text> = [
+  "VERSION 2",
+  "IMPLEMENTATION classnews",
+  "POST",
+  "LIST ACTIVE ACTIVE.TIMES NEWSGROUPS",
+]
 
 pub const options: listener.Options = listener.Options {
   idle_timeout: 10m,
@@ -62,14 +69,7 @@ fn respond(edit connection: Connection, edit cursor: Cursor, command: Command) -
     :list_group(name, range) => reading.list_group(edit connection, edit cursor, state, name, range)
     :step(direction) => reading.step(edit connection, edit cursor, state, direction)
     :fetch(part, target) => reading.fetch(edit connection, edit cursor, state, part, target)
-    :list => {
-      lines = state.groups.all().map(row => {
-        extent = state.extent(row.key())
-        "{row.key()} {extent.high} {extent.low} y"
-      })
-
-      send_block(edit connection, "215 List follows", lines)
-    }
+    :list_groups(kind, pattern) => lists.groups(edit connection, state, kind, pattern)
     :post => receiving.post(edit connection)
     :quit => {
       send_line(edit connection, "205 Goodbye")
