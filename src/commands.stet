@@ -1,6 +1,7 @@
 // Parses a newsreader's command line (RFC 3977, section 9.2).
 import ./cursor { Direction, Target }
 import ./names { MessageId, max_article_number }
+import ./posting
 import ./refusal { Refusal }
 import ./wildmat { Wildmat }
 
@@ -15,7 +16,14 @@ pub type Command =
   | fetch(Part, Target)
   | post
   | list_groups(GroupList, Wildmat)
+  | list_overview_format
+  | list_hdr_fields
+  | over(Selection)
+  | hdr(Field, Selection)
+  | xhdr(Field, Selection)
 
+pub type Selection = one(Target) | range(Range)
+pub type Field = header(Text) | bytes | lines
 pub type GroupList = active | active_times | newsgroups
 
 // How much of an article is sent, and the code of the response.
@@ -37,16 +45,22 @@ pub const usages: List<Text> = [
   "BODY [message-id|number]",
   "CAPABILITIES",
   "GROUP newsgroup",
+  "HDR field [message-id|range]",
   "HEAD [message-id|number]",
   "HELP",
   "LAST",
   "LIST [ACTIVE|ACTIVE.TIMES|NEWSGROUPS [wildmat]]",
+  "LIST HEADERS [MSGID|RANGE]",
+  "LIST OVERVIEW.FMT",
   "LISTGROUP [newsgroup [range]]",
   "MODE READER",
   "NEXT",
+  "OVER [message-id|range]",
   "POST",
   "QUIT",
   "STAT [message-id|number]",
+  "XHDR field [message-id|range]",
+  "XOVER [range]",
 ]
 
 pub fn parse(line: [u8]) -> Command fails Refusal {
@@ -73,6 +87,9 @@ pub fn parse(line: [u8]) -> Command fails Refusal {
     ("POST", []) => :post
     ("LIST", []) => parse_list("ACTIVE", [])
     ("LIST", [kind, ..]) => parse_list(kind.upper_ascii(), arguments[1..])
+    ("OVER" | "XOVER", _) => :over(parse_selection(arguments))
+    ("HDR", [field, ..]) => :hdr(parse_field(field), parse_selection(arguments[1..]))
+    ("XHDR", [field, ..]) => :xhdr(parse_field(field), parse_selection(arguments[1..]))
     else => fail Refusal.bad_syntax
   }
 }
@@ -82,6 +99,9 @@ fn parse_list(kind: Str, arguments: [Str]) -> Command fails Refusal {
     ("ACTIVE", _) => :list_groups(:active, parse_filter(arguments))
     ("ACTIVE.TIMES", _) => :list_groups(:active_times, parse_filter(arguments))
     ("NEWSGROUPS", _) => :list_groups(:newsgroups, parse_filter(arguments))
+    ("OVERVIEW.FMT", []) => :list_overview_format
+    ("HEADERS", []) => :list_hdr_fields
+    ("HEADERS", [form]) if form.upper_ascii() is "MSGID" | "RANGE" => :list_hdr_fields
     ("DISTRIB.PATS", []) => fail Refusal.not_kept
     else => fail Refusal.bad_syntax
   }
@@ -109,6 +129,20 @@ fn parse_target(arguments: [Str]) -> Target fails Refusal {
     [] => :current
     [word] => if MessageId.of(word) is some(id) { :id(id) } else { :number(parse_number(word)) }
     else => fail Refusal.bad_syntax
+  }
+}
+
+fn parse_selection(arguments: [Str]) -> Selection fails Refusal {
+  if arguments is [word] and not word.starts_with("<") { return :range(parse_range(word)) }
+  :one(parse_target(arguments))
+}
+
+fn parse_field(word: Str) -> Field fails Refusal {
+  if not posting.is_header_name(word.trim_prefix(":")) { fail Refusal.bad_syntax }
+  match word.lower_ascii() {
+    ":bytes" => :bytes
+    ":lines" => :lines
+    else => if word.starts_with(":") { fail Refusal.not_kept } else { :header(word) }
   }
 }
 

@@ -66,7 +66,7 @@ fn parse_headers(head: [u8]) -> List<Header> fails Rejection {
     } else {
       (name, rest) = line.cut(':')
       content = rest else fail Rejection.bad_header
-      if name.is_empty() or not name.all(c => c is '!'..='~') { fail Rejection.bad_header }
+      if not is_header_name(name) { fail Rejection.bad_header }
       headers.push(Header {
         name: name.utf8_lossy(),
         content: content.strip_prefix(" ") else content,
@@ -75,6 +75,10 @@ fn parse_headers(head: [u8]) -> List<Header> fails Rejection {
   })
 
   headers
+}
+
+pub fn is_header_name(name: [u8]) -> Bool {
+  not name.is_empty() and name.all(c => c is '!'..='~' and c != ':')
 }
 
 fn check_headers(headers: [Header]) fails Rejection {

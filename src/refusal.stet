@@ -6,6 +6,7 @@ pub table Refusal     | line: Str {
   no_next_article     | "421 No next article in this group"
   no_previous_article | "422 No previous article in this group"
   no_such_number      | "423 No article with that number"
+  empty_range         | "423 No articles in that range"
   no_such_id          | "430 No article with that message ID"
   unknown_command     | "500 Unknown command"
   bad_syntax          | "501 Syntax error"

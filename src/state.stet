@@ -133,6 +133,9 @@ pub fn Article.head(self) -> List<u8> {
   @headers.flat_map(header => concat([header.name, ": ", header.content, "\r\n"]))
 }
 
+// The number of bytes in the headers, the blank line and the body.
+pub fn Article.size(self) -> Int { @head().size + 2 + @body_size }
+
 // ## Posting
 
 // Gives the post the next number in each of its groups. If this fails, discard the State.

@@ -4,6 +4,7 @@ import server/listener { Connection }
 import ./commands { Command }
 import ./cursor { Cursor }
 import ./lists
+import ./overview
 import ./reading
 import ./receiving
 import ./refusal { Refusal }
@@ -19,7 +20,9 @@ const capabilities: List<Text> = [
   "VERSION 2",
   "IMPLEMENTATION classnews",
   "POST",
-  "LIST ACTIVE ACTIVE.TIMES NEWSGROUPS",
+  "OVER MSGID",
+  "HDR",
+  "LIST ACTIVE ACTIVE.TIMES NEWSGROUPS OVERVIEW.FMT HEADERS",
 ]
 
 pub const options: listener.Options = listener.Options {
@@ -70,6 +73,11 @@ fn respond(edit connection: Connection, edit cursor: Cursor, command: Command) -
     :step(direction) => reading.step(edit connection, edit cursor, state, direction)
     :fetch(part, target) => reading.fetch(edit connection, edit cursor, state, part, target)
     :list_groups(kind, pattern) => lists.groups(edit connection, state, kind, pattern)
+    :list_overview_format => send_block(edit connection, "215 Fields follow", overview.format)
+    :list_hdr_fields => send_block(edit connection, "215 Fields follow", overview.hdr_fields)
+    :over(selection) => overview.over(edit connection, cursor, state, selection)
+    :hdr(field, selection) => overview.hdr(edit connection, cursor, state, field, selection)
+    :xhdr(field, selection) => overview.xhdr(edit connection, cursor, state, field, selection)
     :post => receiving.post(edit connection)
     :quit => {
       send_line(edit connection, "205 Goodbye")

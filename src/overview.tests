@@ -1,0 +1,62 @@
+import server/scenarios
+import ./school { ask, block, code, post_text, status, teach, with_posts }
+
+with scenarios
+
+test "an overview has the fields that LIST OVERVIEW.FMT names, each on one line" {
+  with_posts(1, () => {
+    head = "From: bo\r\nSubject: Re:\tHome\r\n work\r\nNewsgroups: french,art\r\n"
+      + "Date: 1 Jan 2020 19:00 +0100\r\nMessage-ID: <2@bo>\r\nReferences: <1@art>\r\n"
+    _ = post_text("ann", "{head}\r\n..One\r\n\r\nThree\r\n")
+
+    // The size counts each CRLF, but not the dot that was added in sending.
+    size = block("ann", "ARTICLE <2@bo>", "220").sum(line => line.size + 2) - 1
+    fields = "Re: Home work\tbo\t1 Jan 2020 19:00 +0100\t<2@bo>\t<1@art>\t{size}\t3"
+      + "\tXref: classnews.invalid french:1 art:2"
+    expect block("ann", "OVER <2@bo>", "224") == ["0\t{fields}"]
+    _ = ask("ann", "GROUP art")
+    expect block("ann", "{each("OVER", "XOVER")} 2", "224") == ["2\t{fields}"]
+    expect block("ann", "LIST OVERVIEW.FMT", "215").join(" ")
+      == "Subject: From: Date: Message-ID: References: :bytes :lines Xref:full"
+    expect block("ann", "HDR :BYTES 2", "225") == ["2 {size}"]
+    expect block("ann", "HDR :lines 1-", "225") == ["1 1", "2 3"]
+    expect block("ann", "HDR references 1-2", "225") == ["1 ", "2 <1@art>"]
+  })
+}
+
+test "overviews leave out removed articles, and don't move the current one" {
+  with_posts(4, () => {
+    _ = ask("ann", "GROUP art")
+    _ = teach("remove art:3")
+    expect block("ann", "OVER 2-", "224").map(line => copy line.cut('\t').0) == ["2", "4"]
+    expect block("ann", "HDR Message-ID 4", "225") == ["4 <4@art>"]
+    expect block("ann", "HDR Subject <2@art>", "225") == ["0 Homework"]
+    expect block("ann", "XHDR Subject <2@art>", "221") == ["<2@art> Homework"]
+    expect block("ann", "XHDR Subject", "221") == ["1 Homework"]
+    expect status("ann", "STAT") == "223 1 <1@art>"
+  })
+}
+
+test "an overview of nothing is told why" {
+  with_posts(1, () => {
+    command = each("OVER", "HDR Subject")
+    for line in [command, "{command} 1-"] { expect code("ann", line) == "412" }
+    _ = ask("ann", "GROUP french")
+    expect code("ann", command) == "420"
+    _ = ask("ann", "GROUP art")
+    for range in ["2", "2-", "1-0"] { expect code("ann", "{command} {range}") == "423" }
+    for range in ["-1", "1-2-3", "1 2"] { expect code("ann", "{command} {range}") == "501" }
+    expect code("ann", "{command} <2@art>") == "430"
+  })
+}
+
+test "HDR offers any header, and two kinds of metadata" {
+  with_posts(1, () => {
+    expect block("ann", "LIST HEADERS{each("", " msgid", " RANGE")}", "215")
+      == [":", ":bytes", ":lines"]
+    expect code("ann", "HDR :score <1@art>") == "503"
+    for line in ["HDR", "HDR Subject: <1@art>", "LIST HEADERS ALL"] {
+      expect code("ann", line) == "501"
+    }
+  })
+}
