@@ -5,7 +5,8 @@ import system
 import tasks
 import server/listener
 import server/saved_state
-import ./names { Description, GroupName }
+import ./expiry
+import ./names { Days, Description, GroupName }
 import ./state { database }
 import ./talk
 import ./teacher
@@ -22,6 +23,7 @@ type Action =
   | serve(Serve)  // run the server
   | group(name: GroupName, description: Description)  // add a course's group, or describe it anew
   | remove(post: Text)  // remove a post, given as <MESSAGE-ID> or GROUP:NUMBER
+  | keep(days: Days?)  // show or set how many days posts are kept for
 
 data Serve {
   listen: net.Address,  // where newsreaders connect
@@ -45,6 +47,7 @@ fn main() -> u8 {
         else fail cli.invalid("classnews", "name the post as <MESSAGE-ID> or GROUP:NUMBER")
       :remove(name)
     }
+    :keep(days) => :keep(days)
   }
 
   match teacher.send_request(socket, request) {
@@ -87,6 +90,7 @@ fn serve_newsreaders(address: net.Address) {
     port => Console.line("listening on {address.line_with_port(port)}"),
     connection => talk.handle_connection(edit connection),
     talk.send_goodbye,
+    background: expiry.run,
   )
   if not has_listened { tasks.quit(1) }
 }

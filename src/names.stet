@@ -13,6 +13,8 @@ pub type Description = Text
 pub const max_article_number = 2_147_483_647
 pub type ArticleNumber = Int where 1 <= it <= max_article_number
 
+pub type Days = Int where 1 <= it <= 36_500
+
 pub type MessageId = Text where is_message_id(it)
 
 // RFC 3977, section 3.6.

@@ -1,7 +1,7 @@
 // The stored data, and the rules that every change to it has to follow.
 import server/saved_state
 import server/store
-import ./names { ArticleNumber, Description, GroupName, MessageId, max_article_number }
+import ./names { ArticleNumber, Days, Description, GroupName, MessageId, max_article_number }
 import ./posting { Header, Post, Rejection }
 
 pub data Group {
@@ -25,11 +25,18 @@ pub data Article {
   body_lines: Size,
 }
 
+pub data ArticleIndexes { arrived: store.Index<Moment> }
+
+pub ArticleIndexes is store.Indexes<Text, Article> {
+  fn add_keys(edit self, _id: Text, article: Article) { @arrived.add(article.arrived) }
+}
+
 pub type State {
+  pub keep_days: Days = 180,
   pub readonly groups: store.Table<Text, Group> = store.Table(),
   // The message ID of the article that has each number in each group.
   pub readonly numbers: store.Table<(Text, Int), Text> = store.Table(),
-  pub readonly articles: store.Table<Text, Article> = store.Table(),
+  pub readonly articles: store.Table<Text, Article, store.InMemory, ArticleIndexes> = store.Table(),
   bodies: store.Table<Text, List<u8>> = store.Table(),
   // When each article that's gone was removed. A newsreader that never heard its post accepted
   // will send it again, and that mustn't bring it back.
@@ -182,4 +189,13 @@ pub fn State.remove(edit self, id: Str, now: Moment) -> Bool {
   @bodies.remove(id)
   @removed.insert(id, now)
   true
+}
+
+// Returns the IDs of the oldest articles that have been kept for long enough, up to a limit.
+pub fn State.expired_ids(self, now: Moment, limit: Size) -> List<Text> {
+  @articles.all_by(it => it.arrived).through(now - 24h * @keep_days).limit(limit).keys()
+}
+
+pub fn State.expire(edit self, now: Moment, limit: Size) {
+  for id in @expired_ids(now, limit) { _ = @remove(id, now) }
 }

@@ -1,8 +1,8 @@
 import uuid
 
-fn post_to(edit state: State, id: Str) {
+fn post_to(edit state: State, id: Str, now: Moment = Moment.epoch()) {
   text = "From: ann\r\nSubject: Hi\r\nNewsgroups: art\r\nMessage-ID: {id}\r\n"
-  state.add(posting.parse(text, Moment.epoch(), uuid.nil), Moment.epoch())
+  state.add(posting.parse(text, now, uuid.nil), now)
 }
 
 // In its group `art`, the numbers 1 and 2 have been used, and only 3 is left.
@@ -45,4 +45,18 @@ test "the rules refuse a change that edits an article, or could bring one back" 
   expect not is_allowed(state => state.bodies.put("<3@ann>", "Edited\r\n".bytes))
   expect not is_allowed(state => state.articles.put("<2@ann>", state.article("<3@ann>")))
   expect not is_allowed(state => state.removed.remove("<2@ann>"))
+}
+
+test "expiry takes the oldest first, from the very moment that their time is up" {
+  var state = State { keep_days: 1 }
+  start = Moment.epoch()
+  _ = state.set_group("art", "Drawing", start)
+  post_to(edit state, "<1@ann>", start + 1h)
+  post_to(edit state, "<2@ann>", start)  // The clock was set back.
+  post_to(edit state, "<3@ann>", start + 1h)
+
+  expect state.expired_ids(start + 24h - 1ms, 9).is_empty()
+  expect state.expired_ids(start + 24h, 9) == ["<2@ann>"]
+  state.expire(start + 25h, 2)
+  expect state.extent("art") == Extent { count: 1, low: 3, high: 3 }
 }

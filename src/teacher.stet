@@ -5,13 +5,13 @@ import json { Json }
 import net
 import server/listener
 import server/rules
-import ./names { ArticleNumber, Description, GroupName, MessageId }
+import ./names { ArticleNumber, Days, Description, GroupName, MessageId }
 import ./state { database, State }
 
 const max_line_size = 4_096
 const answer_timeout = 60s
 
-pub type Request = set_group(GroupName, Description) | remove(PostName)
+pub type Request = set_group(GroupName, Description) | remove(PostName) | keep(Days?)
 pub type PostName = by_id(MessageId) | by_number(GroupName, ArticleNumber)
 pub type Answer = done(Text) | failed(Text)
 
@@ -76,6 +76,10 @@ fn apply(edit state: State, request: Request, now: Moment) -> Answer {
     :remove(name) => {
       if id_of(state, name) is some(id) and state.remove(id, now) { return :done("removed {id}") }
       :failed("there's no such post, though it may have been removed or have expired")
+    }
+    :keep(days) => {
+      if days is some(new_days) { state.keep_days = new_days }
+      :done("posts are kept for {state.keep_days.with_noun("day", "days")}")
     }
   }
 }

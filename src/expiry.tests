@@ -1,0 +1,51 @@
+import server/scenarios { day, move_clock, run_command, send_sigterm, set_disk_fault, start, wait }
+import ./school { article, code, connect, post, post_text, status, teach, with_posts }
+
+with scenarios
+
+fn pass(time: Duration) {
+  move_clock(time)
+  wait(sweep_interval)
+  connect("ann")
+}
+
+test "a post expires 180 days after it arrived, whatever its Date says" {
+  with_posts(0, () => {
+    _ = post_text("ann", "Date: 1 Jan 1999 19:00 +0000\r\n{article("<old@ann>", "art,french")}")
+    pass(day * 180 - 5m)
+    _ = post_text("ann", "Date: 1 Jan 1999 19:00 +0000\r\n{article("<new@ann>", "art")}")
+    expect status("ann", "GROUP art") == "211 2 1 2 art"
+
+    pass(5m)
+    expect status("ann", "GROUP art") == "211 1 2 2 art"
+    expect status("ann", "GROUP french") == "211 0 2 1 french"
+    expect code("ann", "ARTICLE <old@ann>") == "430"
+  })
+}
+
+test "the teacher's setting is saved, and numbers go on after everything expires while it's off" {
+  with_posts(2, () => {
+    expect teach("keep") == "posts are kept for 180 days"
+    expect teach("keep 7") == "posts are kept for 7 days"
+    expect run_command("keep 0").exit_code == 2
+    send_sigterm()
+    move_clock(day * 8)
+    start([])
+
+    expect teach("keep") == "posts are kept for 7 days"
+    connect("ann")
+    expect status("ann", "GROUP art") == "211 0 3 2 art"
+    post("ann", "<3@art>", "art")
+    expect status("ann", "GROUP art") == "211 1 3 3 art"
+  })
+}
+
+test "a sweep that can't be saved is tried again" {
+  with_posts(1, () => {
+    set_disk_fault(:full)
+    pass(day * 181)
+    set_disk_fault(:ok)
+    pass(0s)
+    expect status("ann", "GROUP art") == "211 0 2 1 art"
+  })
+}
