@@ -1,5 +1,6 @@
 // Parses a newsreader's command line (RFC 3977, section 9.2).
 import ./cursor { Direction, Target }
+import ./dates
 import ./names { MessageId, max_article_number }
 import ./posting
 import ./refusal { Refusal }
@@ -21,6 +22,9 @@ pub type Command =
   | over(Selection)
   | hdr(Field, Selection)
   | xhdr(Field, Selection)
+  | date
+  | new_groups(Moment)
+  | new_articles(Wildmat, Moment)
 
 pub type Selection = one(Target) | range(Range)
 pub type Field = header(Text) | bytes | lines
@@ -44,6 +48,7 @@ pub const usages: List<Text> = [
   "ARTICLE [message-id|number]",
   "BODY [message-id|number]",
   "CAPABILITIES",
+  "DATE",
   "GROUP newsgroup",
   "HDR field [message-id|range]",
   "HEAD [message-id|number]",
@@ -54,6 +59,8 @@ pub const usages: List<Text> = [
   "LIST OVERVIEW.FMT",
   "LISTGROUP [newsgroup [range]]",
   "MODE READER",
+  "NEWGROUPS date time [GMT]",
+  "NEWNEWS wildmat date time [GMT]",
   "NEXT",
   "OVER [message-id|range]",
   "POST",
@@ -63,7 +70,7 @@ pub const usages: List<Text> = [
   "XOVER [range]",
 ]
 
-pub fn parse(line: [u8]) -> Command fails Refusal {
+pub fn parse(line: [u8], now: Moment) -> Command fails Refusal {
   words = line.words().list()
   keyword = (words.first() else fail Refusal.unknown_command).utf8_lossy().upper_ascii()
   if not usages.any(usage => usage.cut(' ').0 == keyword) { fail Refusal.unknown_command }
@@ -84,6 +91,10 @@ pub fn parse(line: [u8]) -> Command fails Refusal {
     ("HEAD", _) => :fetch(:head, parse_target(arguments))
     ("BODY", _) => :fetch(:body, parse_target(arguments))
     ("STAT", _) => :fetch(:stat, parse_target(arguments))
+    ("DATE", []) => :date
+    ("NEWGROUPS", _) => :new_groups(parse_since(arguments, now))
+    ("NEWNEWS", [_, ..]) =>
+      :new_articles(parse_filter(arguments[..1]), parse_since(arguments[1..], now))
     ("POST", []) => :post
     ("LIST", []) => parse_list("ACTIVE", [])
     ("LIST", [kind, ..]) => parse_list(kind.upper_ascii(), arguments[1..])
@@ -113,6 +124,14 @@ fn parse_filter(arguments: [Str]) -> Wildmat fails Refusal {
     [word] => wildmat.parse(word) else fail Refusal.bad_syntax
     else => fail Refusal.bad_syntax
   }
+}
+
+// The server's own time zone is UTC, so GMT makes no difference.
+fn parse_since(arguments: [Str], now: Moment) -> Moment fails Refusal {
+  is_well_formed =
+    arguments.size == 2 or (arguments is [_, _, zone] and zone.equals_no_case_ascii("GMT"))
+  if not is_well_formed { fail Refusal.bad_syntax }
+  dates.parse(arguments[0], arguments[1], now) else fail Refusal.bad_syntax
 }
 
 // The protocol allows more names than a teacher can give, and those are just not found.

@@ -23,7 +23,7 @@ pub fn groups(edit connection: Connection, state: State, kind: GroupList, patter
   block.finish(edit connection)
 }
 
-fn active_line(state: State, name: Str) -> Text {
+pub fn active_line(state: State, name: Str) -> Text {
   extent = state.extent(name)
   "{name} {extent.high} {extent.low} y"
 }

@@ -9,7 +9,16 @@ with scenarios
 test "a session says what it can do, and ends at QUIT" {
   with_school(() => {
     connect("ann")
-    expect block("ann", "CAPABILITIES", "101")[0] == "VERSION 2"
+    expect block("ann", "CAPABILITIES", "101") == [
+      "VERSION 2",
+      "IMPLEMENTATION classnews",
+      "READER",
+      "POST",
+      "NEWNEWS",
+      "OVER MSGID",
+      "HDR",
+      "LIST ACTIVE ACTIVE.TIMES NEWSGROUPS OVERVIEW.FMT HEADERS",
+    ]
     expect code("ann", "mode \t Reader ") == "200"
     expect block("ann", "HELP", "100").has("QUIT")
 

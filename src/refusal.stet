@@ -1,5 +1,6 @@
 // Why a command was refused, with its response from RFC 3977. The connection stays open.
 pub table Refusal     | line: Str {
+  store_down          | "403 The server can't reach its disk"
   no_such_group       | "411 No such newsgroup"
   no_group            | "412 No newsgroup selected"
   no_current_article  | "420 Current article number is invalid"

@@ -9,6 +9,7 @@ import ./reading
 import ./receiving
 import ./refusal { Refusal }
 import ./state { database }
+import ./whats_new
 import ./wire { send_block, send_line }
 
 // RFC 3977 allows a command 512 bytes, including its CRLF.
@@ -19,7 +20,9 @@ const greeting = "200 classnews is ready, and posting is allowed"
 const capabilities: List<Text> = [
   "VERSION 2",
   "IMPLEMENTATION classnews",
+  "READER",
   "POST",
+  "NEWNEWS",
   "OVER MSGID",
   "HDR",
   "LIST ACTIVE ACTIVE.TIMES NEWSGROUPS OVERVIEW.FMT HEADERS",
@@ -58,7 +61,7 @@ fn read_command(edit connection: Connection) -> Command {
     fail Refusal.line_too_long
   }
 
-  commands.parse(line)
+  commands.parse(line, Clock.now())
 }
 
 fn respond(edit connection: Connection, edit cursor: Cursor, command: Command) -> Outcome {
@@ -78,6 +81,9 @@ fn respond(edit connection: Connection, edit cursor: Cursor, command: Command) -
     :over(selection) => overview.over(edit connection, cursor, state, selection)
     :hdr(field, selection) => overview.hdr(edit connection, cursor, state, field, selection)
     :xhdr(field, selection) => overview.xhdr(edit connection, cursor, state, field, selection)
+    :date => whats_new.date(edit connection)
+    :new_groups(since) => whats_new.groups(edit connection, state, since)
+    :new_articles(pattern, since) => whats_new.articles(edit connection, state, pattern, since)
     :post => receiving.post(edit connection)
     :quit => {
       send_line(edit connection, "205 Goodbye")
