@@ -54,20 +54,24 @@ pub State is saved_state.Stored {
       after.numbers_used(name) >= before.numbers_used(name)
     })
 
-    tx.guard_rule("a group never forgets a number that it has used", counts_only_rise)
+    kept_counts = tx.keeps_rule("a group never forgets a number that it has used", counts_only_rise)
+    proved require kept_counts
 
     numbers_are_fresh = after.numbers.all_changes(before.numbers, (key, _, id) => {
       (group, number) = key
       id is none or before.numbers_used(group) < number <= after.numbers_used(group)
     })
 
-    tx.guard_rule("an article only gets a number that was never used", numbers_are_fresh)
+    kept_numbers =
+      tx.keeps_rule("an article only gets a number that was never used", numbers_are_fresh)
+    proved require kept_numbers
 
     removals_are_final = after.articles.all_changes(before.articles, (id, _, article) => {
       if article is none { after.removed.has(id) } else { not after.removed.has(id) }
     }) and after.removed.all_old_rows(before.removed, _ => false)
 
-    tx.guard_rule("a removed article never comes back", removals_are_final)
+    kept_removals = tx.keeps_rule("a removed article never comes back", removals_are_final)
+    proved require kept_removals
 
     articles_are_fixed = after.articles.all_changes(before.articles, (_, earlier, later) => {
       earlier is none or later is none
@@ -76,7 +80,8 @@ pub State is saved_state.Stored {
         earlier is none or later is none
       })
 
-    tx.guard_rule("a stored article is never edited", articles_are_fixed)
+    kept_articles = tx.keeps_rule("a stored article is never edited", articles_are_fixed)
+    proved require kept_articles
   }
 }
 
@@ -151,6 +156,12 @@ pub fn State.add(edit self, take post: Post, now: Moment) fails Rejection {
 
   var places = List<Place>()
   for group in post.groups {
+    invariant every name: Text { @numbers_used(name) >= (old self).numbers_used(name) }
+    invariant every name: Text, number: Int {
+      @numbers.row((name, number)) == (old @numbers).row((name, number))
+        or (old self).numbers_used(name) < number <= @numbers_used(name)
+    }
+
     places.push(Place { group, number: @give_number(group, post.id) })
   }
 
