@@ -24,6 +24,18 @@ pub fn Cursor.current_group(self) -> Text fails Refusal { @group else fail Refus
 
 // GROUP and LISTGROUP.
 pub fn Cursor.select(edit self, state: State, group: Str) fails Refusal {
+  claim succeeds == state.groups.has(group)
+  claim if fails { self == old self }
+
+  // The current article is the group's first, or none if it's empty.
+  claim if succeeds { @group is some(selected) and selected == group }
+  claim if succeeds and @number is some(first) { state.has_number(group, first) }
+  claim every other: Int {
+    if succeeds and other > 0 and state.has_number(group, other) {
+      @number is some(first) and first <= other
+    }
+  }
+
   if not state.groups.has(group) { fail Refusal.no_such_group }
   @group = group
   @number = state.number_after(group, 0)
@@ -31,6 +43,28 @@ pub fn Cursor.select(edit self, state: State, group: Str) fails Refusal {
 
 // NEXT and LAST.
 pub fn Cursor.step(edit self, state: State, direction: Direction) -> Found fails Refusal {
+  claim @group == old @group
+  claim if fails { self == old self }
+
+  // It lands on an article that's there, in the direction that was asked for.
+  claim if succeeds {
+    @group is some(name)
+      and old @number is some(start)
+      and is_beyond(direction, start, result.number)
+      and state.numbers.row((name, result.number)) == some(result.id)
+      and @number == some(result.number)
+  }
+
+  // It never passes over an article, and never stops while there's one to go to.
+  claim every other: Int {
+    if @group is some(name)
+        and old @number is some(start)
+        and state.has_number(name, other)
+        and is_beyond(direction, start, other) {
+      succeeds and not is_beyond(direction, other, result.number)
+    }
+  }
+
   group = @current_group()
   from = @number else fail Refusal.no_current_article
   to = match direction {
@@ -41,8 +75,26 @@ pub fn Cursor.step(edit self, state: State, direction: Direction) -> Found fails
   @fetch(state, :number(to))
 }
 
+spec fn is_beyond(direction: Direction, start: Int, number: Int) -> Bool {
+  match direction {
+    :forward => number > start
+    :back => number < start
+  }
+}
+
 // ARTICLE, HEAD, BODY and STAT.
 pub fn Cursor.fetch(edit self, state: State, target: Target) -> Found fails Refusal {
+  // Only a fetch by number that succeeds moves anything, and then only the current article.
+  claim @group == old @group
+  claim @number == if succeeds and target is :number(wanted) { some(wanted) } else { old @number }
+
+  // A number gets exactly the article that has it in the current group.
+  claim if target is :number(wanted) and @group is some(name) {
+    succeeds == state.has_number(name, wanted)
+      and (fails
+        or (result.number == wanted and state.numbers.row((name, wanted)) == some(result.id)))
+  }
+
   found = @find(state, target)
   if target is :number(number) { @number = number }
   found

@@ -109,13 +109,29 @@ pub fn State.extent(self, group: Str) -> Extent {
   }
 }
 
+pub spec fn State.has_number(self, group: Str, number: Int) -> Bool {
+  @numbers.row((group, number)) is not none
+}
+
 // The lowest number above this one that has an article.
 pub fn State.number_after(self, group: Str, number: Int) -> Int? {
+  claim if result is some(next) { next > number and @has_number(group, next) }
+  claim every other: Int {
+    if other > number and @has_number(group, other) { result is some(next) and next <= other }
+  }
+
   @numbers.all().under(group).after((group, number)).limit(1).keys().first().map(key => key.1)
 }
 
 // The highest number below this one that has an article.
 pub fn State.number_before(self, group: Str, number: Int) -> Int? {
+  claim if result is some(previous) { previous < number and @has_number(group, previous) }
+  claim every other: Int {
+    if other < number and @has_number(group, other) {
+      result is some(previous) and previous >= other
+    }
+  }
+
   earlier = @numbers.all().under(group).before((group, number)).reversed()
   earlier.limit(1).keys().first().map(key => key.1)
 }
@@ -194,6 +210,9 @@ fn xref_header(places: [Place]) -> Header {
 
 // Takes an article out of all its groups. Returns false if there's no such article.
 pub fn State.remove(edit self, id: Str, now: Moment) -> Bool {
+  claim @articles.row(id) is none
+  claim @articles.differs_only_at(old @articles, id)
+
   article = @articles.get(id) else return false
   for place in article.places { @numbers.remove((place.group, place.number)) }
   @articles.remove(id)
@@ -204,9 +223,27 @@ pub fn State.remove(edit self, id: Str, now: Moment) -> Bool {
 
 // Returns the IDs of the oldest articles that have been kept for long enough, up to a limit.
 pub fn State.expired_ids(self, now: Moment, limit: Size) -> List<Text> {
+  claim every id in result {
+    @articles.row(id) is some(article) and article.arrived <= now - 24h * @keep_days
+  }
+
   @articles.all_by(it => it.arrived).through(now - 24h * @keep_days).limit(limit).keys()
 }
 
 pub fn State.expire(edit self, now: Moment, limit: Size) {
-  for id in @expired_ids(now, limit) { _ = @remove(id, now) }
+  // Nothing expires early.
+  claim every id: Text {
+    if (old @articles).row(id) is some(article) and article.arrived > now - 24h * old @keep_days {
+      @articles.row(id) is not none
+    }
+  }
+
+  ids = @expired_ids(now, limit)
+  for id in ids {
+    invariant every other: Text {
+      ids.has(other) or @articles.has(other) == (old @articles).has(other)
+    }
+
+    _ = @remove(id, now)
+  }
 }

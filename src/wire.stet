@@ -71,3 +71,8 @@ pub fn each_line<E>(text: [u8], visit: fn([u8]) fails E) fails E {
     rest = after else return
   }
 }
+
+// No line of an article can end its block early, or be changed on its way.
+pub proof fn any_line_survives_sending(line: [u8]) {
+  claim unstuffed(stuffed(line)) is some(received) and received == line
+}
