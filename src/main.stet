@@ -3,6 +3,7 @@ import cli
 import net
 import system
 import tasks
+import unix
 import server/listener
 import server/saved_state
 import ./expiry
@@ -33,7 +34,7 @@ data Serve {
 // The exit code is 2 for a bad option, 3 if the data is in use, 4 if it's damaged, and 1 for any
 // other failure.
 fn main() -> u8 {
-  system.private_file_modes()  // This keeps other users from the posts and the teacher's socket.
+  system.private_file_modes()  // This keeps other users from reading the posts.
   options = cli.read<Options>("classnews")
   socket = net.socket_at(options.socket?.path() else "teacher.sock")
   request: teacher.Request = match options.action {
@@ -71,6 +72,8 @@ fn serve(address: net.Address, socket: net.Host, data: Path) {
 }
 
 fn serve_teachers(socket: net.Host) {
+  // `private_file_modes` doesn't cover a socket, and whoever can write to this one is a teacher.
+  _ = ProcessControl.umask(0o077)
   has_listened = listener.serve(
     socket,
     0,
