@@ -101,12 +101,12 @@ fn add_if_missing(edit headers: List<Header>, name: Str, content: Str) {
 }
 
 fn named_groups(headers: [Header]) -> List<GroupName> fails Rejection {
-  var groups = List<GroupName>()
+  var groups = Set<GroupName>()
   for name in trimmed_text(headers, "Newsgroups").split(',') {
-    groups.push_unique(GroupName.of(name.trim()) else fail Rejection.unknown_group)
+    groups.add(GroupName.of(name.trim()) else fail Rejection.unknown_group)
   }
 
-  groups
+  groups.keys()
 }
 
 fn Header.is_named(self, name: Str) -> Bool { @name.equals_no_case_ascii(name) }

@@ -1,5 +1,6 @@
 // DATE, NEWGROUPS and NEWNEWS (RFC 3977, sections 7.1, 7.3 and 7.4). A newsreader saves what DATE
 // tells it, and on its next visit asks for all that has arrived since.
+import tasks
 import server/listener { Connection }
 import server/rules
 import ./dates
@@ -36,6 +37,9 @@ pub fn articles(edit connection: Connection, state: State, pattern: Wildmat, sin
   wanted = Set.of(state.groups.all().keys().filter(name => pattern.matches(name)))
   var block = Block("230 New articles follow")
   for row in state.articles.all_by(it => it.arrived).from(since) {
+    // A search that finds little sends little, so nothing else would give other readers a turn.
+    if not tasks.yield_now() { fail listener.EndReason.aborted }
+
     if row.value().places.any(place => wanted.has(place.group)) {
       block.add(edit connection, row.key())
     }
