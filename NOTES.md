@@ -12,3 +12,16 @@
 5. **A removed post stays gone.** No command shows it, and sending it again with the same message ID doesn't bring it back.
 6. **Only a teacher on the server's machine can remove a post.** Nothing that a newsreader sends can.
 7. **Asking what's new misses nothing** that arrived since the time that DATE gave me.
+
+## Other rules
+- An empty group reports its next number as its low mark, and one less as its high mark. Otherwise the marks are its first and last articles, so removing the latest post lowers the high mark.
+- A post needs From, Subject and Newsgroups. Message-ID, Date and Path are added if they're missing, and Xref is always the server's.
+- A post is rejected whole if any group that it names doesn't exist, if it's over 1 MiB or its headers are over 64 KiB, if it has a NUL or a stray CR, or if it repeats From, Subject, Newsgroups, Message-ID, Date or References.
+- A message ID is accepted only once, ever. So it's safe to send a post again after a lost response, if the newsreader gave it an ID.
+- If a disk failure leaves it unknown whether a post was saved, the connection is reset with no response.
+- A line may end with LF alone. It's stored and sent with CRLF, and a header gets a space after its colon if it had none.
+- Expiry and NEWNEWS go by when a post arrived, and not by its Date, which may be from days offline. Expiry runs at startup and every minute, and a post can be read until then.
+- Removing a cross-posted article removes it from all its groups. Its text can stay in the store's files for a day.
+- A group's name is up to 255 bytes of ASCII letters, digits, `+`, `-` and `_`, in words joined by dots, and its case matters.
+- A group takes no more posts once it has used number 2,147,483,647.
+- A connection is closed after ten idle minutes, or if one post takes ten minutes to arrive.
