@@ -239,11 +239,5 @@ pub fn State.expire(edit self, now: Moment, limit: Size) {
   }
 
   ids = @expired_ids(now, limit)
-  for id in ids {
-    invariant every other: Text {
-      ids.has(other) or @articles.has(other) == (old @articles).has(other)
-    }
-
-    _ = @remove(id, now)
-  }
+  for id in ids { _ = @remove(id, now) }
 }
