@@ -36,8 +36,8 @@ The posts are also held in memory, where 100,000 of 2 KB take about 270 MB. When
 These take the store's own code on trust.
 - No change to the saved data gives an article a number that its group has used before, or makes a group forget the numbers that it has used.
 - No change edits a stored article, or stores one under the message ID of one that was removed or has expired.
-- Expiry removes no article before its time. That it does remove the old ones is only tested.
-- Selecting a group goes to its first article. A step goes to the nearest number in that direction that still has an article, and succeeds whenever there is one. A selection, step or fetch that's refused leaves the reader's place alone, and so does a fetch by message ID. That each command asks for the right move, and words its response rightly, is only tested.
+- An expiry sweep keeps every article that isn't yet old enough. That sweeps run, with the right time, and remove the old ones is only tested.
+- Selecting a group goes to its first article. A step from a current article goes to the nearest number in that direction that still has an article, and succeeds whenever there is one. A selection, step or fetch that's refused leaves the reader's place alone, and so does a fetch by message ID. That each command asks for the right move, and words its response rightly, is only tested.
 - Dot-stuffing a line never makes it look like the end of an article, and unstuffing gives the same line back.
 
 The first two are also checked on every change as the server runs.
