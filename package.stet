@@ -6,3 +6,4 @@ limits src/main.stet
   may read $BACKUP_SENT, $--socket
   may edit $--data, data
   may connect to $--socket, ./teacher.sock
+  nobody may use saved_state.Tx.skip_proof

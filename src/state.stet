@@ -82,8 +82,79 @@ pub State is saved_state.Stored {
 
     kept_articles = tx.keeps_rule("a stored article is never edited", articles_are_fixed)
     proved require kept_articles
+
+    articles_are_whole = after.articles.all_changes(before.articles, (id, earlier, later) => {
+      match (earlier, later) {
+        (_, some(added)) =>
+          after.bodies.has(id) and added.places.all(place => after.id_at(place) == some(id))
+        (some(gone), none) =>
+          not after.bodies.has(id) and gone.places.all(place => after.id_at(place) is none)
+        (none, none) => true
+      }
+    })
+
+    kept_whole = tx.keeps_rule("an article comes and goes whole", articles_are_whole)
+    proved require kept_whole
+
+    bodies_follow = after.bodies.all_changes(before.bodies, (id, _, body) => {
+      (body is not none) == after.articles.has(id)
+    })
+
+    kept_bodies = tx.keeps_rule("a body only comes or goes with its article", bodies_follow)
+    proved require kept_bodies
+
+    numbers_follow = after.numbers.all_changes(before.numbers, (key, earlier, later) => {
+      (group, number) = key
+      match (earlier, later) {
+        (none, some(id)) =>
+          after.articles.read(id, article => article.is_at(group, number)) == some(true)
+        (some(id), none) => not after.articles.has(id)
+        else => false
+      }
+    })
+
+    // Its proof needs to know that the numbers which a removal takes are that article's own.
+    tx.guard_rule("a number only comes or goes with its article", numbers_follow)
+    if not tx.skips_proof {
+      proved require if before.is_valid() { numbers_follow }
+      proved require if before.is_valid() { after.is_valid() }
+    }
   }
 }
+
+// The tables agree about which articles there are, and where. A new State is valid, and the rules
+// prove that every change keeps it so.
+pub spec fn State.is_valid(self) -> Bool {
+  @bodies_match() and @places_have_numbers() and @numbers_have_places() and @removed_are_gone()
+}
+
+spec fn State.bodies_match(self) -> Bool {
+  every id: Text { (@bodies.row(id) is none) == (@articles.row(id) is none) }
+}
+
+spec fn State.places_have_numbers(self) -> Bool {
+  every id: Text {
+    if @articles.row(id) is some(article) {
+      every place in article.places { @numbers.row((place.group, place.number)) == some(id) }
+    }
+  }
+}
+
+spec fn State.numbers_have_places(self) -> Bool {
+  every group: Text, number: Int {
+    if @numbers.row((group, number)) is some(id) {
+      1 <= number <= @numbers_used(group)
+        and @articles.row(id) is some(article)
+        and article.is_at(group, number)
+    }
+  }
+}
+
+spec fn State.removed_are_gone(self) -> Bool {
+  every id: Text { @removed.row(id) is none or @articles.row(id) is none }
+}
+
+pub proof fn new_state_is_valid() { claim State {}.is_valid() }
 
 // ## Groups
 
@@ -156,6 +227,12 @@ pub fn State.body(self, id: Str) -> List<u8> {
   @bodies.get(id) else panic("an ID that was found in this State has a body")
 }
 
+fn State.id_at(self, place: Place) -> Text? { @numbers.get((place.group, place.number)) }
+
+fn Article.is_at(self, group: Str, number: Int) -> Bool {
+  @places.any(place => place.group == group and place.number == number)
+}
+
 // The lines of the headers, each ending with CRLF.
 pub fn Article.head(self) -> List<u8> {
   @headers.flat_map(header => concat([header.name, ": ", header.content, "\r\n"]))
@@ -168,10 +245,20 @@ pub fn Article.size(self) -> Int { @head().size + 2 + @body_size }
 
 // Gives the post the next number in each of its groups. If this fails, discard the State.
 pub fn State.add(edit self, take post: Post, now: Moment) fails Rejection {
+  claim if succeeds and (old self).is_valid() { @is_valid() }
+
   if @articles.has(post.id) or @removed.has(post.id) { fail Rejection.duplicate }
 
   var places = List<Place>()
   for group in post.groups {
+    invariant every place in places { @numbers.row((place.group, place.number)) == some(post.id) }
+    invariant every name: Text, number: Int {
+      @numbers.row((name, number)) == (old @numbers).row((name, number))
+        or ((old @numbers).row((name, number)) is none
+          and @numbers.row((name, number)) == some(post.id)
+          and places.any(place => place.group == name and place.number == number))
+    }
+
     invariant every name: Text { @numbers_used(name) >= (old self).numbers_used(name) }
     invariant every name: Text, number: Int {
       @numbers.row((name, number)) == (old @numbers).row((name, number))
@@ -212,9 +299,22 @@ fn xref_header(places: [Place]) -> Header {
 pub fn State.remove(edit self, id: Str, now: Moment) -> Bool {
   claim @articles.row(id) is none
   claim @articles.differs_only_at(old @articles, id)
+  claim if (old self).is_valid() { @is_valid() }
 
   article = @articles.get(id) else return false
-  for place in article.places { @numbers.remove((place.group, place.number)) }
+  for done, place in article.places {
+    invariant every group: Text, number: Int {
+      @numbers.row((group, number))
+        == if article.places[..done].any(each => each.group == group and each.number == number) {
+          none
+        } else {
+          (old @numbers).row((group, number))
+        }
+    }
+
+    @numbers.remove((place.group, place.number))
+  }
+
   @articles.remove(id)
   @bodies.remove(id)
   @removed.insert(id, now)
@@ -239,5 +339,23 @@ pub fn State.expire(edit self, now: Moment, limit: Size) {
   }
 
   ids = @expired_ids(now, limit)
-  for id in ids { _ = @remove(id, now) }
+  for id in ids {
+    invariant if (old self).is_valid() { @is_valid() }
+    invariant every other: Text {
+      @articles.row(other) is none or identical(@articles.row(other), (old @articles).row(other))
+    }
+
+    invariant every group: Text, number: Int {
+      @numbers.row((group, number)) is none
+        or @numbers.row((group, number)) == (old @numbers).row((group, number))
+    }
+
+    invariant every other: Text {
+      if (old @articles).row(other) is some(article) and @articles.row(other) is none {
+        @bodies.row(other) is none and every place in article.places { @id_at(place) is none }
+      }
+    }
+
+    _ = @remove(id, now)
+  }
 }

@@ -1,7 +1,7 @@
 import uuid
 
-fn post_to(edit state: State, id: Str, now: Moment = Moment.epoch()) {
-  text = "From: ann\r\nSubject: Hi\r\nNewsgroups: art\r\nMessage-ID: {id}\r\n"
+fn post_to(edit state: State, id: Str, now: Moment = Moment.epoch(), groups: Str = "art") {
+  text = "From: ann\r\nSubject: Hi\r\nNewsgroups: {groups}\r\nMessage-ID: {id}\r\n"
   state.add(posting.parse(text, now, uuid.nil), now)
 }
 
@@ -14,21 +14,25 @@ fn sample() -> State {
   state
 }
 
-fn is_allowed(make_edit: fn(edit State) fails Rejection) -> Bool {
-  before = sample()
+// Returns the first rule that the edit breaks, or "" if it breaks none.
+fn rule_broken(before: State, make_edit: fn(edit State) fails Rejection) -> Text {
   var after = copy before, tx = saved_state.fake_tx("", Moment.epoch())
   make_edit(edit after)
   saved_state.run_rules(before, after, edit tx)
-  tx.broken_rule is none
+  tx.broken_rule?.text() else ""
 }
 
 test "the rules refuse any change that could let a number be used twice" {
-  expect is_allowed(state => post_to(edit state, "<4@ann>"))
-  expect not is_allowed(state => state.numbers.put(("art", each(2, 3, 4)), "<other@ann>"))
-  expect not is_allowed(state => state.groups.remove("art"))
-  expect not is_allowed(state => {
+  before = sample()
+  expect rule_broken(before, state => post_to(edit state, "<4@ann>")) == ""
+  expect rule_broken(before, state => state.numbers.put(("art", each(2, 3, 4)), "<other@ann>"))
+    == "an article only gets a number that was never used"
+
+  forgets = "a group never forgets a number that it has used"
+  expect rule_broken(before, state => state.groups.remove("art")) == forgets
+  expect rule_broken(before, state => {
     _ = state.groups.update("art", group => { group.numbers_used = 2 })
-  })
+  }) == forgets
 }
 
 test "a group that has used the protocol's last number takes no more posts" {
@@ -40,11 +44,60 @@ test "a group that has used the protocol's last number takes no more posts" {
 }
 
 test "the rules refuse a change that edits an article, or could bring one back" {
-  expect is_allowed(state => { _ = state.remove("<3@ann>", Moment.epoch()) })
-  expect not is_allowed(state => state.articles.remove("<3@ann>"))
-  expect not is_allowed(state => state.bodies.put("<3@ann>", "Edited\r\n".bytes))
-  expect not is_allowed(state => state.articles.put("<2@ann>", state.article("<3@ann>")))
-  expect not is_allowed(state => state.removed.remove("<2@ann>"))
+  before = sample()
+  expect rule_broken(before, state => { _ = state.remove("<3@ann>", Moment.epoch()) }) == ""
+  expect rule_broken(before, state => state.bodies.put("<3@ann>", "Edited\r\n".bytes))
+    == "a stored article is never edited"
+
+  returns = "a removed article never comes back"
+  expect rule_broken(before, state => state.articles.remove("<3@ann>")) == returns
+  expect rule_broken(before, state => state.articles.put("<2@ann>", state.article("<3@ann>")))
+    == returns
+  expect rule_broken(before, state => state.removed.remove("<2@ann>")) == returns
+}
+
+const cross_posted: List<Text> = ["art", "french", "latin", "maths"]
+
+// It has one article, `<1@ann>`, which is number 1 in each of four groups.
+fn with_cross_post() -> State {
+  var state = State {}
+  for name in cross_posted { _ = state.set_group(name, "A course", Moment.epoch()) }
+  post_to(edit state, "<1@ann>", groups: cross_posted.join(","))
+  state
+}
+
+test "the rules refuse a removal that leaves the body, or any one number" {
+  before = with_cross_post()
+  expect rule_broken(before, state => { _ = state.remove("<1@ann>", Moment.epoch()) }) == ""
+  expect rule_broken(before, state => {
+    _ = state.remove("<1@ann>", Moment.epoch())
+    match each(0..=cross_posted.size) {
+      0 => state.bodies.put("<1@ann>", before.body("<1@ann>"))
+      n => state.numbers.put((cross_posted[n - 1], 1), "<1@ann>")
+    }
+  }) == "an article comes and goes whole"
+}
+
+test "the rules refuse a new article that lacks its body, or any one number" {
+  expect rule_broken(with_cross_post(), state => {
+    post_to(edit state, "<2@ann>", groups: cross_posted.join(","))
+    match each(0..=cross_posted.size) {
+      0 => state.bodies.remove("<2@ann>")
+      n => state.numbers.remove((cross_posted[n - 1], 2))
+    }
+  }) == "an article comes and goes whole"
+}
+
+test "the rules refuse a body or a number that comes or goes without its article" {
+  before = with_cross_post()
+  for_body = "a body only comes or goes with its article"
+  expect rule_broken(before, state => state.bodies.remove("<1@ann>")) == for_body
+  expect rule_broken(before, state => state.bodies.put("<2@ann>", [])) == for_body
+
+  for_number = "a number only comes or goes with its article"
+  expect rule_broken(before, state => state.numbers.remove((each(cross_posted), 1))) == for_number
+  expect rule_broken(before, state => { _ = state.give_number("art", each("<1@ann>", "<2@ann>")) })
+    == for_number
 }
 
 test "expiry takes the oldest first, from the very moment that their time is up" {
