@@ -35,7 +35,7 @@ pub table Rejection | reason: Str {
 pub data Header { name: Text, content: List<u8> }
 
 // An article that's ready to be stored. Each line of the body ends with CRLF.
-pub data Post { id: MessageId, groups: List<GroupName>, headers: List<Header>, body: List<u8> }
+pub data Post { id: MessageId, groups: Set<GroupName>, headers: List<Header>, body: List<u8> }
 
 // Each line of `text` has to end with CRLF. `fresh_id` is used if it has no Message-ID.
 pub fn parse(text: [u8], now: Moment, fresh_id: uuid.Uuid) -> Post fails Rejection {
@@ -100,13 +100,13 @@ fn add_if_missing(edit headers: List<Header>, name: Str, content: Str) {
   }
 }
 
-fn named_groups(headers: [Header]) -> List<GroupName> fails Rejection {
+fn named_groups(headers: [Header]) -> Set<GroupName> fails Rejection {
   var groups = Set<GroupName>()
   for name in trimmed_text(headers, "Newsgroups").split(',') {
     groups.add(GroupName.of(name.trim()) else fail Rejection.unknown_group)
   }
 
-  groups.keys()
+  groups
 }
 
 fn Header.is_named(self, name: Str) -> Bool { @name.equals_no_case_ascii(name) }

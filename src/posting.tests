@@ -23,7 +23,7 @@ test "a folded header is kept folded, and shown as one line" {
   expect post.headers[1].content == "One\r\n\ttwo"
   expect content_of(post.headers, "Subject") == "One two"
   expect content_of(post.headers, "From") == "ann"
-  expect post.groups == ["art", "french"]
+  expect post.groups.keys() == ["art", "french"]
   expect post.body.is_empty()
 }
 

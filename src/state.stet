@@ -245,12 +245,55 @@ pub fn Article.size(self) -> Int { @head().size + 2 + @body_size }
 
 // Gives the post the next number in each of its groups. If this fails, discard the State.
 pub fn State.add(edit self, take post: Post, now: Moment) fails Rejection {
+  claim succeeds == (old self).has_room_for(old post)
   claim if succeeds and (old self).is_valid() { @is_valid() }
+
+  // It's stored as it was written, with one more header at the end.
+  claim if succeeds {
+    @bodies.row(old post.id) == some(old post.body)
+      and @articles.row(old post.id) is some(article)
+      and article.arrived == now
+      and article.headers == old post.headers + [xref_header(article.places)]
+  }
+
+  // It gets the next number in each group that it names, and no other number changes.
+  claim every group: GroupName, number: Int {
+    if succeeds {
+      @numbers.row((group, number))
+        == if (old post).groups.has(group) and number == (old self).numbers_used(group) + 1 {
+          some(old post.id)
+        } else {
+          (old @numbers).row((group, number))
+        }
+    }
+  }
+
+  claim if succeeds { @keeps_all_of(old self) }
 
   if @articles.has(post.id) or @removed.has(post.id) { fail Rejection.duplicate }
 
   var places = List<Place>()
   for group in post.groups {
+    invariant every name: GroupName { @groups.has(name) == (old @groups).has(name) }
+    invariant every name: GroupName {
+      if post.groups.has(name) and not _rest.has(name) {
+        @numbers_used(name) == (old self).numbers_used(name) + 1 and @groups.has(name)
+      } else {
+        @numbers_used(name) == (old self).numbers_used(name)
+      }
+    }
+
+    invariant every name: GroupName, number: Int {
+      @numbers.row((name, number))
+        == if post.groups.has(name)
+            and not _rest.has(name)
+            and number == (old self).numbers_used(name) + 1 {
+              some(post.id)
+            } else {
+              (old @numbers).row((name, number))
+            }
+    }
+
     invariant every place in places { @numbers.row((place.group, place.number)) == some(post.id) }
     invariant every name: Text, number: Int {
       @numbers.row((name, number)) == (old @numbers).row((name, number))
@@ -277,6 +320,31 @@ pub fn State.add(edit self, take post: Post, now: Moment) fails Rejection {
   })
 
   @bodies.insert(post.id, post.body)
+}
+
+// The post's ID is new, and each of its groups exists and has a number left.
+spec fn State.has_room_for(self, post: Post) -> Bool {
+  @articles.row(post.id) is none and @removed.row(post.id) is none and every name in post.groups {
+    @groups.row(name) is some(group) and group.numbers_used < 2_147_483_647
+  }
+}
+
+// Every article of the earlier State is here as it was, and will be kept for as long.
+pub spec fn State.keeps_all_of(self, earlier: State) -> Bool {
+  @keep_days == earlier.keep_days and every id: Text {
+    if earlier.articles.row(id) is not none { @keeps(earlier, id) }
+  }
+}
+
+// The article is here as it was in the earlier State, with its body and all of its numbers.
+spec fn State.keeps(self, earlier: State, id: Str) -> Bool {
+  @articles.row(id) == earlier.articles.row(id)
+    and @bodies.row(id) == earlier.bodies.row(id)
+    and every group: Text, number: Int {
+      if earlier.numbers.row((group, number)) == some(id) {
+        @numbers.row((group, number)) == some(id)
+      }
+    }
 }
 
 fn State.give_number(edit self, name: GroupName, id: MessageId) -> ArticleNumber fails Rejection {

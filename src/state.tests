@@ -100,6 +100,15 @@ test "the rules refuse a body or a number that comes or goes without its article
     == for_number
 }
 
+test "a cross-post is filed in every group, once in each, and its Xref says where" {
+  var state = with_cross_post()
+  post_to(edit state, "<2@ann>", groups: "maths,art,maths,latin")
+  expect posting.content_of(state.article("<2@ann>").headers, "Xref")
+    == "classnews.invalid maths:2 art:2 latin:2"
+  expect cross_posted.map(name => state.numbers.get((name, 2)) == some("<2@ann>"))
+    == [true, false, true, true]
+}
+
 test "expiry takes the oldest first, from the very moment that their time is up" {
   var state = State { keep_days: 1 }
   start = Moment.epoch()
