@@ -1,7 +1,7 @@
 // Removes old articles in the background.
 import tasks
 import server/rules
-import ./state { database }
+import ./state { database, State }
 
 const sweep_interval = 1m
 
@@ -22,7 +22,13 @@ pub fn run() {
 }
 
 fn sweep() {
-  while not database.state().expired_ids(Clock.now(), 1).is_empty() {
+  // It only stops once it has seen that nothing more is due.
+  claim if succeeds {
+    last State.has_expired_posts(seen, now) returned _
+      and every id: Text { not seen.is_due(id, now) }
+  }
+
+  while database.state().has_expired_posts(Clock.now()) {
     database.change(rules.no_caller(), (state, tx) => {
       tx.allow_when_full()
       state.expire(tx.now, batch_size)

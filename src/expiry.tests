@@ -1,5 +1,5 @@
 import server/scenarios { day, move_clock, run_command, send_sigterm, set_disk_fault, start, wait }
-import ./school { article, code, connect, post, post_text, status, teach, with_posts }
+import ./school { article, code, connect, post, post_many, post_text, status, teach, with_posts }
 
 with scenarios
 
@@ -47,5 +47,33 @@ test "a sweep that can't be saved is tried again" {
     set_disk_fault(:ok)
     pass(0s)
     expect status("ann", "GROUP art") == "211 0 2 1 art"
+  })
+}
+
+test "one sweep clears a backlog of several batches, and stops at the first post that isn't due" {
+  with_posts(0, () => {
+    due = post_many(2 * batch_size + 1, "art,french").size
+    pass(day)
+    post("ann", "<young@ann>", "art")
+    send_sigterm()
+    move_clock(day * 179)
+    start([])
+
+    wait(sweep_interval / 2)
+    connect("ann")
+    expect status("ann", "GROUP art") == "211 1 {due + 1} {due + 1} art"
+    expect status("ann", "GROUP french") == "211 0 {due + 1} {due} french"
+  })
+}
+
+test "a shorter keep applies to existing posts within a minute, and a longer one saves them" {
+  with_posts(1, () => {
+    _ = teach("keep 200")
+    pass(day * 199)
+    expect status("ann", "GROUP art") == "211 1 1 1 art"
+    _ = teach("keep 199")
+    wait(1m)
+    expect status("ann", "GROUP art") == "211 0 2 1 art"
+    expect post_text("ann", article("<1@art>", "art")).starts_with("441 An article with that")
   })
 }

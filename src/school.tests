@@ -1,5 +1,5 @@
 // Helpers for scenes, which run the real main on a simulated network, disk and clock.
-import server/scenarios { connect_to, run_command, write_bytes }
+import server/scenarios { connect_to, run_command, write_bytes, write_bytes_until }
 import ./main
 
 // Runs the scene against a server that has the groups `art` and `french`.
@@ -65,4 +65,19 @@ pub fn with_posts(count: Int, scene: fn()) {
     for number in 1..=count { post("ann", "<{number}@art>", "art") }
     scene()
   })
+}
+
+// Has Ann post `<1@many>`, `<2@many>` and so on, without waiting for each response. Returns the
+// IDs.
+pub fn post_many(count: Size, groups: Str) -> List<Text> {
+  ids = List.filled_by(count, i => "<{i + 1}@many>")
+  for batch in ids.chunks(100) {
+    requests = batch.map(id => "POST\r\n{article(id, groups)}.\r\n").join("")
+    last_response = "240 {batch[batch.size - 1]} Article received\r\n"
+    responses =
+      write_bytes_until("ann", requests, 10s, reply => reply.bytes().ends_with(last_response))
+    expect responses.bytes().utf8_lossy().count("\r\n240 ") == batch.size
+  }
+
+  ids
 }

@@ -365,9 +365,16 @@ fn xref_header(places: [Place]) -> Header {
 
 // Takes an article out of all its groups. Returns false if there's no such article.
 pub fn State.remove(edit self, id: Str, now: Moment) -> Bool {
+  claim result == ((old @articles).row(id) is not none)
   claim @articles.row(id) is none
   claim @articles.differs_only_at(old @articles, id)
   claim if (old self).is_valid() { @is_valid() }
+  claim if result and (old self).is_valid() { @is_gone(id) }
+
+  // No other article is touched.
+  claim every other: Text {
+    if other != id and (old self).is_valid() { @keeps(old self, other) }
+  }
 
   article = @articles.get(id) else return false
   for done, place in article.places {
@@ -389,14 +396,39 @@ pub fn State.remove(edit self, id: Str, now: Moment) -> Bool {
   true
 }
 
+// Nothing is left of the article but its ID, which can't be used again.
+spec fn State.is_gone(self, id: Str) -> Bool {
+  @articles.row(id) is none
+    and @bodies.row(id) is none
+    and @removed.row(id) is not none
+    and every group: Text, number: Int { @numbers.row((group, number)) != some(id) }
+}
+
+// No change takes an ID off the list of those removed, so this covers all later States too.
+pub proof fn what_was_removed_stays_gone(state: State, id: Text) {
+  require state.is_valid(), state.removed.row(id) is not none
+
+  claim state.is_gone(id)
+}
+
+// The article is stored, and has been kept for long enough.
+pub spec fn State.is_due(self, id: Str, now: Moment) -> Bool {
+  @articles.row(id) is some(article) and article.arrived <= now - 24h * @keep_days
+}
+
 // Returns the IDs of the oldest articles that have been kept for long enough, up to a limit.
 pub fn State.expired_ids(self, now: Moment, limit: Size) -> List<Text> {
-  claim every id in result {
-    @articles.row(id) is some(article) and article.arrived <= now - 24h * @keep_days
+  claim every id in result { @is_due(id, now) }
+
+  // It only leaves one out if it has reached the limit.
+  claim every id: Text {
+    if @is_due(id, now) { result.has(id) or result.size == limit }
   }
 
   @articles.all_by(it => it.arrived).through(now - 24h * @keep_days).limit(limit).keys()
 }
+
+pub fn State.has_expired_posts(self, now: Moment) -> Bool { not @expired_ids(now, 1).is_empty() }
 
 pub fn State.expire(edit self, now: Moment, limit: Size) {
   // Nothing expires early.
@@ -406,8 +438,24 @@ pub fn State.expire(edit self, now: Moment, limit: Size) {
     }
   }
 
+  claim every id: Text {
+    if (old self).is_valid()
+        and (old @articles).row(id) is not none
+        and not (old self).is_due(id, now) {
+      @keeps(old self, id)
+    }
+  }
+
+  // It takes all that are due, or a whole batch of them.
+  claim every id in (old self).expired_ids(now, limit) { @articles.row(id) is none }
+
   ids = @expired_ids(now, limit)
-  for id in ids {
+  for done, id in ids {
+    invariant every i in 0..done { @articles.row(ids[i]) is none }
+    invariant every other: Text {
+      if (old self).is_valid() and not ids.has(other) { @keeps(old self, other) }
+    }
+
     invariant if (old self).is_valid() { @is_valid() }
     invariant every other: Text {
       @articles.row(other) is none or identical(@articles.row(other), (old @articles).row(other))

@@ -109,6 +109,14 @@ test "a cross-post is filed in every group, once in each, and its Xref says wher
     == [true, false, true, true]
 }
 
+test "removal and expiry leave nothing of a cross-post but its ID" {
+  var state = with_cross_post()
+  later = Moment.epoch() + 24h * 180
+  if each(true, false) { expect state.remove("<1@ann>", later) } else { state.expire(later, 1) }
+  expect (state.articles.size(), state.bodies.size(), state.numbers.size()) == (0, 0, 0)
+  expect state.removed.all().keys() == ["<1@ann>"]
+}
+
 test "expiry takes the oldest first, from the very moment that their time is up" {
   var state = State { keep_days: 1 }
   start = Moment.epoch()
