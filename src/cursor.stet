@@ -75,7 +75,7 @@ pub fn Cursor.step(edit self, state: State, direction: Direction) -> Found fails
   @fetch(state, :number(to))
 }
 
-spec fn is_beyond(direction: Direction, start: Int, number: Int) -> Bool {
+pub spec fn is_beyond(direction: Direction, start: Int, number: Int) -> Bool {
   match direction {
     :forward => number > start
     :back => number < start
@@ -95,13 +95,35 @@ pub fn Cursor.fetch(edit self, state: State, target: Target) -> Found fails Refu
         or (result.number == wanted and state.numbers.row((name, wanted)) == some(result.id)))
   }
 
+  // It gets the article that was meant, whenever that's there.
+  claim succeeds == ((old self).meant_by(state, target) is not none)
+  claim if succeeds { (old self).meant_by(state, target) == some(result) }
+
   found = @find(state, target)
   if target is :number(number) { @number = number }
   found
 }
 
+// The article that a command names, if it's there (RFC 3977, section 6.2.1.2).
+pub spec fn Cursor.meant_by(self, state: State, target: Target) -> Found? {
+  number = match target {
+    :id(id) => return state.articles.row(id).map(_ => Found { number: 0, id })
+    :number(wanted) => wanted
+    :current => try @number
+  }
+
+  state.numbers.row((try @group, number)).map(id => Found { number, id })
+}
+
 // Finds an article without moving to it.
 pub fn Cursor.find(self, state: State, target: Target) -> Found fails Refusal {
+  claim succeeds == (@meant_by(state, target) is not none)
+  claim if succeeds { @meant_by(state, target) == some(result) }
+
+  // It never finds a post that was removed, or one that `State.article` or `State.body` would
+  // panic at.
+  claim if succeeds and state.is_valid() { state.is_live(result.id) }
+
   match target {
     :id(id) => {
       if not state.articles.has(id) { fail Refusal.no_such_id }

@@ -219,6 +219,11 @@ pub fn State.numbers_between(
 
 // ## Articles
 
+// The article and its body are stored, and it has never been removed.
+pub spec fn State.is_live(self, id: Str) -> Bool {
+  @articles.row(id) is not none and @bodies.row(id) is not none and @removed.row(id) is none
+}
+
 pub fn State.article(self, id: Str) -> Article {
   @articles.get(id) else panic("an ID that was found in this State has an article")
 }

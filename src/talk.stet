@@ -2,7 +2,7 @@
 import net
 import server/listener { Connection }
 import ./commands { Command }
-import ./cursor { Cursor }
+import ./cursor { Cursor, is_beyond }
 import ./lists
 import ./overview
 import ./reading
@@ -65,6 +65,10 @@ fn read_command(edit connection: Connection) -> Command {
 }
 
 fn respond(edit connection: Connection, edit cursor: Cursor, command: Command) -> Outcome {
+  // A command that's refused leaves the reader's place alone, and so do most that aren't.
+  claim if fails Refusal(_) { cursor == old cursor }
+  claim if succeeds { is_right_move(command, old cursor, cursor) }
+
   // Each response comes from one snapshot of what's on disk, however long it takes to send.
   state = database.state()
   match command {
@@ -92,6 +96,21 @@ fn respond(edit connection: Connection, edit cursor: Cursor, command: Command) -
   }
 
   :stay_open
+}
+
+// Where each command may leave a reader (RFC 3977, section 6). Cursor's claims say which article a
+// selection or a step goes to.
+spec fn is_right_move(command: Command, from: Cursor, to: Cursor) -> Bool {
+  match command {
+    :group(name) | :list_group(some(name), _) => to.group == some(name)
+    :list_group(none, _) => to.group == from.group
+    :step(direction) => to.group == from.group
+      and from.number is some(start)
+      and to.number is some(end)
+      and is_beyond(direction, start, end)
+    :fetch(_, :number(wanted)) => to.group == from.group and to.number == some(wanted)
+    else => to == from
+  }
 }
 
 // RFC 3977 asks for no response when an idle connection is closed.
