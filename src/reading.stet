@@ -18,15 +18,46 @@ pub fn list_group(
   named: Text?,
   range: Range,
 ) {
+  // It lists all of the group's numbers in the range, and no others.
+  claim every number: Int {
+    if succeeds and is_in_range(state, named else (old cursor).group, range, number) {
+      list_number(number: number) returned _
+    }
+  }
+
+  claim before list_number(_, _, number) {
+    is_in_range(state, named else (old cursor).group, range, number)
+  }
+
   name = named else cursor.current_group()
   cursor.select(state, name)
 
   var block = Block(group_status(state, name))
   for row in state.numbers_between(name, range.low, range.high) {
-    block.add(edit connection, "{row.key().1}")
+    invariant every group: Text, number: Int {
+      if _rest.rows_left().get((group, number)) is not none {
+        group == name and is_in_range(state, name, range, number)
+      }
+    }
+
+    invariant every number: Int {
+      if is_in_range(state, name, range, number) and _rest.rows_left().get((name, number)) is none {
+        list_number(number: number) returned _
+      }
+    }
+
+    list_number(edit block, edit connection, row.key().1)
   }
 
   block.finish(edit connection)
+}
+
+spec fn is_in_range(state: State, group: Text?, range: Range, number: Int) -> Bool {
+  group is some(name) and state.has_number(name, number) and range.low <= number <= range.high
+}
+
+fn list_number(edit block: Block, edit connection: Connection, number: Int) {
+  block.add(edit connection, "{number}")
 }
 
 fn group_status(state: State, name: Str) -> Text {

@@ -1,5 +1,7 @@
 import server/scenarios { write_bytes }
-import ./school { ask, block, code, connect, post, post_text, status, with_posts, with_school }
+import ./school {
+  ask, block, code, connect, post, post_many, post_text, status, with_posts, with_school,
+}
 
 with scenarios
 
@@ -72,6 +74,17 @@ test "LISTGROUP lists a range, and selects the group's first article whatever th
     _ = ask("ann", "NEXT")
     expect block("ann", "LISTGROUP", "211") == ["1", "2", "3"]
     expect status("ann", "STAT") == "223 1 <1@art>"
+  })
+}
+
+test "a large group is listed whole, and none of its neighbor's articles are" {
+  with_posts(1, () => {
+    numbers = List.filled_by(post_many(600, "french").size, i => "{i + 1}")
+    expect ask("ann", "LISTGROUP french") == ["211 600 1 600 french"] + numbers + ["."]
+    expect block("ann", "LISTGROUP french 100-550", "211") == numbers[99..550]
+    expect block("ann", "OVER 1-", "224").map(line => copy line.cut('\t').0) == numbers
+    expect block("ann", "HDR Message-ID 1-", "225") == numbers.map(n => "{n} <{n}@many>")
+    expect block("ann", "LISTGROUP art 0-9999999999999999", "211") == ["1"]
   })
 }
 

@@ -214,7 +214,12 @@ pub fn State.numbers_between(
   low: Int,
   high: Int,
 ) -> store.Iter<(Text, Int), Text> {
-  @numbers.all().from((group, low)).through((group, high))
+  claim every name: Text, number: Int {
+    (result.rows_left().get((name, number)) is not none)
+      == (name == group and low <= number <= high and @has_number(group, number))
+  }
+
+  @numbers.all().under(group).from((group, low)).through((group, high))
 }
 
 // ## Articles

@@ -34,16 +34,60 @@ pub fn groups(edit connection: Connection, state: State, since: Moment) {
 }
 
 pub fn articles(edit connection: Connection, state: State, pattern: Wildmat, since: Moment) {
-  wanted = Set.of(state.groups.all().keys().filter(name => pattern.matches(name)))
+  // It lists all the new articles, and no others.
+  claim every id: Text {
+    if succeeds and is_news(state, pattern, since, id) { list_id(id: id) returned _ }
+  }
+
+  claim before list_id(_, _, id) { is_news(state, pattern, since, id) }
+
+  wanted = matching_groups(state, pattern)
   var block = Block("230 New articles follow")
-  for row in state.articles.all_by(it => it.arrived).from(since) {
+  arrivals = state.articles.all_by(it => it.arrived).from(since)
+  prove every id: Text {
+    if state.articles.row(id) is some(article) and article.arrived >= since {
+      arrivals.rows_left().get(id) is not none
+    }
+  }
+
+  for row in arrivals {
+    invariant every id: Text {
+      if is_news(state, pattern, since, id) {
+        _rest.rows_left().get(id) is not none or list_id(id: id) returned _
+      }
+    }
+
+    prove row.value().arrived >= since
+    prove state.articles.row(row.key()) is some(article) and identical(article, row.value())
+
     // A search that finds little sends little, so nothing else would give other readers a turn.
     if not tasks.yield_now() { fail listener.EndReason.aborted }
 
     if row.value().places.any(place => wanted.has(place.group)) {
-      block.add(edit connection, row.key())
+      list_id(edit block, edit connection, row.key())
     }
   }
 
   block.finish(edit connection)
+}
+
+fn matching_groups(state: State, pattern: Wildmat) -> Set<Text> {
+  claim every name: Text {
+    result.has(name) == (state.groups.row(name) is not none and pattern.matches(name))
+  }
+
+  Set.of(state.groups.all().keys().filter(name => pattern.matches(name)))
+}
+
+fn list_id(edit block: Block, edit connection: Connection, id: Text) {
+  block.add(edit connection, id)
+}
+
+// The article arrived at or after that time, and is in a group that the pattern matches.
+spec fn is_news(state: State, pattern: Wildmat, since: Moment, id: Text) -> Bool {
+  state.articles.row(id) is some(article)
+    and article.arrived >= since
+    and any place in article.places {
+      state.groups.row(place.group) is not none and pattern.matches(place.group)
+    }
 }

@@ -1,6 +1,10 @@
+import sim
 import tasks
-import server/scenarios { set_disk_fault, wait, write_bytes }
-import ./school { article, block, code, connect, post, post_text, status, teach, with_posts }
+import time
+import server/scenarios { move_clock, set_disk_fault, wait, write_bytes }
+import ./school {
+  article, block, code, connect, post, post_many, post_text, status, teach, with_posts,
+}
 
 with scenarios
 
@@ -67,5 +71,47 @@ test "DATE works while the disk is full" {
     set_disk_fault(:full)
     expect post_text("ann", article("<2@art>", "art")).starts_with("441 ")
     expect code("ann", "DATE") == "111"
+  })
+}
+
+test "what arrives at exactly the time given is new, and what came a millisecond before isn't" {
+  sim.set_max_delay(0ms)
+  with_posts(0, () => {
+    for (id, arrival) in [("<early@ann>", "18:59:59.999"), ("<exact@ann>", "19:00:00.000")] {
+      expect code("ann", "POST") == "340"
+      set_clock(arrival)
+      expect code("ann", "{article(id, "art")}.") == "240"
+      set_clock("18:59:59")  // The store's clock stands still through so small a step back.
+      _ = teach("group at{arrival} Course".replace(":", "-"))
+    }
+
+    expect server_time("ann") == "20270301 190000"
+    expect block("ann", "NEWNEWS * 20270301 190000", "230") == ["<exact@ann>"]
+    expect block("ann", "NEWGROUPS 20270301 190000", "231") == ["at19-00-00.000 0 1 y"]
+    expect block("ann", "NEWNEWS * 20270301 190001", "230").is_empty()
+  })
+}
+
+fn set_clock(time_of_day: Str) {
+  moment = time.parse("2027-03-01T{time_of_day}Z") else panic("it's a valid time")
+  move_clock(moment - Clock.now())
+}
+
+test "NEWNEWS finds a cross-post by any one of its groups" {
+  with_posts(0, () => {
+    for name in ["latin", "maths", "music"] { _ = teach("group {name} Course") }
+    post("ann", "<1@ann>", "art,french,latin,maths")
+    for name in ["art", "french", "latin", "maths"] {
+      expect block("ann", "NEWNEWS {name} 20000101 000000", "230") == ["<1@ann>"]
+    }
+
+    expect block("ann", "NEWNEWS music 20000101 000000", "230").is_empty()
+  })
+}
+
+test "a long list of new articles is sent whole" {
+  with_posts(0, () => {
+    ids = post_many(1_500, "french")  // Their IDs fill more than one piece of a block.
+    expect block("ann", "NEWNEWS french 20000101 000000", "230").sorted() == ids.sorted()
   })
 }
