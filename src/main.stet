@@ -8,7 +8,7 @@ import server/listener
 import server/saved_state
 import ./expiry
 import ./names { Days, Description, GroupName }
-import ./state { database }
+import ./state { database, State }
 import ./talk
 import ./teacher
 
@@ -30,6 +30,10 @@ data Serve {
   listen: net.Address,  // where newsreaders connect
   data: cli.File?,      // the folder that holds the posts (data by default)
 }
+
+// An article only goes at a command on the teacher's socket, or by expiring.
+claim never uses State.remove except [serve_teachers, State.expire]
+claim never uses State.expire except [expiry.sweep]
 
 // The exit code is 2 for a bad option, 3 if the data is in use, 4 if it's damaged, and 1 for any
 // other failure.

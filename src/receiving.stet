@@ -3,6 +3,7 @@ import error
 import uuid
 import server/listener { Connection }
 import server/rules
+import server/saved_state
 import ./posting { Rejection }
 import ./state { database }
 import ./wire { send_line }
@@ -28,8 +29,16 @@ pub fn post(edit connection: Connection) {
 }
 
 fn save(text: List<u8>?) -> Text {
+  // A post is only acknowledged once it has been saved.
+  claim if succeeds { saved_state.Database.change returned _ }
+
   whole_text = text else fail Rejection.too_large
   article = posting.parse(whole_text, Clock.now(), uuid.v4(Random.bytes(16)))
-  database.change(rules.no_caller(), (state, tx) => state.add(article, tx.now))
+  database.change(rules.no_caller(), (state, tx) => {
+    claim if succeeds { state.keeps_all_of(old state) }
+
+    state.add(article, tx.now)
+  })
+
   "240 {article.id} Article received"
 }

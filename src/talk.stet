@@ -1,6 +1,7 @@
 // Handles one newsreader's connection: it reads each command, and sends the response.
 import net
 import server/listener { Connection }
+import server/saved_state
 import ./commands { Command }
 import ./cursor { Cursor, is_beyond }
 import ./lists
@@ -38,6 +39,9 @@ pub const options: listener.Options = listener.Options {
 type Outcome = stay_open | close
 
 pub fn handle_connection(edit connection: Connection) {
+  // A newsreader can only make these two changes, and each claims that it keeps every article.
+  claim never uses saved_state.Database.change except [receiving.save, whats_new.date]
+
   send_line(edit connection, greeting)
   var cursor = Cursor()
   loop {

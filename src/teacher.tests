@@ -29,6 +29,30 @@ test "a removed post leaves all of its groups, and can't be posted again" {
   })
 }
 
+test "no command shows a removed cross-post in any of its groups, even after the power fails" {
+  with_posts(0, () => {
+    groups: List<Text> = ["art", "french", "latin", "maths"]
+    for name in groups { _ = teach("group {name} Course") }
+    for id in ["<gone@ann>", "<kept@ann>"] { post("ann", id, groups.join(",")) }
+    expect teach("remove {each("<gone@ann>", "art:1", "maths:1")}") == "removed <gone@ann>"
+    if each(true, false) {
+      power_loss()
+      start([])
+      connect("ann")
+    }
+
+    expect block("ann", "NEWNEWS * 20000101 000000", "230") == ["<kept@ann>"]
+    for name in groups {
+      expect ask("ann", "LISTGROUP {name}") == ["211 1 2 2 {name}", "2", "."]
+      expect code("ann", "LAST") == "422"
+      for command in ["ARTICLE", "HEAD", "BODY", "STAT", "OVER", "HDR Subject", "XHDR Subject"] {
+        expect code("ann", "{command} 1") == "423"
+        expect code("ann", "{command} <gone@ann>") == "430"
+      }
+    }
+  })
+}
+
 test "numbers go on rising after a group empties and the power fails" {
   with_posts(2, () => {
     _ = teach("remove art:2")

@@ -14,7 +14,11 @@ import ./wire { Block, send_line }
 // comes from an empty change, which waits its turn behind such posts. With Clock.now(), one could
 // be too late for this visit's NEWNEWS and too early for the next one's.
 pub fn date(edit connection: Connection) {
-  now = database.change(rules.no_caller(), (_, tx) => tx.now) catch e {
+  now = database.change(rules.no_caller(), (state, tx) => {
+    claim identical(state, old state)
+
+    tx.now
+  }) catch e {
     Log.line("can't wait for the posts that are being saved: {e}")
     fail Refusal.store_down
   }
