@@ -1,22 +1,70 @@
 // Compares the whole server with a plain model that's written from SPEC.md and RFC 3977, while two
-// students read and post, a teacher removes posts, days pass and the power fails.
+// students read, post and make mistakes, a teacher removes posts, days pass and the power fails.
 import random
-import server/scenarios { day, move_clock, power_loss, start, wait }
-import ./school { ask, block, connect, post, status, teach, with_school }
+import server/scenarios { close, day, move_clock, power_loss, start, wait }
+import ./school { ask, block, connect, status, teach, with_school }
 
 with scenarios
 
-const groups: List<Text> = ["art", "french"]
+const groups: List<Text> = ["art", "french", "latin", "maths"]
 const students: List<Text> = ["ann", "bo"]
 const keep_days = 3
+
+// Most of these are a slip away from a command that would move the reader.
+const malformed: List<(Text, Text)> = [
+  ("GROUP", "501"),
+  ("GROUP french art", "501"),
+  ("LISTGROUP french 1-x", "501"),
+  ("LISTGROUP french 1 2", "501"),
+  ("NEXT 1", "501"),
+  ("LAST 1", "501"),
+  ("ARTICLE 1 2", "501"),
+  ("STAT 1-2", "501"),
+  ("BODY <1@x", "501"),
+  ("OVER 1-2-3", "501"),
+  ("HDR", "501"),
+  ("HDR :score 1", "503"),
+  ("NEWNEWS * 2027", "501"),
+  ("POST now", "501"),
+  ("GROUP french".pad_end(511), "501"),
+  ("IHAVE <1@x>", "500"),
+  ("", "500"),
+]
+
+// ## The model
+
+// No two posts have the same head or body. Their lines are as they're meant, without added dots.
+data Posted { head: List<Text>, body: List<Text>, turn: Int, day: Int }
+
+fn Posted.header(self, name: Str) -> Text {
+  @head.filter_map(line => line.strip_prefix("{name}: ")).first() else ""
+}
+
+fn Posted.lines(self) -> List<Text> { @head + [""] + @body }
+
+// How a command names its articles. Only OVER and HDR take a range.
+type Argument = nothing | id(Text) | number(Int) | range(Int, Int?)
+
+fn Argument.written(self) -> Text {
+  match self {
+    :nothing => ""
+    :id(id) => id
+    :number(number) => "{number}"
+    :range(low, some(high)) => "{low}-{high}"
+    :range(low, none) => "{low}-"
+  }
+}
+
+type Refused { code: Text }
 
 // A group's list has an entry for every post that it ever had, and post n is at n - 1.
 type Model {
   posts: Map<Text, List<Text>> = Map.of(groups, group => (group, List<Text>())),
-  alive: Map<Text, Int> = Map(),  // The day on which each post that's still there arrived.
+  alive: Map<Text, Posted> = Map(),
   today: Int = 0,
   current_group: Map<Text, Text> = Map(),
   current_number: Map<Text, Int> = Map(),
+  last_visit: Map<Text, (Int, Text)> = Map(),  // The turn, and what DATE said then.
 }
 
 fn Model.numbers(self, group: Str) -> List<Int> {
@@ -24,95 +72,228 @@ fn Model.numbers(self, group: Str) -> List<Int> {
   all.filter(number => @alive.has(@posts[group][number - 1]))
 }
 
-fn Model.select(edit self, student: Str, group: Str) -> Text {
-  if not @posts.has(group) { return "411" }
+// Returns the low and high water marks.
+fn Model.marks(self, group: Str) -> (Int, Int) {
   numbers = @numbers(group)
+  (numbers.min() else @posts[group].size + 1, numbers.max() else @posts[group].size)
+}
+
+fn Model.group_of(self, student: Str) -> Text {
+  @current_group.get(student) else fail Refused { code: "412" }
+}
+
+fn Model.select(edit self, student: Str, group: Str) -> Text {
+  if not @posts.has(group) { fail Refused { code: "411" } }
   @current_group[student] = group
   @current_number.swap_remove(student)
+  if @numbers(group).min() is some(first) { @current_number[student] = first }
+  (low, high) = @marks(group)
+  "211 {@numbers(group).size} {low} {high} {group}"
+}
+
+// Returns the number and the ID of each article that the argument names.
+fn Model.named(self, student: Str, argument: Argument) -> List<(Int, Text)> {
+  if argument is :id(id) {
+    return if @alive.has(id) { [(0, id)] } else { fail Refused { code: "430" } }
+  }
+
+  group = @group_of(student)
+  numbers = @numbers(group).filter(number => match argument {
+    :range(low, high) => low <= number <= (high else number)
+    :number(wanted) => number == wanted
+    else => some(number) == @current_number.get(student)
+  })
+
   if numbers.is_empty() {
-    return "211 0 {@posts[group].size + 1} {@posts[group].size} {group}"
+    fail Refused { code: if argument is :nothing { "420" } else { "423" } }
   }
 
-  @current_number[student] = numbers[0]
-  "211 {numbers.size} {numbers[0]} {numbers[numbers.size - 1]} {group}"
+  numbers.map(number => (number, @posts[group][number - 1]))
 }
 
-fn Model.stat(edit self, student: Str, wanted: Int?) -> Text {
-  group = @current_group.get(student) else return "412"
-  number = wanted else (@current_number.get(student) else return "420")
-  if not @numbers(group).has(number) {
-    return if wanted is none { "420" } else { "423" }
+fn Model.fetch(edit self, student: Str, command: Str, argument: Argument) -> List<Text> {
+  (number, id) = @named(student, argument)[0]
+  if argument is :number(_) { @current_number[student] = number }
+  match command {
+    "ARTICLE" => ["220 {number} {id}"] + as_block(@alive[id].lines())
+    "HEAD" => ["221 {number} {id}"] + as_block(@alive[id].head)
+    "BODY" => ["222 {number} {id}"] + as_block(@alive[id].body)
+    else => ["223 {number} {id}"]
   }
-
-  @current_number[student] = number
-  "223 {number} {@posts[group][number - 1]}"
 }
 
-fn Model.step(edit self, student: Str, command: Str) -> Text {
-  numbers = @numbers(@current_group.get(student) else return "412")
-  current = @current_number.get(student) else return "420"
+fn Model.step(edit self, student: Str, command: Str) -> List<Text> {
+  numbers = @numbers(@group_of(student))
+  current = @current_number.get(student) else fail Refused { code: "420" }
   target = if command == "NEXT" {
-    numbers.filter(number => number > current).min() else return "421"
+    numbers.filter(number => number > current).min() else fail Refused { code: "421" }
   } else {
-    numbers.filter(number => number < current).max() else return "422"
+    numbers.filter(number => number < current).max() else fail Refused { code: "422" }
   }
 
-  @stat(student, target)
+  @fetch(student, "STAT", :number(target))
 }
 
-// An error is compared by its code alone.
-fn check(student: Str, line: Str, expected: Str) {
-  response = status(student, line)
-  expect (if response.starts_with("4") { response.first_bytes(3) } else { response[..] })
-    == expected
+fn Model.overview(self, student: Str, argument: Argument) -> List<Text> {
+  lines = @named(student, argument).map(((number, id)) => {
+    posted = @alive[id]
+    fields =
+      ["Subject", "From", "Date", "Message-ID", "References"].map(name => posted.header(name))
+    size = posted.lines().sum(line => line.size + 2)
+    "{number}\t{fields.join("\t")}\t{size}\t{posted.body.size}\tXref: {posted.header("Xref")}"
+  })
+
+  ["224"] + as_block(lines)
 }
+
+fn Model.subjects(self, student: Str, command: Str, argument: Argument) -> List<Text> {
+  lines = @named(student, argument).map(((number, id)) => {
+    label = if command == "XHDR" and argument is :id(_) { id } else { "{number}" }
+    "{label} {@alive[id].header("Subject")}"
+  })
+
+  [if command == "XHDR" { "221" } else { "225" }] + as_block(lines)
+}
+
+fn Model.forget_place(edit self, student: Str) {
+  @current_group.swap_remove(student)
+  @current_number.swap_remove(student)
+}
+
+fn as_block(lines: [Text]) -> List<Text> {
+  lines.map(line => if line.starts_with(".") { ".{line}" } else { line }) + ["."]
+}
+
+// ## Taking each step in both
+
+// If the model gives just a code, the words after it aren't compared.
+fn check(student: Str, line: Str, answer: fn() -> List<Text> fails Refused) {
+  expected = answer() catch refused { [refused.code] }
+  var response = ask(student, line)
+  if expected[0].size == 3 { response[0].truncate(3) }
+  expect (line, response) == (line, expected)
+}
+
+// The post is refused if its ID has ever been used, or if it names a group that isn't there.
+fn send_post(edit model: Model, student: Str, id: Str, named: [Text], turn: Int) {
+  head: List<Text> = [
+    "Path: home",
+    "From: {student}@example.org",
+    "Subject: Homework {turn}",
+    "Date: 1 Jan 2020 19:00 +0100",
+    "Newsgroups: {named.join(",")}",
+    "Message-ID: {id}",
+    "References: <before-{turn}@x>",
+  ]
+  body = List.filled_by(turn % 3 + 1, i => "{".".repeat(i)}Answer {turn}")
+  is_valid =
+    named.all(name => model.posts.has(name)) and not model.posts.any((_, ids) => ids.has(id))
+  check(student, "POST", () => ["340"])
+  sent = as_block(head + [""] + body).join("\r\n")
+  check(student, sent, () => [if is_valid { "240" } else { "441" }])
+  if not is_valid { return }
+
+  for name in named { model.posts[name].push(id) }
+  places = named.map(name => "{name}:{model.posts[name].size}").join(" ")
+  xref: Text = "Xref: classnews.invalid {places}"
+  model.alive[id] = Posted { head: head + [xref], body, turn, day: model.today }
+}
+
+// Asks what's new in a group since the student's last visit, and notes the time for the next.
+fn visit(edit model: Model, student: Str, group: Str, turn: Int) {
+  wait(1s)  // DATE gives whole seconds, so this puts every earlier post before it.
+  date = status(student, "DATE")
+  (last_turn, since) = model.last_visit.get(student) else (-1, "20000101 000000")
+  expected =
+    model.posts[group].filter(id => model.alive.get(id) is some(it) and it.turn > last_turn)
+  expect block(student, "NEWNEWS {group} {since}", "230").sorted() == expected.sorted()
+  model.last_visit[student] = (turn, "{date[4..12]} {date[12..]}")
+}
+
+fn pick(edit rng: random.Rng, choices: [Text]) -> Text { choices[rng.below(choices.size)] }
 
 fn take_a_step(edit model: Model, edit rng: random.Rng, turn: Int) {
-  student = students[rng.below(2)]
-  group = groups[rng.below(2)]
+  student = pick(edit rng, students)
+  group = pick(edit rng, groups)
   number = rng.below(model.posts[group].size + 2)
-  known_id = model.posts[group].get(number - 1) else "<nobody@x>"
-  match rng.below(20) {
-    0..=4 => {
-      id = "<{turn}@x>"
-      named: List<Text> = if rng.below(3) == 0 { groups } else { [group] }
-      post(student, id, named.join(","))
-      for name in named { model.posts[name].push(id) }
-      model.alive[id] = model.today
+  known_id: Text = copy model.posts[group].get(number - 1) else "<nobody@x>"
+  high = number + rng.below(6) - 1
+  arguments: List<Argument> = [
+    :nothing,
+    :id(known_id),
+    :number(number),
+    :range(number, max(high, 0)),
+    :range(number, none),
+  ]
+  one = arguments[rng.below(3)]
+  many = arguments[rng.below(5)]
+
+  match rng.below(40) {
+    0..=7 => {
+      others = groups.filter(name => name != group and rng.below(2) == 0)
+      send_post(edit model, student, "<{turn}@x>", [group] + others, turn)
     }
-    5..=7 => {
+    8 => if model.posts[group].has(known_id) {
+      send_post(edit model, student, known_id, [pick(edit rng, groups)], turn)
+    }
+    9 => send_post(edit model, student, "<{turn}@x>", [group, "greek"], turn)
+    10..=13 => {
+      name = if rng.below(2) == 0 { known_id } else { "{group}:{number}" }
       was_there = model.alive.swap_remove(known_id) is not none
-      expect teach("remove {group}:{number}").starts_with("removed") == was_there
+      expect teach("remove {name}").starts_with("removed") == was_there
     }
-    8..=9 => {
-      name = if rng.below(4) == 0 { "latin" } else { group[..] }
-      check(student, "GROUP {name}", model.select(student, name))
+    14..=16 => {
+      name = if rng.below(4) == 0 { "greek" } else { group[..] }
+      check(student, "GROUP {name}", () => [model.select(student, name)])
     }
-    10..=14 => {
-      command = if rng.below(2) == 0 { "NEXT" } else { "LAST" }
-      check(student, command, model.step(student, command))
+    17..=22 => {
+      command = pick(edit rng, ["NEXT", "LAST"])
+      check(student, command, () => model.step(student, command))
     }
-    15 => check(student, "STAT {number}", model.stat(student, number))
-    16 => {
-      expected: Text = if model.alive.has(known_id) { "223 0 {known_id}" } else { "430" }
-      check(student, "STAT {known_id}", expected)
+    23..=26 => {
+      command = pick(edit rng, ["ARTICLE", "HEAD", "BODY", "STAT"])
+      check(student, "{command} {one.written()}", () => model.fetch(student, command, one))
     }
-    17 => {
-      listed = model.numbers(group).map(each_number => "{each_number}")
-      expect ask(student, "LISTGROUP {group}") == [model.select(student, group)] + listed + ["."]
+    27..=28 => {
+      command = pick(edit rng, ["OVER", "XOVER"])
+      check(student, "{command} {many.written()}", () => model.overview(student, many))
     }
-    18 => {
+    29..=30 => {
+      command = pick(edit rng, ["HDR", "XHDR"])
+      line = "{command} Subject {many.written()}"
+      check(student, line, () => model.subjects(student, command, many))
+    }
+    31..=32 => {
+      line = pick(edit rng, ["LISTGROUP", "LISTGROUP {group}", "LISTGROUP {group} {number}-"])
+      check(student, line, () => {
+        name = if line == "LISTGROUP" { model.group_of(student) } else { group }
+        listed = model.numbers(name).filter(each => each >= number or not line.ends_with("-"))
+        [model.select(student, name)] + as_block(listed.map(each => "{each}"))
+      })
+    }
+    33..=34 => {
+      (line, code) = malformed[rng.below(malformed.size)]
+      check(student, line, () => [code])
+    }
+    35..=36 => visit(edit model, student, group, turn)
+    37 => {
+      close(student)
+      connect(student)
+      model.forget_place(student)
+    }
+    38 => {
       move_clock(day)
       wait(61s)
       model.today += 1
-      model.alive.retain((_, arrived) => model.today - arrived < keep_days)
+      model.alive.retain((_, posted) => model.today - posted.day < keep_days)
     }
     else => {
       power_loss()
       start([])
-      for name in students { connect(name) }
-      model.current_group.clear()
-      model.current_number.clear()
+      for name in students {
+        connect(name)
+        model.forget_place(name)
+      }
     }
   }
 }
@@ -120,11 +301,17 @@ fn take_a_step(edit model: Model, edit rng: random.Rng, turn: Int) {
 test "the server agrees with a plain model" {
   var rng = random.new(each(0..8)), model = Model {}
   with_school(() => {
+    for name in groups { _ = teach("group {name} Course") }
     _ = teach("keep {keep_days}")
     for student in students { connect(student) }
-    for turn in 0..120 {
+    for turn in 0..300 {
       take_a_step(edit model, edit rng, turn)
-      for student in students { check(student, "STAT", model.stat(student, none)) }
+      for student in students {
+        check(student, "STAT", () => model.fetch(student, "STAT", :nothing))
+      }
+
+      active = groups.map(name => "{name} {model.marks(name).1} {model.marks(name).0} y")
+      expect block("ann", "LIST", "215") == active
     }
 
     expect block("ann", "NEWNEWS * 20000101 000000", "230").sorted() == model.alive.keys().sorted()
