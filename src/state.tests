@@ -130,3 +130,30 @@ test "expiry takes the oldest first, from the very moment that their time is up"
   state.expire(start + 25h, 2)
   expect state.extent("art") == Extent { count: 1, low: 3, high: 3 }
 }
+
+data WrittenHeader { content: List<u8>, folds: List<List<u8>> }
+
+// Any bytes that a line may hold, with its CRLF. The parser refuses a NUL or a stray CR.
+fn as_line(start: Str, bytes: [u8]) -> List<u8> {
+  concat([start, bytes.filter(c => c is not 0 | '\r' | '\n'), "\r\n"])
+}
+
+test "any headers and body are stored byte for byte" (
+  extra: List<WrittenHeader>,
+  lines: List<List<u8>>,
+) {
+  var head = concat(["From: ann\r\nSubject: Hi\r\nNewsgroups: art\r\nMessage-ID: <4@ann>\r\n"])
+  head.extend("Path: home\r\nDate: 1 Jan 2020 19:00 +0100\r\n")
+  for header in extra {
+    head.extend(as_line("Comments: ", header.content))
+    for fold in header.folds { head.extend(as_line("\t", fold)) }
+  }
+
+  body = lines.flat_map(line => as_line("", line))
+  var state = sample()
+  state.add(posting.parse(concat([head, "\r\n", body]), Moment.epoch(), uuid.nil), Moment.epoch())
+  stored = state.article("<4@ann>")
+  expect stored.head() == concat([head, "Xref: classnews.invalid art:4\r\n"])
+  expect state.body("<4@ann>") == body
+  expect (stored.body_size, stored.body_lines) == (body.size, lines.size)
+}

@@ -34,6 +34,14 @@ fn check_numbers(edit connection: Connection) {
   _ = ask(edit connection, "OVER 1-", "224")
   numbers = read_block(edit connection).lines().map(line => line.cut('\t').0.to_int())
   if numbers != List.filled_by(students * posts_each, i => some(i + 1)) { panic("wrong numbers") }
+
+  _ = ask(edit connection, "LISTGROUP art", "211")
+  listed = read_block(edit connection).lines().map(line => line.to_int())
+  if listed != numbers { panic("LISTGROUP doesn't list the numbers that OVER does") }
+
+  _ = ask(edit connection, "NEWNEWS art 20000101 000000", "230")
+  ids = Set.of(read_block(edit connection).lines().map(line => copy line))
+  if ids.size != numbers.size { panic("NEWNEWS doesn't list every post") }
 }
 
 fn check_largest_articles(edit connection: Connection) {
