@@ -278,6 +278,7 @@ pub fn State.add(edit self, take post: Post, now: Moment) fails Rejection {
     }
   }
 
+  // It costs nobody else their post.
   claim if succeeds { @keeps_all_of(old self) }
 
   if @articles.has(post.id) or @removed.has(post.id) { fail Rejection.duplicate }
@@ -334,8 +335,9 @@ pub fn State.add(edit self, take post: Post, now: Moment) fails Rejection {
 
 // The post's ID is new, and each of its groups exists and has a number left.
 spec fn State.has_room_for(self, post: Post) -> Bool {
-  @articles.row(post.id) is none and @removed.row(post.id) is none and every name in post.groups {
-    @groups.row(name) is some(group) and group.numbers_used < 2_147_483_647
+  is_new = @articles.row(post.id) is none and @removed.row(post.id) is none
+  is_new and every name in post.groups {
+    @groups.row(name) is some(group) and group.numbers_used < max_article_number
   }
 }
 
@@ -448,6 +450,7 @@ pub fn State.expire(edit self, now: Moment, limit: Size) {
     }
   }
 
+  // What isn't due keeps its body and its numbers too.
   claim every id: Text {
     if (old self).is_valid()
         and (old @articles).row(id) is not none
