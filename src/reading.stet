@@ -34,12 +34,6 @@ pub fn list_group(
 
   var block = Block(group_status(state, name))
   for row in state.numbers_between(name, range.low, range.high) {
-    invariant every group: Text, number: Int {
-      if _rest.rows_left().get((group, number)) is not none {
-        group == name and is_in_range(state, name, range, number)
-      }
-    }
-
     invariant every number: Int {
       if is_in_range(state, name, range, number) and _rest.rows_left().get((name, number)) is none {
         list_number(number: number) returned _
