@@ -12,6 +12,7 @@
 5. **A removed post stays gone.** No command shows it, and sending it again with the same message ID doesn't bring it back.
 6. **Only a teacher on the server's machine can remove a post.** Nothing that a newsreader sends can.
 7. **Asking what's new misses nothing** that arrived since the time that DATE gave me.
+8. **Old posts expire,** however many are due at once.
 
 ## Other rules
 - An empty group reports its next number as its low mark, and one less as its high mark. Otherwise the marks are its first and last articles, so removing the latest post lowers the high mark.

@@ -33,21 +33,30 @@ The posts are also held in memory, where 100,000 of 2 KB take about 270 MB. When
 | What's new | DATE, NEWGROUPS, NEWNEWS |
 
 ## What's proved
-These take the store's own code on trust.
-- No change to the saved data gives an article a number that its group has used before, or makes a group forget the numbers that it has used.
-- No change edits a stored article, or stores one under the message ID of one that was removed or has expired.
-- An expiry sweep keeps every article that isn't yet old enough. That sweeps run, with the right time, and remove the old ones is only tested.
-- Selecting a group goes to its first article. A step from a current article goes to the nearest number in that direction that still has an article, and succeeds whenever there is one. A selection, step or fetch that's refused leaves the reader's place alone, and so does a fetch by message ID. That each command asks for the right move, and words its response rightly, is only tested.
-- Dot-stuffing a line never makes it look like the end of an article, and unstuffing gives the same line back.
+These take the store's own code on trust, and are about calls that don't panic.
 
-The first two are also checked on every change as the server runs.
+**Every change to the saved data** keeps these rules, which are also checked as the server runs:
+- No article gets a number that its group has used before, and no group forgets the numbers that it has used.
+- No stored article is edited, and none is stored under the message ID of one that was removed or has expired.
+- An article comes and goes together with its body and its number in each of its groups.
+
+So those tables always agree, and nothing is left of a removed post but its ID and when it went. That's proved of a new data folder and of each change to it, but a folder isn't checked when it's opened. The proofs below that an article is found with its body, or that a removal spares the others, start from tables that agree.
+
+**Each job:**
+- **Posting.** A parsed post is filed exactly when its ID is new, and each group that it names exists and has a number left. It gets the next number in each, with its headers and body as they were parsed, and every other post stays as it was. Parsing it, and the store's saving it, are only tested.
+- **Removing.** A removal takes that post out of all its groups, and touches no other. Only the teacher's socket and the expiry sweep can reach the code that removes. Who can open that socket, and which post a teacher's command names, are only tested.
+- **Expiry.** A sweep keeps every article that isn't yet old enough, and unless it fails, goes on until it finds none that is. That sweeps run, with the right time, and come to an end is only tested.
+- **A reader's place.** Selecting a group goes to its first article. A step from a current article goes to the nearest number in that direction that still has an article, and succeeds whenever there is one. A fetch finds exactly the article that's named by its number, by its message ID or as the current one, whenever it's there, and never a removed one. Only GROUP, LISTGROUP, NEXT, LAST and a fetch by number move a reader, and not if they're refused. That a line is read as the right command, that a malformed one moves nothing, and that the response has the right code and text, are only tested.
+- **Lists.** If it finishes, NEWNEWS has listed just the articles that arrived at or after its time in any group that its pattern matches, and LISTGROUP just the group's numbers in its range. Matching a pattern, reading a time or a range, the order of the lines, that none is repeated, and their way onto the wire are only tested.
+- **Dot-stuffing** a line never makes it look like the end of an article, and unstuffing gives the same line back.
 
 ## What's only tested
 Everything else, including these:
 - Accepted posts, removals and used numbers survive crashes, power failures and a full disk, in a simulation.
-- A removed post leaves all of its groups, and a newsreader can't remove one.
-- An article comes back as it was posted, overviews are right, and NEWNEWS misses nothing since DATE.
-- The whole server agrees with a plain model (src/model.tests), and works with Python's nntplib, the largest articles and 100 students at once (test/).
+- An article comes back byte for byte as it was posted, and overviews, NEWGROUPS, and a group's count and marks are right.
+- DATE waits for the posts that are being saved, so that none falls between two visits.
+- The whole server agrees with a plain model (src/model.tests) on posts, removals, expiry, fetches, steps, overviews, NEWNEWS and malformed commands.
+- It works with Python's nntplib, the largest articles and 100 students at once (test/).
 
 ## The code
 - **main.stet** reads the command line, and **teacher.stet** is both ends of the teacher's commands.
