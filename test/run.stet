@@ -1,32 +1,20 @@
 // Tries the built server with the largest articles, and with a whole school posting at once.
-import exec
-import net
-import settings
 import tasks
 import server/listener { Connection }
+import ./school { as_student, ask, max_article_size, post, read_block, required_headers }
 
 const students = 100
 const posts_each = 20
-const max_article_size = 1 << 20
-const required_headers = "From: ann@example.org\r\nSubject: Homework\r\nNewsgroups: art\r\n"
 
 fn main() {
-  program = Env.get("PROGRAM") else panic("PROGRAM isn't set")
-  port = settings.port("PORT") else panic("PORT isn't set")
-  command = exec.any_program(program, ["serve", "--listen", "127.0.0.1:{port}"])
-  :started(server) = exec.start(command, exec.Start { output: :pipe, error: :inherit })
-    else panic("the server didn't start")
-  if Exec.stream(server, :output)?.next() is none { panic("the server didn't start") }
-  _ = exec.output(exec.any_program(program, ["group", "art", "Drawing"]))
+  school.with_school(() => {
+    _ = tasks.map_index(students, _ => as_student(connection => {
+      for _ in 0..posts_each { post(edit connection, "{required_headers}\r\nHi\r\n", "240") }
+    }))
 
-  _ = tasks.map_index(students, _ => as_student(port, connection => {
-    for _ in 0..posts_each { post(edit connection, "{required_headers}\r\nHi\r\n", "240") }
-  }))
-
-  as_student(port, connection => check_numbers(edit connection))
-  as_student(port, connection => check_largest_articles(edit connection))
-
-  if exec.stop(server, :term, 10s) is not :exited(0) { panic("the server didn't stop cleanly") }
+    as_student(connection => check_numbers(edit connection))
+    as_student(connection => check_largest_articles(edit connection))
+  })
 }
 
 fn check_numbers(edit connection: Connection) {
@@ -53,33 +41,5 @@ fn check_largest_articles(edit connection: Connection) {
     id = copy ask(edit connection, "{head}{body}.", "240").words().list()[1]
     _ = ask(edit connection, "BODY {id}", "222")
     if read_block(edit connection) != body { panic("the body came back changed") }
-  }
-}
-
-fn as_student(port: net.Port, visit: fn(edit Connection) fails listener.EndReason) {
-  socket = net.connect("127.0.0.1", port)
-  var connection = listener.wrap_outgoing(socket.id(), 60s)
-  if not connection.read_line(512).starts_with("200 ") { panic("no greeting") }
-  visit(edit connection)
-}
-
-fn post(edit connection: Connection, text: Str, code: Str) {
-  _ = ask(edit connection, "POST", "340")
-  _ = ask(edit connection, "{text}.", code)
-}
-
-fn ask(edit connection: Connection, line: Str, code: Str) -> Text {
-  connection.send("{line}\r\n")
-  response = connection.read_line(512).utf8_lossy()
-  if not response.starts_with(code) { panic("expected {code}, but got {response}") }
-  response
-}
-
-fn read_block(edit connection: Connection) -> Text {
-  var text = ""
-  loop {
-    line = connection.read_line(max_article_size).utf8_lossy()
-    if line == "." { return text }
-    text.add("{line}\r\n")
   }
 }

@@ -1,0 +1,55 @@
+// Helpers for the scripts, which run the built server.
+import exec
+import net
+import settings
+import server/listener { Connection }
+
+pub const max_article_size = 1 << 20
+pub const required_headers = "From: ann@example.org\r\nSubject: Homework\r\nNewsgroups: art\r\n"
+
+// Runs the checks against a server that has the group `art`.
+pub fn with_school<E>(checks: fn() fails E) {
+  command = classnews(["serve", "--listen", "127.0.0.1:{port()}"])
+  :started(server) = exec.start(command, exec.Start { output: :pipe, error: :inherit })
+    else panic("the server didn't start")
+  if Exec.stream(server, :output)?.next() is none { panic("the server didn't start") }
+  teach(["group", "art", "Drawing"])
+  checks()
+  if exec.stop(server, :term, 10s) is not :exited(0) { panic("the server didn't stop cleanly") }
+}
+
+fn classnews(arguments: [Text]) -> exec.Command {
+  exec.any_program(Env.get("PROGRAM") else panic("PROGRAM isn't set"), arguments)
+}
+
+fn port() -> net.Port { settings.port("PORT") else panic("PORT isn't set") }
+
+pub fn teach(arguments: [Text]) { _ = exec.output(classnews(arguments)) }
+
+pub fn as_student(visit: fn(edit Connection) fails listener.EndReason) {
+  socket = net.connect("127.0.0.1", port())
+  var connection = listener.wrap_outgoing(socket.id(), 60s)
+  if not connection.read_line(512).starts_with("200 ") { panic("no greeting") }
+  visit(edit connection)
+}
+
+pub fn post(edit connection: Connection, text: Str, code: Str) {
+  _ = ask(edit connection, "POST", "340")
+  _ = ask(edit connection, "{text}.", code)
+}
+
+pub fn ask(edit connection: Connection, line: Str, code: Str) -> Text {
+  connection.send("{line}\r\n")
+  response = connection.read_line(512).utf8_lossy()
+  if not response.starts_with(code) { panic("expected {code}, but got {response}") }
+  response
+}
+
+pub fn read_block(edit connection: Connection) -> Text {
+  var text = ""
+  loop {
+    line = connection.read_line(max_article_size).utf8_lossy()
+    if line == "." { return text }
+    text.add("{line}\r\n")
+  }
+}
