@@ -7,7 +7,7 @@ const students = 100
 const posts_each = 20
 
 fn main() {
-  school.with_school(() => {
+  school.with_school(memory: "1G", () => {
     _ = tasks.map_index(students, _ => as_student(connection => {
       for _ in 0..posts_each { post(edit connection, "{required_headers}\r\nHi\r\n", "240") }
     }))

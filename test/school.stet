@@ -7,11 +7,12 @@ import server/listener { Connection }
 pub const max_article_size = 1 << 20
 pub const required_headers = "From: ann@example.org\r\nSubject: Homework\r\nNewsgroups: art\r\n"
 
-// Runs the checks against a server that has the group `art`.
-pub fn with_school<E>(checks: fn() fails E) {
+// Runs the checks against a server that has the group `art`, and may use this much memory.
+pub fn with_school<E>(memory: Literal, checks: fn() fails E) {
   command = classnews(["serve", "--listen", "127.0.0.1:{port()}"])
-  :started(server) = exec.start(command, exec.Start { output: :pipe, error: :inherit })
-    else panic("the server didn't start")
+  limit = exec.EnvVar { name: "STET_MEMORY", value: "{memory}" }
+  options = exec.Start { output: :pipe, error: :inherit, settings: [limit] }
+  :started(server) = exec.start(command, options) else panic("the server didn't start")
   if Exec.stream(server, :output)?.next() is none { panic("the server didn't start") }
   teach(["group", "art", "Drawing"])
   checks()
@@ -52,4 +53,17 @@ pub fn read_block(edit connection: Connection) -> Text {
     if line == "." { return text }
     text.add("{line}\r\n")
   }
+}
+
+pub fn fill_memory(edit connection: Connection) {
+  while accepts_a_post(edit connection) {}
+}
+
+// Posts 30 KB, and returns false if there's no room for it.
+pub fn accepts_a_post(edit connection: Connection) -> Bool {
+  _ = ask(edit connection, "POST", "340")
+  response = ask(edit connection, "{required_headers}\r\n{"x".repeat(30_000)}\r\n.", "")
+  if response.starts_with("441 The article can't be saved now") { return false }
+  if not response.starts_with("240 ") { panic("a post got {response}") }
+  true
 }
