@@ -55,14 +55,19 @@ pub fn read_block(edit connection: Connection) -> Text {
   }
 }
 
-pub fn fill_memory(edit connection: Connection) {
-  while accepts_a_post(edit connection) {}
+// Adds the group `filler`, and posts to it until there's no room.
+pub fn fill_memory() {
+  teach(["group", "filler", "Padding"])
+  as_student(connection => {
+    while accepts_filler(edit connection) {}
+  })
 }
 
 // Posts 30 KB, and returns false if there's no room for it.
-pub fn accepts_a_post(edit connection: Connection) -> Bool {
+pub fn accepts_filler(edit connection: Connection) -> Bool {
   _ = ask(edit connection, "POST", "340")
-  response = ask(edit connection, "{required_headers}\r\n{"x".repeat(30_000)}\r\n.", "")
+  head = required_headers.replace("art", "filler")
+  response = ask(edit connection, "{head}\r\n{"x".repeat(30_000)}\r\n.", "")
   if response.starts_with("441 The article can't be saved now") { return false }
   if not response.starts_with("240 ") { panic("a post got {response}") }
   true
