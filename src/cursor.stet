@@ -120,8 +120,8 @@ pub fn Cursor.find(self, state: State, target: Target) -> Found fails Refusal {
   claim succeeds == (@meant_by(state, target) is not none)
   claim if succeeds { @meant_by(state, target) == some(result) }
 
-  // It never finds a post that was removed, or one that `State.article` or `State.body` would
-  // panic at.
+  // It never finds a post that was removed, or one that `State.read_article` or `State.read_body`
+  // would panic at.
   claim if succeeds and state.is_valid() { state.is_live(result.id) }
 
   match target {

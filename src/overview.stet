@@ -75,7 +75,8 @@ fn send_each(
   match selection {
     :one(target) => {
       found = cursor.find(state, target)
-      block.add(edit connection, line_for(found, state.article(found.id)))
+      line = state.read_article(found.id, article => line_for(found, article))
+      block.add(edit connection, line)
     }
     :range(range) => {
       group = cursor.current_group()
@@ -85,7 +86,8 @@ fn send_each(
 
       for row in state.numbers_between(group, range.low, range.high) {
         found = Found { number: row.key().1, id: row.value() }
-        block.add(edit connection, line_for(found, state.article(found.id)))
+        line = state.read_article(found.id, article => line_for(found, article))
+        block.add(edit connection, line)
       }
     }
   }

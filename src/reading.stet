@@ -73,14 +73,17 @@ pub fn fetch(
 ) {
   found = cursor.fetch(state, target)
   status = "{part.code} {found.number} {found.id}"
-  text = match part {
-    :stat => return send_line(edit connection, status)
-    :head => state.article(found.id).head()
-    :body => state.body(found.id)
-    :article => concat([state.article(found.id).head(), "\r\n", state.body(found.id)])
-  }
+  if part is :stat { return send_line(edit connection, status) }
 
   var block = Block(status)
-  wire.each_line(text, line => block.add(edit connection, line))
+  if part is :head | :article {
+    block.add_lines(edit connection, state.read_article(found.id, article => article.head()))
+  }
+
+  if part is :article { block.add(edit connection, "") }
+  if part is :body | :article {
+    state.read_body(found.id, body => block.add_lines(edit connection, body))
+  }
+
   block.finish(edit connection)
 }

@@ -229,12 +229,14 @@ pub spec fn State.is_live(self, id: Str) -> Bool {
   @articles.row(id) is not none and @bodies.row(id) is not none and @removed.row(id) is none
 }
 
-pub fn State.article(self, id: Str) -> Article {
-  @articles.get(id) else panic("an ID that was found in this State has an article")
+// These two lend what's stored. A copy can take a megabyte, and once memory is full, a connection
+// that asks for so much is ended.
+pub inline fn State.read_article<R: Owned>(self, id: Str, visit: fn(Article) -> R) -> R {
+  @articles.read(id, visit) else panic("an ID that was found in this State has an article")
 }
 
-pub fn State.body(self, id: Str) -> List<u8> {
-  @bodies.get(id) else panic("an ID that was found in this State has a body")
+pub inline fn State.read_body<E>(self, id: Str, visit: fn(List<u8>) fails E) fails E {
+  @bodies.read(id, visit) else panic("an ID that was found in this State has a body")
 }
 
 fn State.id_at(self, place: Place) -> Text? { @numbers.get((place.group, place.number)) }

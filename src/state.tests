@@ -5,6 +5,10 @@ fn post_to(edit state: State, id: Str, now: Moment = Moment.epoch(), groups: Str
   state.add(posting.parse(text, now, uuid.nil), now)
 }
 
+fn State.article(self, id: Str) -> Article { @articles.get(id) else panic("it was posted") }
+
+fn State.body(self, id: Str) -> List<u8> { @bodies.get(id) else panic("it was posted") }
+
 // In its group `art`, the numbers 1 and 2 have been used, and only 3 is left.
 fn sample() -> State {
   var state = State {}

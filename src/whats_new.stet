@@ -67,7 +67,7 @@ pub fn articles(edit connection: Connection, state: State, pattern: Wildmat, sin
     // A search that finds little sends little, so nothing else would give other readers a turn.
     if not tasks.yield_now() { fail listener.EndReason.aborted }
 
-    if row.value().places.any(place => wanted.has(place.group)) {
+    if row.read(article => article.places.any(place => wanted.has(place.group))) {
       list_id(edit block, edit connection, row.key())
     }
   }

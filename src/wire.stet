@@ -12,8 +12,17 @@ pub type Block { unsent: List<u8> }
 pub fn Block.new(status: Str) -> Block { Block { unsent: concat([status, "\r\n"]) } }
 
 pub fn Block.add(edit self, edit connection: Connection, line: [u8]) {
-  @unsent.extend(stuffed(line))
-  @unsent.extend("\r\n")
+  @write(edit connection, stuffing(line))
+  for piece in line.chunks(piece_size) { @write(edit connection, piece) }
+  @write(edit connection, "\r\n")
+}
+
+pub fn Block.add_lines(edit self, edit connection: Connection, text: [u8]) {
+  each_line(text, line => @add(edit connection, line))
+}
+
+fn Block.write(edit self, edit connection: Connection, bytes: [u8]) {
+  @unsent.extend(bytes)
   if @unsent.size >= piece_size {
     connection.send(@unsent)
     @unsent.clear()
@@ -30,11 +39,9 @@ pub fn send_block(edit connection: Connection, status: Str, lines: [Text]) {
   block.finish(edit connection)
 }
 
-// Doubles a leading dot, so that the line can't be taken for the end of its block.
-fn stuffed(line: [u8]) -> List<u8> {
-  var sent = copy line
-  if line.first() == some('.') { sent.insert(0, '.') }
-  sent
+// What's sent before a line. A leading dot is doubled, so that it can't be taken for a block's end.
+fn stuffing(line: [u8]) -> List<u8> {
+  if line.first() == some('.') { ['.'] } else { [] }
 }
 
 // Reads a block up to its final dot, and returns its lines, each ending with CRLF. Returns none if
@@ -73,6 +80,8 @@ pub fn each_line<E>(text: [u8], visit: fn([u8]) fails E) fails E {
 }
 
 // No line of an article can end its block early, or be changed on its way.
-pub proof fn any_line_survives_sending(line: [u8]) {
-  claim unstuffed(stuffed(line)) is some(received) and received == line
+pub proof fn any_line_survives_sending(line: List<u8>) {
+  require line.size < Size.max_items()
+
+  claim unstuffed(stuffing(line) + line) is some(received) and received == line
 }
