@@ -1,5 +1,4 @@
-// Checks that reading goes on once posts have filled the built server's memory. A connection that
-// needs much of it is then ended.
+// Checks that reading and removal go on once posts have filled the built server's memory.
 import ./school {
   as_student, ask, fill_memory, max_article_size, post, read_block, required_headers,
 }
@@ -10,6 +9,7 @@ fn main() {
     with_room = read_everything(count)
     fill_memory()
     if read_everything(count) != with_room { panic("a response changed when memory filled") }
+    for number in 1..=count { school.teach(["remove", "art:{number}"]) }
   })
 }
 
