@@ -1,32 +1,55 @@
-// Checks that reading and removal go on once posts have filled the built server's memory.
+// Checks that every request is answered once posts have filled the built server's memory.
+import tasks
 import ./school {
-  as_student, ask, fill_memory, max_article_size, post, read_block, required_headers,
+  as_student, ask, fill_memory, max_article_size, post, read_block, required_headers, teach,
 }
 
 fn main() {
+  articles = largest_articles()
   school.with_school(memory: "48M", () => {
-    count = post_largest_articles()
-    with_room = read_everything(count)
+    for text in articles { as_student(connection => post(edit connection, text, "240")) }
+    with_room = read_everything(articles.size)
     fill_memory()
-    if read_everything(count) != with_room { panic("a response changed when memory filled") }
-    for number in 1..=count { school.teach(["remove", "art:{number}"]) }
+
+    if read_everything(articles.size) != with_room { panic("a response changed as memory filled") }
+    for text in articles { as_student(connection => post(edit connection, text, "441")) }
+    download_all_at_once(articles.size)
+
+    teach(["keep", "90"])
+    teach(["group", "french", "Conversation"])
+    for number in 1..=articles.size { teach(["remove", "art:{number}"]) }
   })
 }
 
-// Their heads and bodies have the most lines, ordinary lines or the longest. Returns how many.
-fn post_largest_articles() -> Int {
-  var count = 0
+// Their heads and bodies have the most lines, ordinary lines or the longest.
+fn largest_articles() -> List<Text> {
+  var articles = List<Text>()
   for headers in ["X:\r\n".repeat(16_000), "References: {"<1@ann> ".repeat(8_000)}\r\n"] {
     head = "{required_headers}{headers}\r\n"
     room = max_article_size - head.size
     for line_size in [2, 72, room] {
-      body = "{"x".repeat(line_size - 2)}\r\n".repeat(room / line_size)
-      as_student(connection => post(edit connection, "{head}{body}", "240"))
-      count += 1
+      articles.push(head + "{"x".repeat(line_size - 2)}\r\n".repeat(room / line_size))
     }
   }
 
-  count
+  articles
+}
+
+// Each student asks for more than a socket holds and is slow to read, so the server is partway
+// through a response for all of them.
+fn download_all_at_once(number: Int) {
+  repeats = 8
+  _ = tasks.map_index(15, _ => as_student(connection => {
+    _ = ask(edit connection, "GROUP art", "211")
+    connection.send("ARTICLE {number}\r\n".repeat(repeats))
+    _ = tasks.sleep(500ms)
+    for _ in 0..repeats {
+      response = read_block(edit connection)
+      if not response.starts_with("220 ") or response.size < max_article_size {
+        panic("an article didn't arrive whole")
+      }
+    }
+  }))
 }
 
 // Returns the response to each command that shows those articles, each on a new connection.
