@@ -29,6 +29,7 @@ pub table Rejection | reason: Str {
   unknown_group     | "Newsgroups names a group that isn't here"
   out_of_numbers    | "A group has used all of its article numbers"
   duplicate         | "An article with that Message-ID has already been posted"
+  not_saved         | "The article can't be saved now, so try again later"
 }
 
 // The content is as it was sent, so it has a CRLF wherever it was folded.

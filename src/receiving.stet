@@ -1,12 +1,17 @@
 // The POST command (RFC 3977, section 6.3.1).
 import error
 import uuid
+import server/config
 import server/listener { Connection }
 import server/rules
 import server/saved_state
 import ./posting { Rejection }
 import ./state { database }
 import ./wire { send_line }
+
+// The store would take posts until a connection that needs much memory is ended. Stopping this much
+// sooner leaves room for the copies that are made as the largest post is saved or removed.
+const spare_memory = 8 * posting.max_article_size
 
 // Receives an article, and accepts it only once it's on disk.
 pub fn post(edit connection: Connection) {
@@ -20,7 +25,7 @@ pub fn post(edit connection: Connection) {
 
         // The post may be on disk, so neither 240 nor 441 would be true.
         if not failure.had_no_effect() { fail listener.EndReason.aborted }
-        "441 The article can't be saved now, so try again later"
+        "441 {Rejection.not_saved.reason}"
       }
     }
   }
@@ -33,6 +38,11 @@ fn save(text: List<u8>?) -> Text {
   claim if succeeds { saved_state.Database.change returned _ }
 
   whole_text = text else fail Rejection.too_large
+  if not config.has_memory_for_growth(whole_text.size + spare_memory) {
+    Log.line("can't save a post: memory is full")
+    fail Rejection.not_saved
+  }
+
   article = posting.parse(whole_text, Clock.now(), uuid.v4(Random.bytes(16)))
   database.change(rules.no_caller(), (state, tx) => {
     claim if succeeds { state.keeps_all_of(old state) }
