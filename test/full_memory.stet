@@ -1,4 +1,5 @@
-// Checks that every request is answered once posts have filled the built server's memory.
+// Checks that every request is answered once posts have filled the built server's memory, and that
+// removing them makes room.
 import tasks
 import ./school {
   as_student, ask, fill_memory, max_article_size, post, read_block, required_headers, teach,
@@ -17,7 +18,11 @@ fn main() {
 
     teach(["keep", "90"])
     teach(["group", "french", "Conversation"])
-    for number in 1..=articles.size { teach(["remove", "art:{number}"]) }
+    as_student(slow => {
+      _ = ask(edit slow, "POST", "340")
+      for number in 1..=articles.size { teach(["remove", "art:{number}"]) }
+      as_student(connection => post(edit connection, articles[0], "240"))
+    })
   })
 }
 

@@ -27,7 +27,7 @@ fn port() -> net.Port { settings.port("PORT") else panic("PORT isn't set") }
 
 pub fn teach(arguments: [Text]) { _ = exec.output(classnews(arguments)) }
 
-pub fn as_student(visit: fn(edit Connection) fails listener.EndReason) {
+pub fn as_student<E>(visit: fn(edit Connection) fails E) {
   socket = net.connect("127.0.0.1", port())
   var connection = listener.wrap_outgoing(socket.id(), 60s)
   if not connection.read_line(512).starts_with("200 ") { panic("no greeting") }
