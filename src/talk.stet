@@ -42,6 +42,9 @@ pub fn handle_connection(edit connection: Connection) {
   // A newsreader can only make these two changes, and each claims that it keeps every article.
   claim never uses saved_state.Database.change except [receiving.save, whats_new.date]
 
+  // No snapshot outlasts its command.
+  claim never uses saved_state.Database.state except [respond]
+
   send_line(edit connection, greeting)
   var cursor = Cursor()
   loop {
@@ -72,6 +75,9 @@ fn respond(edit connection: Connection, edit cursor: Cursor, command: Command) -
   // A command that's refused leaves the reader's place alone, and so do most that aren't.
   claim if fails Refusal(_) { cursor == old cursor }
   claim if succeeds { is_right_move(command, old cursor, cursor) }
+
+  // A snapshot keeps removed posts in memory, so none is held while waiting for a student's input.
+  claim before Connection.read_line(_, _) { saved_state.Database.state never called }
 
   // Each response comes from one snapshot of what's on disk, however long it takes to send.
   state = database.state()
