@@ -80,24 +80,28 @@ fn respond(edit connection: Connection, edit cursor: Cursor, command: Command) -
   claim before Connection.read_line(_, _) { saved_state.Database.state never called }
 
   // Each response comes from one snapshot of what's on disk, however long it takes to send.
-  state = database.state()
   match command {
     :capabilities => send_block(edit connection, "101 Capabilities follow", capabilities)
     :mode_reader => send_line(edit connection, greeting)
     :help => send_block(edit connection, "100 Help follows", commands.usages)
-    :group(name) => reading.group(edit connection, edit cursor, state, name)
-    :list_group(name, range) => reading.list_group(edit connection, edit cursor, state, name, range)
-    :step(direction) => reading.step(edit connection, edit cursor, state, direction)
-    :fetch(part, target) => reading.fetch(edit connection, edit cursor, state, part, target)
-    :list_groups(kind, pattern) => lists.groups(edit connection, state, kind, pattern)
+    :group(name) => reading.group(edit connection, edit cursor, database.state(), name)
+    :list_group(name, range) =>
+      reading.list_group(edit connection, edit cursor, database.state(), name, range)
+    :step(direction) => reading.step(edit connection, edit cursor, database.state(), direction)
+    :fetch(part, target) =>
+      reading.fetch(edit connection, edit cursor, database.state(), part, target)
+    :list_groups(kind, pattern) => lists.groups(edit connection, database.state(), kind, pattern)
     :list_overview_format => send_block(edit connection, "215 Fields follow", overview.format)
     :list_hdr_fields => send_block(edit connection, "215 Fields follow", overview.hdr_fields)
-    :over(selection) => overview.over(edit connection, cursor, state, selection)
-    :hdr(field, selection) => overview.hdr(edit connection, cursor, state, field, selection)
-    :xhdr(field, selection) => overview.xhdr(edit connection, cursor, state, field, selection)
+    :over(selection) => overview.over(edit connection, cursor, database.state(), selection)
+    :hdr(field, selection) =>
+      overview.hdr(edit connection, cursor, database.state(), field, selection)
+    :xhdr(field, selection) =>
+      overview.xhdr(edit connection, cursor, database.state(), field, selection)
     :date => whats_new.date(edit connection)
-    :new_groups(since) => whats_new.groups(edit connection, state, since)
-    :new_articles(pattern, since) => whats_new.articles(edit connection, state, pattern, since)
+    :new_groups(since) => whats_new.groups(edit connection, database.state(), since)
+    :new_articles(pattern, since) =>
+      whats_new.articles(edit connection, database.state(), pattern, since)
     :post => receiving.post(edit connection)
     :quit => {
       send_line(edit connection, "205 Goodbye")
