@@ -1,0 +1,42 @@
+// Checks that one student's long searches of the built server don't hold up another.
+import tasks
+import ./school { as_student, ask, post, read_block, required_headers }
+
+fn main() {
+  school.with_school(memory: "1G", () => {
+    slow_to_search = "{required_headers}{"X:\r\n".repeat(16_000)}\r\n"
+    as_student(connection => {
+      for _ in 0..300 { post(edit connection, slow_to_search, "240") }
+    })
+
+    check_turns("HDR :bytes 1-")
+  })
+}
+
+// One student repeats the search and another a quick command.
+fn check_turns(search: Str) {
+  (searches, answers) =
+    tasks.all(() => repeat_for_a_second(search), () => repeat_for_a_second("LIST"))
+
+  // Either the searches were quick, or each of them was interrupted often.
+  if answers < min(100, 10 * searches) {
+    Log.line("{search} ran {searches} times, and the other student got {answers} answers")
+    panic("a search held up another student")
+  }
+}
+
+// Returns how many times the request was answered.
+fn repeat_for_a_second(request: Str) -> Int {
+  end = Clock.monotonic() + 1s
+  var count = 0
+  as_student(connection => {
+    _ = ask(edit connection, "GROUP art", "211")
+    while Clock.monotonic() < end {
+      _ = ask(edit connection, request, "2")
+      _ = read_block(edit connection)
+      count += 1
+    }
+  })
+
+  count
+}
