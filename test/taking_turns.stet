@@ -2,6 +2,15 @@
 import tasks
 import ./school { as_student, ask, post, read_block, required_headers }
 
+// Every command that goes through a group's articles.
+const searches: List<Text> = [
+  "XHDR Summary 1-",
+  "HDR :bytes 1-",
+  "OVER 1-",
+  "LISTGROUP",
+  "NEWNEWS french 20000101 000000",
+]
+
 fn main() {
   school.with_school(memory: "1G", () => {
     slow_to_search = "{required_headers}{"X:\r\n".repeat(16_000)}\r\n"
@@ -9,18 +18,18 @@ fn main() {
       for _ in 0..300 { post(edit connection, slow_to_search, "240") }
     })
 
-    check_turns("HDR :bytes 1-")
+    for search in searches { check_turns(search) }
   })
 }
 
 // One student repeats the search and another a quick command.
 fn check_turns(search: Str) {
-  (searches, answers) =
+  (rounds, answers) =
     tasks.all(() => repeat_for_a_second(search), () => repeat_for_a_second("LIST"))
 
   // Either the searches were quick, or each of them was interrupted often.
-  if answers < min(100, 10 * searches) {
-    Log.line("{search} ran {searches} times, and the other student got {answers} answers")
+  if answers < min(100, 10 * rounds) {
+    Log.line("{search} ran {rounds} times, and the other student got {answers} answers")
     panic("a search held up another student")
   }
 }
