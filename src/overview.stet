@@ -85,6 +85,7 @@ fn send_each(
       }
 
       for row in state.numbers_between(group, range.low, range.high) {
+        wire.let_others_run()
         found = Found { number: row.key().1, id: row.value() }
         line = state.read_article(found.id, article => line_for(found, article))
         block.add(edit connection, line)

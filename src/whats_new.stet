@@ -1,6 +1,5 @@
 // DATE, NEWGROUPS and NEWNEWS (RFC 3977, sections 7.1, 7.3 and 7.4). A newsreader saves what DATE
 // tells it, and on its next visit asks for all that has arrived since.
-import tasks
 import server/listener { Connection }
 import server/rules
 import ./dates
@@ -64,9 +63,7 @@ pub fn articles(edit connection: Connection, state: State, pattern: Wildmat, sin
     prove row.value().arrived >= since
     prove state.articles.row(row.key()) is some(article) and identical(article, row.value())
 
-    // A search that finds little sends little, so nothing else would give other readers a turn.
-    if not tasks.yield_now() { fail listener.EndReason.aborted }
-
+    wire.let_others_run()
     if row.read(article => article.places.any(place => wanted.has(place.group))) {
       list_id(edit block, edit connection, row.key())
     }

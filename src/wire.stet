@@ -1,4 +1,5 @@
 // Lines and multi-line blocks, as they go over a connection (RFC 3977, section 3.1.1).
+import tasks
 import server/listener { Connection }
 
 // A long block is sent in pieces of about this size, so that it's never in memory all at once.
@@ -37,6 +38,12 @@ pub fn send_block(edit connection: Connection, status: Str, lines: [Text]) {
   var block = Block(status)
   for line in lines { block.add(edit connection, line) }
   block.finish(edit connection)
+}
+
+// Call this for each article that a response goes through. It may do much work and send little, and
+// then nothing else gives other connections a turn.
+pub fn let_others_run() {
+  if not tasks.yield_now() { fail listener.EndReason.aborted }
 }
 
 // What's sent before a line. A leading dot is doubled, so that it can't be taken for a block's end.
