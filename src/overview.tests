@@ -60,3 +60,12 @@ test "HDR offers any header, and two kinds of metadata" {
     }
   })
 }
+
+test "an ID that's folded straight after its colon is shown without a blank before it" {
+  with_posts(0, () => {
+    head = "From: bo\r\nSubject: Hi\r\nNewsgroups: art\r\nMessage-ID:\r\n <1@bo>\r\n"
+    expect post_text("ann", head) == "240 <1@bo> Article received"
+    expect block("ann", "OVER <1@bo>", "224")[0].split('\t').get(4) == some("<1@bo>")
+    expect block("ann", "HDR Message-ID <1@bo>", "225") == ["0 <1@bo>"]
+  })
+}
