@@ -52,3 +52,20 @@ test "a bad article is told why" {
 test "no article makes the parser panic" (extra: List<u8>) {
   _ = parsed(concat([required, extra, "\r\n"])) catch _ { return }
 }
+
+data Word { is_on_new_line: Bool, follows_tab: Bool, bytes: List<u8> }
+
+test "a header shows just its words, wherever it's folded and with whichever blank" (
+  words: List<Word>,
+) {
+  var written = concat([required, "Summary:"]), shown = List<List<u8>>()
+  for word in words {
+    bytes = word.bytes.filter(c => c is not 0 | '\t' | '\r' | '\n')
+    if word.is_on_new_line { written.extend("\r\n") }
+    written.push(if word.follows_tab { '\t' } else { ' ' })
+    written.extend(bytes)
+    shown.push(bytes)
+  }
+
+  expect content_of(parsed(concat([written, "\r\n"])).headers, "Summary") == shown.join(" ")
+}
