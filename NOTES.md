@@ -20,7 +20,8 @@
 - A post is rejected whole if any group that it names doesn't exist, if it's over 1 MiB or its headers are over 64 KiB, if it has a NUL or a stray CR, or if it repeats From, Subject, Newsgroups, Message-ID, Date or References.
 - A message ID is accepted only once, ever. So it's safe to send a post again after a lost response, if the newsreader gave it an ID.
 - If a disk failure leaves it unknown whether a post was saved, the connection is reset with no response.
-- A line may end with LF alone. It's stored and sent with CRLF, and a header gets a space after its colon if it had none.
+- A line may end with LF alone. It's stored and sent with CRLF.
+- A header's colon is always followed by a space on the same line. That's added if it had none, and takes the place of a tab or a fold there.
 - Expiry and NEWNEWS go by when a post arrived, and not by its Date, which may be from days offline. Expiry runs at startup and every minute, and a post can be read until then.
 - Removing a cross-posted article removes it from all its groups. Its text can stay in the store's files for a day.
 - A group's name is up to 255 bytes of ASCII letters, digits, `+`, `-` and `_`, in words joined by dots, and its case matters.

@@ -68,14 +68,18 @@ fn parse_headers(head: [u8]) -> List<Header> fails Rejection {
       (name, rest) = line.cut(':')
       content = rest else fail Rejection.bad_header
       if not is_header_name(name) { fail Rejection.bad_header }
-      headers.push(Header {
-        name: name.utf8_lossy(),
-        content: content.strip_prefix(" ") else content,
-      })
+      headers.push(Header { name: name.utf8_lossy(), content })
     }
   })
 
+  for edit header in headers { header.content = without_separator(header.content) }
   headers
+}
+
+// The blank after the colon isn't content, even if the header is folded there (RFC 3977, 9.7).
+fn without_separator(text: [u8]) -> List<u8> {
+  unfolded = text.strip_prefix("\r\n") else text
+  if unfolded.first() is some(' ' | '\t') { unfolded[1..] } else { unfolded }
 }
 
 pub fn is_header_name(name: [u8]) -> Bool {
