@@ -69,3 +69,10 @@ test "an ID that's folded straight after its colon is shown without a blank befo
     expect block("ann", "HDR Message-ID <1@bo>", "225") == ["0 <1@bo>"]
   })
 }
+
+test "XOVER of a range with no articles gets 420, as in RFC 2980" {
+  with_posts(1, () => {
+    _ = ask("ann", "GROUP art")
+    expect code("ann", "XOVER 2-") == "420"
+  })
+}
