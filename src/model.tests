@@ -92,7 +92,7 @@ fn Model.select(edit self, student: Str, group: Str) -> Text {
 }
 
 // Returns the number and the ID of each article that the argument names.
-fn Model.named(self, student: Str, argument: Argument) -> List<(Int, Text)> {
+fn Model.named(self, student: Str, command: Str, argument: Argument) -> List<(Int, Text)> {
   if argument is :id(id) {
     return if @alive.has(id) { [(0, id)] } else { fail Refused { code: "430" } }
   }
@@ -104,15 +104,18 @@ fn Model.named(self, student: Str, argument: Argument) -> List<(Int, Text)> {
     else => some(number) == @current_number.get(student)
   })
 
+  // RFC 2980 has no 423 for its commands.
   if numbers.is_empty() {
-    fail Refused { code: if argument is :nothing { "420" } else { "423" } }
+    fail Refused {
+      code: if argument is :nothing or command is "XOVER" | "XHDR" { "420" } else { "423" },
+    }
   }
 
   numbers.map(number => (number, @posts[group][number - 1]))
 }
 
 fn Model.fetch(edit self, student: Str, command: Str, argument: Argument) -> List<Text> {
-  (number, id) = @named(student, argument)[0]
+  (number, id) = @named(student, command, argument)[0]
   if argument is :number(_) { @current_number[student] = number }
   match command {
     "ARTICLE" => ["220 {number} {id}"] + as_block(@alive[id].lines())
@@ -134,8 +137,8 @@ fn Model.step(edit self, student: Str, command: Str) -> List<Text> {
   @fetch(student, "STAT", :number(target))
 }
 
-fn Model.overview(self, student: Str, argument: Argument) -> List<Text> {
-  lines = @named(student, argument).map(((number, id)) => {
+fn Model.overview(self, student: Str, command: Str, argument: Argument) -> List<Text> {
+  lines = @named(student, command, argument).map(((number, id)) => {
     posted = @alive[id]
     fields =
       ["Subject", "From", "Date", "Message-ID", "References"].map(name => posted.header(name))
@@ -147,7 +150,7 @@ fn Model.overview(self, student: Str, argument: Argument) -> List<Text> {
 }
 
 fn Model.subjects(self, student: Str, command: Str, argument: Argument) -> List<Text> {
-  lines = @named(student, argument).map(((number, id)) => {
+  lines = @named(student, command, argument).map(((number, id)) => {
     label = if command == "XHDR" and argument is :id(_) { id } else { "{number}" }
     "{label} {@alive[id].header("Subject")}"
   })
@@ -256,7 +259,7 @@ fn take_a_step(edit model: Model, edit rng: random.Rng, turn: Int) {
     }
     27..=28 => {
       command = pick(edit rng, ["OVER", "XOVER"])
-      check(student, "{command} {many.written()}", () => model.overview(student, many))
+      check(student, "{command} {many.written()}", () => model.overview(student, command, many))
     }
     29..=30 => {
       command = pick(edit rng, ["HDR", "XHDR"])
