@@ -16,6 +16,7 @@
 
 ## Other rules
 - An empty group reports its next number as its low mark, and one less as its high mark. Otherwise the marks are its first and last articles, so removing the latest post lowers the high mark.
+- XOVER and XHDR get 420 for a range with no articles, as in RFC 2980. OVER and HDR get 423.
 - A post needs From, Subject and Newsgroups. Message-ID, Date and Path are added if they're missing, and Xref is always the server's.
 - A post is rejected whole if any group that it names doesn't exist, if it's over 1 MiB or its headers are over 64 KiB, if it has a NUL or a stray CR, or if it repeats From, Subject, Newsgroups, Message-ID, Date or References.
 - A message ID is accepted only once, ever. So it's safe to send a post again after a lost response, if the newsreader gave it an ID.

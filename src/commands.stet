@@ -20,6 +20,7 @@ pub type Command =
   | list_overview_format
   | list_hdr_fields
   | over(Selection)
+  | xover(Selection)
   | hdr(Field, Selection)
   | xhdr(Field, Selection)
   | date
@@ -98,7 +99,8 @@ pub fn parse(line: [u8], now: Moment) -> Command fails Refusal {
     ("POST", []) => :post
     ("LIST", []) => parse_list("ACTIVE", [])
     ("LIST", [kind, ..]) => parse_list(kind.upper_ascii(), arguments[1..])
-    ("OVER" | "XOVER", _) => :over(parse_selection(arguments))
+    ("OVER", _) => :over(parse_selection(arguments))
+    ("XOVER", _) => :xover(parse_selection(arguments))
     ("HDR", [field, ..]) => :hdr(parse_field(field), parse_selection(arguments[1..]))
     ("XHDR", [field, ..]) => :xhdr(parse_field(field), parse_selection(arguments[1..]))
     else => fail Refusal.bad_syntax

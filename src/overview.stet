@@ -28,6 +28,13 @@ pub fn over(edit connection: Connection, cursor: Cursor, state: State, selection
   })
 }
 
+// It differs from OVER in its code for an empty range.
+pub fn xover(edit connection: Connection, cursor: Cursor, state: State, selection: Selection) {
+  over(edit connection, cursor, state, selection) catch Refusal.empty_range {
+    fail Refusal.nothing_selected
+  }
+}
+
 pub fn hdr(
   edit connection: Connection,
   cursor: Cursor,
@@ -40,7 +47,7 @@ pub fn hdr(
   })
 }
 
-// It differs from HDR in its code, and in naming an article as it was asked for.
+// It differs from HDR in its codes, and in naming an article as it was asked for.
 pub fn xhdr(
   edit connection: Connection,
   cursor: Cursor,
@@ -51,7 +58,9 @@ pub fn xhdr(
   send_each(edit connection, cursor, state, selection, "221 Headers follow", (found, article) => {
     label = if selection is :one(:id(_)) { found.id } else { "{found.number}" }
     concat(["{label} ", value_of(article, field)])
-  })
+  }) catch Refusal.empty_range {
+    fail Refusal.nothing_selected
+  }
 }
 
 fn value_of(article: Article, field: Field) -> List<u8> {

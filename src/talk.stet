@@ -94,6 +94,7 @@ fn respond(edit connection: Connection, edit cursor: Cursor, command: Command) -
     :list_overview_format => send_block(edit connection, "215 Fields follow", overview.format)
     :list_hdr_fields => send_block(edit connection, "215 Fields follow", overview.hdr_fields)
     :over(selection) => overview.over(edit connection, cursor, database.state(), selection)
+    :xover(selection) => overview.xover(edit connection, cursor, database.state(), selection)
     :hdr(field, selection) =>
       overview.hdr(edit connection, cursor, database.state(), field, selection)
     :xhdr(field, selection) =>

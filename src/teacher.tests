@@ -46,7 +46,7 @@ test "no command shows a removed cross-post in any of its groups, even after the
       expect ask("ann", "LISTGROUP {name}") == ["211 1 2 2 {name}", "2", "."]
       expect code("ann", "LAST") == "422"
       for command in ["ARTICLE", "HEAD", "BODY", "STAT", "OVER", "HDR Subject", "XHDR Subject"] {
-        expect code("ann", "{command} 1") == "423"
+        expect code("ann", "{command} 1") == if command == "XHDR Subject" { "420" } else { "423" }
         expect code("ann", "{command} <gone@ann>") == "430"
       }
     }
