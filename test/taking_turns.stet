@@ -24,8 +24,14 @@ fn main() {
 
 // One student repeats the search and another a quick command.
 fn check_turns(search: Str) {
-  (rounds, answers) =
-    tasks.all(() => repeat_for_a_second(search), () => repeat_for_a_second("LIST"))
+  end = Clock.monotonic() + 1.2s
+  (rounds, answers) = tasks.all(
+    () => repeat_until(end, search),
+    () => {
+      _ = tasks.sleep(200ms)  // Answers from before the first search would hide a delay.
+      repeat_until(end, "LIST")
+    },
+  )
 
   // Either the searches were quick, or each of them was interrupted often.
   if answers < min(100, 10 * rounds) {
@@ -35,8 +41,7 @@ fn check_turns(search: Str) {
 }
 
 // Returns how many times the request was answered.
-fn repeat_for_a_second(request: Str) -> Int {
-  end = Clock.monotonic() + 1s
+fn repeat_until(end: MonotonicTime, request: Str) -> Int {
   var count = 0
   as_student(connection => {
     _ = ask(edit connection, "GROUP art", "211")
