@@ -2,7 +2,11 @@
 
 ## Open questions
 - **What is a current article once it has been removed?** RFC 3977 doesn't quite say. Here, fetching it gets 420, but NEXT and LAST still step on from its number, so that a reader isn't stranded.
-- **What if the machine's clock is wrong?** Arrival times follow it. If it's set back, NEWNEWS can miss the posts that arrive until it has caught up, and if it jumps ahead, posts expire early. Article numbers don't depend on it.
+- **Should expiry guard against a wrong clock?** Today it trusts the machine's. If that's a year ahead for one minute, every post expires for good. A sweep could instead wait for a teacher's word after a large jump, but a long holiday would then need that too. Article numbers don't depend on the clock.
+- **Should NEWNEWS guard against a clock that's set back?** Today it misses posts that arrive until the clock has caught up, even after a step of 30 seconds. RFC 3977 asks for a clock that doesn't step. The server could instead look back a few minutes further than it's asked to, and list some posts twice.
+- **Should numbers jump ahead after a restore?** Today a backup, or a log that was cut short after a crash, gives out again the numbers that it lacks, and newsreaders take those new posts as read. A teacher's command could skip ahead.
+- **Should one machine's share be limited?** Today anyone who can reach the port can fill memory with posts, which a teacher has to remove one at a time, or hold every connection. A limit for each address would also apply to a whole class behind one router.
+- **Should a blank or malformed Date be replaced?** Today it's kept as it was sent, so a newsreader may sort that post wrongly.
 
 ## Rules that must always hold
 1. **A number that I've seen never means another post.** A group's numbers only go up, through removal, expiry, an empty group, a restart and a crash.
@@ -11,7 +15,7 @@
 4. **A post that was accepted is kept as I wrote it,** in every group that it names, until a teacher removes it or it's old enough to expire.
 5. **A removed post stays gone.** No command shows it, and sending it again with the same message ID doesn't bring it back.
 6. **Only a teacher on the server's machine can remove a post.** Nothing that a newsreader sends can.
-7. **Asking what's new misses nothing** that arrived since the time that DATE gave me.
+7. **Asking what's new misses nothing** that arrived since the time that DATE gave me, unless the machine's clock is set back.
 8. **Old posts expire,** however many are due at once.
 
 ## Other rules
@@ -24,7 +28,7 @@
 - A line may end with LF alone. It's stored and sent with CRLF.
 - A header's colon is always followed by a space on the same line. That's added if it had none, and takes the place of a tab or a fold there.
 - Expiry and NEWNEWS go by when a post arrived, and not by its Date, which may be from days offline. Expiry runs at startup and every minute, and a post can be read until then.
-- Removing a cross-posted article removes it from all its groups. Its text can stay in the store's files for a day.
+- Removing a cross-posted article removes it from all its groups. A response that had already begun can still show it, and keeps it in memory until it ends. Its text can stay in the store's files for a day.
 - A group's name is up to 255 bytes of ASCII letters, digits, `+`, `-` and `_`, in words joined by dots, and its case matters.
 - A group takes no more posts once it has used number 2,147,483,647.
 - A connection is closed after ten idle minutes, or if one post takes ten minutes to arrive.

@@ -21,7 +21,7 @@ Removal can't be undone, and a shorter `keep` applies to existing posts within a
 
 Everything is saved in the folder `data`, or the one that `serve --data` names. **That folder is what remembers the article numbers.** An empty one starts again from 1, and an old backup from where it was taken. After the first run, set `DATA_THERE=1`, so that the server won't start without it.
 
-The posts are also held in memory, where 100,000 of 2 KB take about 270 MB. When memory or the disk is full, posts are refused and reading goes on.
+The posts are also held in memory, where 100,000 of 2 KB take about 270 MB. When the disk is full, or posts take about 70% of memory, new ones are refused and reading goes on. To limit memory to less than the machine's, set `STET_MEMORY`, as in `STET_MEMORY=1G`.
 
 ## Commands
 | For | Commands |
@@ -40,15 +40,15 @@ These take the store's own code on trust, and are about calls that don't panic.
 - No stored article is edited, and none is stored under the message ID of one that was removed or has expired.
 - An article comes and goes together with its body and its number in each of its groups.
 
-So those tables always agree, and nothing is left of a removed post but its ID and when it went. That's proved of a new data folder and of each change to it, but a folder isn't checked when it's opened. What's proved below of a removal, and that a fetch never finds a removed post, starts from tables that agree.
+So those tables always agree, and they keep nothing of a removed post but its ID and when it went. That's proved of a new data folder and of each change to it, but a folder isn't checked when it's opened. What's proved below of a removal, and that a fetch never finds a removed post, starts from tables that agree.
 
 **Each job:**
-- **Posting.** A parsed post is filed exactly when its ID is new, and each group that it names exists and has a number left. It gets the next number in each, with its headers and body as they were parsed, and every other post stays as it was. Parsing it, and the store's saving it, are only tested.
+- **Posting.** If there's room, a parsed post is filed exactly when its ID is new, and each group that it names exists and has a number left. It gets the next number in each, with its headers and body as they were parsed, and every other post stays as it was. Parsing it, and the store's saving it, are only tested.
 - **Removing.** A removal takes that post out of all its groups, and touches no other. Only the teacher's socket and the expiry sweep can reach the code that removes. Who can open that socket, and which post a teacher's command names, are only tested.
 - **Expiry.** A sweep keeps every article that isn't yet old enough, and unless it fails, goes on until it finds none that is. That sweeps run, with the right time, and come to an end is only tested.
 - **A reader's place.** Selecting a group goes to its first article. A step from a current article goes to the nearest number in that direction that still has an article, and succeeds whenever there is one. A fetch finds exactly the article that's named by its number, by its message ID or as the current one, whenever it's there, and never a removed one. Only GROUP, LISTGROUP, NEXT, LAST and a fetch by number move a reader, and not if they're refused. That a line is read as the right command, that a malformed one moves nothing, that each command asks for just the right selection, step or fetch, and that its response is worded rightly, are only tested.
 - **Lists.** If it finishes, NEWNEWS has listed just the articles that arrived at or after its time in any group that its pattern matches, and LISTGROUP just the group's numbers in its range. Matching a pattern, reading a time or a range, the order of the lines, that none is repeated, and their way onto the wire are only tested.
-- **Dot-stuffing** a line never makes it look like the end of an article, and unstuffing gives the same line back.
+- **Dot-stuffing** a line never makes it look like the end of an article, and unstuffing gives the same line back. That every line is sent that way is only tested.
 
 ## What's only tested
 Everything else, including these:
@@ -56,6 +56,7 @@ Everything else, including these:
 - An article comes back byte for byte as it was posted, and overviews, NEWGROUPS, and a group's count and marks are right.
 - DATE waits for the posts that are being saved, so that none falls between two visits.
 - The whole server agrees with a plain model (src/model.tests) on posts, removals, expiry, fetches, steps, overviews, NEWNEWS and malformed commands.
+- Students can read, and a teacher can make room, when memory is full. A long search doesn't hold up other students.
 - It works with Python's nntplib, the largest articles and 100 students at once (test/).
 
 ## The code
