@@ -82,3 +82,11 @@ test "a shutdown tells an idle reader, and doesn't wait for them" {
     expect write_bytes("ann", "", 1s).bytes().starts_with("400 ")
   })
 }
+
+test "a server that can't open the teacher's socket doesn't say that it's listening" {
+  with_school(() => {
+    second = run_command("serve --listen 127.0.0.1:8095 --data other")
+    expect second.stderr.contains("already in use")
+    expect (second.exit_code, second.stdout) == (1, "")
+  })
+}
