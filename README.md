@@ -9,7 +9,7 @@ There's no sign-in, so anyone who can reach the port can read, and can post unde
 
     tmp/main serve --listen 127.0.0.1:1119
 
-While it runs, a teacher gives commands from the same folder, as the same user:
+Once it has printed `listening on`, a teacher gives commands from the same folder, as the same user:
 
     tmp/main group evening.french "French for beginners"   # add a course, or describe it anew
     tmp/main remove evening.french:1                       # remove a post, as its Xref header names it

@@ -67,10 +67,26 @@ fn main() -> u8 {
   }
 }
 
+// The newsreaders' port opens second, so that "listening on" means that the whole server is ready.
+shared port Startup = Progress { admit_teachers, admits_teachers }
+
+type Progress { is_socket_open: Bool = false }
+
+const progressed = tasks.Notify.new()
+
+fn Progress.admit_teachers(edit self) {
+  @is_socket_open = true
+  progressed.wake_all()
+}
+
+fn Progress.admits_teachers(self) -> Bool { @is_socket_open }
+
 fn serve(address: net.Address, socket: net.Host, data: Path) {
   with saved_state.Store = database.open_in(data, saved_state.Options {}) {
     database.upkeep().run(() => {
-      _ = tasks.all(() => serve_teachers(socket), () => serve_newsreaders(address))
+      with Startup = Progress {} {
+        _ = tasks.all(() => serve_teachers(socket), () => serve_newsreaders(address))
+      }
     })
   }
 }
@@ -82,7 +98,7 @@ fn serve_teachers(socket: net.Host) {
     socket,
     0,
     teacher.options,
-    _ => {},
+    _ => Startup.admit_teachers(),
     connection => teacher.handle_connection(edit connection),
     (_, _) => {},
   )
@@ -90,6 +106,7 @@ fn serve_teachers(socket: net.Host) {
 }
 
 fn serve_newsreaders(address: net.Address) {
+  if not progressed.wait_until(forever, () => Startup.admits_teachers()) { return }
   has_listened = listener.serve(
     address.host,
     address.port,
