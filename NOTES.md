@@ -1,12 +1,9 @@
 # Notes
 
 ## Open questions
-- **What is a current article once it has been removed?** RFC 3977 doesn't quite say. Here, fetching it gets 420, but NEXT and LAST still step on from its number, so that a reader isn't stranded.
 - **Should expiry guard against a wrong clock?** Today it trusts the machine's. If that's a year ahead for one minute, every post expires for good. A sweep could instead wait for a teacher's word after a large jump, but a long holiday would then need that too. Article numbers don't depend on the clock.
 - **Should NEWNEWS guard against a clock that's set back?** Today it misses posts that arrive until the clock has caught up, even after a step of 30 seconds. RFC 3977 asks for a clock that doesn't step. The server could instead look back a few minutes further than it's asked to, and list some posts twice.
 - **Should numbers jump ahead after a restore?** Today a backup, or a log that was cut short after a crash, gives out again the numbers that it lacks, and newsreaders take those new posts as read. A teacher's command could skip ahead.
-- **Should one machine's share be limited?** Today anyone who can reach the port can fill memory with posts, which a teacher has to remove one at a time, or hold every connection. A limit for each address would also apply to a whole class behind one router.
-- **Should a blank or malformed Date be replaced?** Today it's kept as it was sent, so a newsreader may sort that post wrongly.
 
 ## Rules that must always hold
 1. **A number that I've seen never means another post.** A group's numbers only go up, through removal, expiry, an empty group, a restart and a crash.
@@ -20,8 +17,10 @@
 
 ## Other rules
 - An empty group reports its next number as its low mark, and one less as its high mark. Otherwise the marks are its first and last articles, so removing the latest post lowers the high mark.
+- A current article that has been removed gets 420, and NEXT and LAST step on from its number.
 - XOVER and XHDR get 420 for a range with no articles, as in RFC 2980. OVER and HDR get 423.
 - A post needs From, Subject and Newsgroups. Message-ID, Date and Path are added if they're missing, and Xref is always the server's.
+- A blank or malformed Date is kept as it was sent.
 - A post is rejected whole if any group that it names doesn't exist, if it's over 1 MiB or its headers are over 64 KiB, if it has a NUL or a stray CR, or if it repeats From, Subject, Newsgroups, Message-ID, Date or References.
 - A message ID is accepted only once, ever. So it's safe to send a post again after a lost response, if the newsreader gave it an ID.
 - If a disk failure leaves it unknown whether a post was saved, the connection is reset with no response.
@@ -32,3 +31,4 @@
 - A group's name is up to 255 bytes of ASCII letters, digits, `+`, `-` and `_`, in words joined by dots, and its case matters.
 - A group takes no more posts once it has used number 2,147,483,647.
 - A connection is closed after ten idle minutes, or if one post takes ten minutes to arrive.
+- There's no limit on the posts or connections from one address, since a class may share one.

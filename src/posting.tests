@@ -18,6 +18,12 @@ test "a newsreader's own ID and date are kept" {
   expect post.headers.size == 6
 }
 
+test "a blank or malformed Date is kept as it was sent" {
+  date = each("", "last Tuesday")
+  dates = parsed("{required}Date: {date}\r\n\r\n").headers.filter(header => header.is_named("Date"))
+  expect dates == [Header { name: "Date", content: date.bytes }]
+}
+
 test "a folded header is kept folded, and shown as one line" {
   post = parsed("From:ann\r\nSubject: One\r\n\ttwo\r\nNewsgroups: art,\r\n french, art\r\n")
   expect post.headers[1].content == "One\r\n\ttwo"
