@@ -77,3 +77,13 @@ test "a shorter keep applies to existing posts within a minute, and a longer one
     expect post_text("ann", article("<1@art>", "art")).starts_with("441 An article with that")
   })
 }
+
+test "a post that's nearly due doesn't go with one that is" {
+  with_posts(1, () => {
+    _ = teach("keep 1")
+    pass(30m)
+    post("ann", "<2@art>", "art")
+    pass(day - 26m)  // With the two sweeps, it's now 24 hours and 6 minutes after the first post.
+    expect status("ann", "GROUP art") == "211 1 2 2 art"
+  })
+}
