@@ -1,6 +1,6 @@
 import server/scenarios { write_bytes }
 import ./school {
-  ask, block, code, connect, post, post_many, post_text, status, with_posts, with_school,
+  article, ask, block, code, connect, post, post_many, post_text, status, with_posts, with_school,
 }
 
 with scenarios
@@ -108,6 +108,19 @@ test "an article comes back as it was posted, dots and all" {
     expect block("ann", "ARTICLE <1@zoe>", "220") == head + [xref, ""] + body
     expect block("ann", "HEAD <1@zoe>", "221") == head + [xref]
     expect block("ann", "BODY <1@zoe>", "222") == body
+  })
+}
+
+// A response is sent in pieces, and the first line shifts where in a line each piece begins.
+test "a long body of dots comes back whole" {
+  with_posts(0, () => {
+    for letters in 0..4 {
+      id = "<{letters}@dots>"
+      sent: List<Text> = ["x".repeat(letters)] + List.filled_by(20_000, _ => copy "..")
+      head = article(id, "art").trim_suffix("Hi\r\n")
+      expect post_text("ann", "{head}{sent.join("\r\n")}\r\n").starts_with("240 ")
+      expect block("ann", "BODY {id}", "222") == sent
+    }
   })
 }
 
