@@ -1,0 +1,64 @@
+// Compares the server with a plain model of its time, while the clock jumps either way by anything
+// from seconds to years, students post, and the server stops or loses power.
+import random
+import server/scenarios { day, move_clock, power_loss, send_sigterm, start, wait }
+import ./school { block, connect, post, teach, with_posts }
+
+with scenarios
+
+const keep_days = 10
+const longest_jumps: List<Duration> = [1m, 2h, day * 14, day * 28, day * 800]
+
+type Model {
+  time: Moment,
+  arrivals: Map<Text, Moment> = Map(),  // Only the posts that are still there.
+}
+
+fn Model.read_clock(edit self) {
+  clock = Clock.now()
+  if clock > @time and clock - @time <= day * 14 { @time = clock }
+}
+
+// Lets the server notice the clock, and sweep.
+fn Model.pass_a_minute(edit self) {
+  wait(61s)
+  @read_clock()
+  @arrivals.retain((_, arrived) => @time - arrived < day * keep_days)
+}
+
+fn draw_jump(edit rng: random.Rng) -> Duration {
+  longest_jumps[rng.below(longest_jumps.size)] * (rng.below(2_001) - 1_000) / 1_000
+}
+
+fn take_a_step(edit model: Model, edit rng: random.Rng, turn: Int) {
+  match rng.below(5) {
+    0..=1 => move_clock(draw_jump(edit rng))
+    2 => move_clock(model.time + 5m - Clock.now())  // The clock is put right.
+    else => {
+      if rng.below(2) == 0 { power_loss() } else { send_sigterm() }
+      move_clock(draw_jump(edit rng))
+      start([])
+      connect("ann")
+    }
+  }
+
+  // The server may not have noticed the jump yet.
+  if rng.below(2) == 0 {
+    post("ann", "<{turn}@x>", "art")
+    model.arrivals["<{turn}@x>"] = max(model.time, Clock.now())
+  }
+}
+
+test "whatever the clock does, a post is kept for just its days by the server's time" {
+  var rng = random.new(each(0..4))
+  with_posts(0, () => {
+    _ = teach("keep {keep_days}")
+    var model = Model { time: Clock.now() }
+    for turn in 0..60 {
+      take_a_step(edit model, edit rng, turn)
+      model.pass_a_minute()
+      expect block("ann", "NEWNEWS * 19000101 000000", "230").sorted()
+        == model.arrivals.keys().sorted()
+    }
+  })
+}
