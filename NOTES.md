@@ -1,7 +1,6 @@
 # Notes
 
 ## Open questions
-- **Should expiry guard against a wrong clock?** Today it trusts the machine's. If that's a year ahead for one minute, every post expires for good. A sweep could instead wait for a teacher's word after a large jump, but a long holiday would then need that too. Article numbers don't depend on the clock.
 - **Should NEWNEWS guard against a clock that's set back?** Today it misses posts that arrive until the clock has caught up, even after a step of 30 seconds. RFC 3977 asks for a clock that doesn't step. The server could instead look back a few minutes further than it's asked to, and list some posts twice.
 - **Should numbers jump ahead after a restore?** Today a backup, or a log that was cut short after a crash, gives out again the numbers that it lacks, and newsreaders take those new posts as read. A teacher's command could skip ahead.
 
@@ -14,6 +13,7 @@
 6. **Only a teacher on the server's machine can remove a post.** Nothing that a newsreader sends can.
 7. **Asking what's new misses nothing** that arrived since the time that DATE gave me, unless the machine's clock is set back.
 8. **Old posts expire,** however many are due at once.
+9. **No post expires before its days are up** by the server's time, which never moves back, or more than 14 days ahead at once.
 
 ## Other rules
 - An empty group reports its next number as its low mark, and one less as its high mark. Otherwise the marks are its first and last articles, so removing the latest post lowers the high mark.

@@ -23,6 +23,9 @@ Everything is saved in the folder `data`, or the one that `serve --data` names. 
 
 The posts are also held in memory, where 100,000 of 2 KB take about 270 MB. When the disk is full, or posts take about 70% of memory, new ones are refused and reading goes on. To limit memory to less than the machine's, set `STET_MEMORY`, as in `STET_MEMORY=1G`.
 
+## A wrong clock
+The server keeps its own time in the data folder, and a folder without one starts from the machine's clock. That time follows the clock, but stands still while the clock is behind it, or more than 14 days ahead of it. Expiry goes by the server's time. A post arrives, and a group is added, at the later of that time and the clock.
+
 ## Commands
 | For | Commands |
 |-|-|
@@ -61,6 +64,6 @@ Everything else, including these:
 
 ## The code
 - **main.stet** reads the command line, and **teacher.stet** is both ends of the teacher's commands.
-- **state.stet** has the saved data and its rules, and **expiry.stet** sweeps it.
+- **state.stet** has the saved data and its rules, **expiry.stet** sweeps it, and **timekeeping.stet** keeps its time.
 - **talk.stet** handles a connection, whose place is in **cursor.stet**. **commands.stet** parses each line, with **wildmat.stet** and **dates.stet**.
 - **reading.stet**, **lists.stet**, **overview.stet**, **whats_new.stet** and **receiving.stet** respond, through **wire.stet**. **posting.stet** parses a posted article.

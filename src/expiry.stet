@@ -1,7 +1,8 @@
-// Removes old articles in the background.
+// Keeps the server's time, and removes old articles, in the background.
 import tasks
 import server/rules
 import ./state { database, State }
+import ./timekeeping
 
 const sweep_interval = 1m
 
@@ -18,20 +19,21 @@ pub fn run() {
     }
 
     if tasks.sleep(sweep_interval) is not :woke { return }
+    timekeeping.tick()
   }
 }
 
 fn sweep() {
   // It only stops once it has seen that nothing more is due.
   claim if succeeds {
-    last State.has_expired_posts(seen, now) returned _
-      and every id: Text { not seen.is_due(id, now) }
+    last State.has_expired_posts(seen, clock) returned _
+      and every id: Text { not seen.is_due(id, seen.time_at(clock)) }
   }
 
   while database.state().has_expired_posts(Clock.now()) {
     database.change(rules.no_caller(), (state, tx) => {
       tx.allow_when_full()
-      state.expire(tx.now, batch_size)
+      state.expire(timekeeping.clock(tx), batch_size)
     })
   }
 }

@@ -3,8 +3,17 @@ import ./school { article, code, connect, post, post_many, post_text, status, te
 
 with scenarios
 
+// Lets this much time pass, and then a sweep. It goes in jumps that the server believes.
 fn pass(time: Duration) {
-  move_clock(time)
+  longest = day * 13
+  var left = time
+  while left > longest {
+    move_clock(longest - sweep_interval)
+    wait(sweep_interval)
+    left -= longest
+  }
+
+  move_clock(left)
   wait(sweep_interval)
   connect("ann")
 }
@@ -42,8 +51,9 @@ test "the teacher's setting is saved, and numbers go on after everything expires
 
 test "a sweep that can't be saved is tried again" {
   with_posts(1, () => {
+    pass(day * 179)
     set_disk_fault(:full)
-    pass(day * 181)
+    pass(day * 2)
     set_disk_fault(:ok)
     pass(0s)
     expect status("ann", "GROUP art") == "211 0 2 1 art"
@@ -55,8 +65,9 @@ test "one sweep clears a backlog of several batches, and stops at the first post
     due = post_many(2 * batch_size + 1, "art,french").size
     pass(day)
     post("ann", "<young@ann>", "art")
+    pass(day * 170)
     send_sigterm()
-    move_clock(day * 179)
+    move_clock(day * 9)
     start([])
 
     wait(sweep_interval / 2)

@@ -11,6 +11,7 @@ import ./names { Days, Description, GroupName }
 import ./state { database, State }
 import ./talk
 import ./teacher
+import ./timekeeping
 
 // A news server for an evening school. The commands after `serve` need it to be running.
 data Options {
@@ -84,9 +85,12 @@ fn Progress.admits_teachers(self) -> Bool { @is_socket_open }
 fn serve(address: net.Address, socket: net.Host, data: Path) {
   with saved_state.Store = database.open_in(data, saved_state.Options {}) {
     database.upkeep().run(() => {
+      timekeeping.tick()
       with Startup = Progress {} {
         _ = tasks.all(() => serve_teachers(socket), () => serve_newsreaders(address))
       }
+
+      timekeeping.tick()  // The next start goes on from the time of this stop.
     })
   }
 }

@@ -7,6 +7,7 @@ import server/rules
 import server/saved_state
 import ./posting { Rejection }
 import ./state { database }
+import ./timekeeping
 import ./wire { send_line }
 
 // The store would take posts until a connection that needs much memory is ended. Stopping this much
@@ -47,7 +48,7 @@ fn save(text: List<u8>?) -> Text {
   database.change(rules.no_caller(), (state, tx) => {
     claim if succeeds { state.keeps_all_of(old state) }
 
-    state.add(article, tx.now)
+    state.add(article, timekeeping.clock(tx))
   })
 
   "240 {article.id} Article received"

@@ -33,6 +33,8 @@ pub ArticleIndexes is store.Indexes<Text, Article> {
 
 pub type State {
   pub keep_days: Days = 180,
+  // The server's own time, as of when it last read the clock. It's none until it first has.
+  pub readonly time: Moment? = none,
   pub readonly groups: store.Table<Text, Group> = store.Table(),
   // The message ID of the article that has each number in each group.
   pub readonly numbers: store.Table<(Text, Int), Text> = store.Table(),
@@ -50,6 +52,19 @@ pub const database = saved_state.Database<State>.new()
 pub State is saved_state.Stored {
   // This runs after every change, and nothing is saved if a rule is broken.
   fn rules(before: State, after: State, edit tx: saved_state.Tx) {
+    time_is_steady = match (before.time, after.time) {
+      (some(earlier), some(later)) => earlier <= later <= earlier + 24h * 14
+      (some(_), none) => false
+      (none, _) => true
+    }
+
+    kept_time = tx.keeps_rule("the server's time never goes back or leaps ahead", time_is_steady)
+    proved require kept_time
+
+    time_is_real = after.time == before.time or (after.time is some(time) and time <= tx.now)
+    kept_real = tx.keeps_rule("the server's time never moves past the clock", time_is_real)
+    proved require kept_real
+
     counts_only_rise = after.groups.all_changes(before.groups, (name, _, _) => {
       after.numbers_used(name) >= before.numbers_used(name)
     })
@@ -156,12 +171,40 @@ spec fn State.removed_are_gone(self) -> Bool {
 
 pub proof fn new_state_is_valid() { claim State {}.is_valid() }
 
+// ## The server's time
+
+// A clock that's further ahead than this is taken to be wrong.
+const max_jump = 24h * 14
+
+// The server's time when the clock shows this. It stands still unless it can follow the clock.
+pub fn State.time_at(self, clock: Moment) -> Moment {
+  time = @time else return clock
+  if time <= clock <= time + max_jump { clock } else { time }
+}
+
+// Brings the server's time up to date, and returns it.
+pub fn State.follow_clock(edit self, clock: Moment) -> Moment {
+  now = @time_at(clock)
+  @time = now
+  now
+}
+
+// The time to give a new post or group. Either the server's time or the clock may be behind, and
+// with the later of them a post can't expire early.
+fn State.stamp(edit self, clock: Moment) -> Moment { max(@follow_clock(clock), clock) }
+
 // ## Groups
 
 // Adds a group and returns true, or changes only the description of one that's already there.
-pub fn State.set_group(edit self, name: GroupName, description: Description, now: Moment) -> Bool {
+pub fn State.set_group(
+  edit self,
+  name: GroupName,
+  description: Description,
+  clock: Moment,
+) -> Bool {
   if @groups.update(name, group => { group.description = description }) { return false }
-  @groups.insert(name, Group { description, created: now })
+  created = @stamp(clock)
+  @groups.insert(name, Group { description, created })
   true
 }
 
@@ -256,7 +299,7 @@ pub fn Article.size(self) -> Int { @head().size + 2 + @body_size }
 // ## Posting
 
 // Gives the post the next number in each of its groups. If this fails, discard the State.
-pub fn State.add(edit self, take post: Post, now: Moment) fails Rejection {
+pub fn State.add(edit self, take post: Post, clock: Moment) fails Rejection {
   claim succeeds == (old self).has_room_for(old post)
   claim if succeeds and (old self).is_valid() { @is_valid() }
 
@@ -264,7 +307,7 @@ pub fn State.add(edit self, take post: Post, now: Moment) fails Rejection {
   claim if succeeds {
     @bodies.row(old post.id) == some(old post.body)
       and @articles.row(old post.id) is some(article)
-      and article.arrived == now
+      and article.arrived == max((old @time) else clock, clock)
       and article.headers == old post.headers + [xref_header(article.places)]
   }
 
@@ -324,8 +367,9 @@ pub fn State.add(edit self, take post: Post, now: Moment) fails Rejection {
     places.push(Place { group, number: @give_number(group, post.id) })
   }
 
+  arrived = @stamp(clock)
   @articles.insert(post.id, Article {
-    arrived: now,
+    arrived,
     places,
     headers: post.headers + [xref_header(places)],
     body_size: post.body.size,
@@ -442,12 +486,18 @@ pub fn State.expired_ids(self, now: Moment, limit: Size) -> List<Text> {
   @articles.all_by(it => it.arrived).through(now - 24h * @keep_days).limit(limit).keys()
 }
 
-pub fn State.has_expired_posts(self, now: Moment) -> Bool { not @expired_ids(now, 1).is_empty() }
+pub fn State.has_expired_posts(self, clock: Moment) -> Bool {
+  not @expired_ids(@time_at(clock), 1).is_empty()
+}
 
-pub fn State.expire(edit self, now: Moment, limit: Size) {
-  // Nothing expires early.
+pub fn State.expire(edit self, clock: Moment, limit: Size) {
+  claim @time == some((old self).time_at(clock))
+
+  // Nothing expires before its days are up by the server's time.
   claim every id: Text {
-    if (old @articles).row(id) is some(article) and article.arrived > now - 24h * old @keep_days {
+    if (old @articles).row(id) is some(article)
+        and @time is some(time)
+        and article.arrived > time - 24h * old @keep_days {
       @articles.row(id) is not none
     }
   }
@@ -456,14 +506,17 @@ pub fn State.expire(edit self, now: Moment, limit: Size) {
   claim every id: Text {
     if (old self).is_valid()
         and (old @articles).row(id) is not none
-        and not (old self).is_due(id, now) {
+        and not (old self).is_due(id, (old self).time_at(clock)) {
       @keeps(old self, id)
     }
   }
 
   // It takes all that are due, or a whole batch of them.
-  claim every id in (old self).expired_ids(now, limit) { @articles.row(id) is none }
+  claim every id in (old self).expired_ids((old self).time_at(clock), limit) {
+    @articles.row(id) is none
+  }
 
+  now = @follow_clock(clock)
   ids = @expired_ids(now, limit)
   for done, id in ids {
     invariant every i in 0..done { @articles.row(ids[i]) is none }

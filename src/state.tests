@@ -18,9 +18,11 @@ fn sample() -> State {
   state
 }
 
+const rules_clock = Moment.epoch() + 24h * 365
+
 // Returns the first rule that the edit breaks, or "" if it breaks none.
 fn rule_broken(before: State, make_edit: fn(edit State) fails Rejection) -> Text {
-  var after = copy before, tx = saved_state.fake_tx("", Moment.epoch())
+  var after = copy before, tx = saved_state.fake_tx("", rules_clock)
   make_edit(edit after)
   saved_state.run_rules(before, after, edit tx)
   tx.broken_rule?.text() else ""
@@ -115,7 +117,8 @@ test "a cross-post is filed in every group, once in each, and its Xref says wher
 
 test "removal and expiry leave nothing of a cross-post but its ID" {
   var state = with_cross_post()
-  later = Moment.epoch() + 24h * 180
+  state.keep_days = 7
+  later = Moment.epoch() + 24h * 7
   if each(true, false) { expect state.remove("<1@ann>", later) } else { state.expire(later, 1) }
   expect (state.articles.size(), state.bodies.size(), state.numbers.size()) == (0, 0, 0)
   expect state.removed.all().keys() == ["<1@ann>"]
@@ -126,13 +129,41 @@ test "expiry takes the oldest first, from the very moment that their time is up"
   start = Moment.epoch()
   _ = state.set_group("art", "Drawing", start)
   post_to(edit state, "<1@ann>", start + 1h)
-  post_to(edit state, "<2@ann>", start)  // The clock was set back.
+  state.time = start  // It was set back.
+  post_to(edit state, "<2@ann>", start)
   post_to(edit state, "<3@ann>", start + 1h)
 
   expect state.expired_ids(start + 24h - 1ms, 9).is_empty()
   expect state.expired_ids(start + 24h, 9) == ["<2@ann>"]
   state.expire(start + 25h, 2)
   expect state.extent("art") == Extent { count: 1, low: 3, high: 3 }
+}
+
+test "the server's time follows a clock that's up to exactly 14 days ahead" {
+  start = Moment.epoch() + 24h
+  expect State {}.time_at(start) == start
+  for (jump, followed) in [(-1us, 0s), (1us, 1us), (24h * 14, 24h * 14), (24h * 14 + 1us, 0s)] {
+    var state = State { time: start }
+    expect state.follow_clock(start + jump) == start + followed
+    expect state.time == some(start + followed)
+  }
+}
+
+test "the rules refuse a change that takes the server's time back, or over 14 days ahead" {
+  before = sample()
+  start = Moment.epoch()
+  expect rule_broken(before, state => { state.time = start + 24h * 14 }) == ""
+  for time in [some(start - 1us), some(start + 24h * 14 + 1us), none] {
+    expect rule_broken(before, state => { state.time = time })
+      == "the server's time never goes back or leaps ahead"
+  }
+}
+
+test "the rules refuse a sweep that's given a time ahead of the clock" {
+  before = State { time: rules_clock - 1m }
+  expect rule_broken(before, state => state.expire(rules_clock, 1)) == ""
+  expect rule_broken(before, state => state.expire(rules_clock + 1ms, 1))
+    == "the server's time never moves past the clock"
 }
 
 data WrittenHeader { content: List<u8>, folds: List<List<u8>> }

@@ -7,6 +7,7 @@ import server/listener
 import server/rules
 import ./names { ArticleNumber, Days, Description, GroupName, MessageId }
 import ./state { database, State }
+import ./timekeeping
 
 const max_line_size = 4_096
 const answer_timeout = 60s
@@ -60,21 +61,24 @@ pub fn handle_connection(edit connection: listener.Connection) {
 fn carry_out(request: Request) -> Answer {
   database.change(rules.no_caller(), (state, tx) => {
     tx.allow_when_full()  // A teacher has to be able to make room.
-    apply(edit state, request, tx.now)
+    apply(edit state, request, timekeeping.clock(tx))
   }) catch e {
     outcome = if e.had_no_effect() { "wasn't" } else { "may not have been" }
     :failed("the change {outcome} saved: {e}")
   }
 }
 
-fn apply(edit state: State, request: Request, now: Moment) -> Answer {
+fn apply(edit state: State, request: Request, clock: Moment) -> Answer {
   match request {
     :set_group(name, description) => {
-      is_new = state.set_group(name, description, now)
+      is_new = state.set_group(name, description, clock)
       :done(if is_new { "added {name}" } else { "changed the description of {name}" })
     }
     :remove(name) => {
-      if id_of(state, name) is some(id) and state.remove(id, now) { return :done("removed {id}") }
+      if id_of(state, name) is some(id) and state.remove(id, state.time_at(clock)) {
+        return :done("removed {id}")
+      }
+
       :failed("there's no such post, though it may have been removed or have expired")
     }
     :keep(days) => {

@@ -1,6 +1,6 @@
 // Scenes in which the machine's clock is wrong.
-import server/scenarios { day, move_clock, start, wait }
-import ./school { connect, post, status, with_posts }
+import server/scenarios { day, move_clock, send_sigterm, start, wait }
+import ./school { connect, post, status, teach, with_posts }
 
 with scenarios
 
@@ -28,5 +28,17 @@ test "a post that's made while the clock is a year behind is still there once it
     move_clock(year)
     wait(2m)
     expect status("ann", "GROUP art") == "211 1 1 1 art"
+  })
+}
+
+test "a server that was off for 13 days expires posts at startup, but not after 200" {
+  (days_off, expected) = each((13, "211 0 2 1 art"), (200, "211 1 1 1 art"))
+  with_posts(1, () => {
+    _ = teach("keep 7")
+    send_sigterm()
+    move_clock(day * days_off)
+    start([])
+    connect("ann")
+    expect status("ann", "GROUP art") == expected
   })
 }

@@ -1,7 +1,7 @@
 import sim
 import tasks
 import time
-import server/scenarios { move_clock, set_disk_fault, wait, write_bytes }
+import server/scenarios { becomes_true, move_clock, set_disk_fault, stored_rows, wait, write_bytes }
 import ./school {
   article, block, code, connect, post, post_many, post_text, status, teach, with_posts,
 }
@@ -78,23 +78,30 @@ test "what arrives at exactly the time given is new, and what came a millisecond
   sim.set_max_delay(0ms)
   with_posts(0, () => {
     for (id, arrival) in [("<early@ann>", "18:59:59.999"), ("<exact@ann>", "19:00:00.000")] {
-      expect code("ann", "POST") == "340"
-      set_clock(arrival)
-      expect code("ann", "{article(id, "art")}.") == "240"
-      set_clock("18:59:59")  // The store's clock stands still through so small a step back.
+      stop_time_at(arrival)
+      post("ann", id, "art")
       _ = teach("group at{arrival} Course".replace(":", "-"))
     }
 
     expect server_time("ann") == "20270301 190000"
-    expect block("ann", "NEWNEWS * 20270301 190000", "230") == ["<exact@ann>"]
+    expect block("ann", "NEWNEWS art 20270301 190000", "230") == ["<exact@ann>"]
     expect block("ann", "NEWGROUPS 20270301 190000", "231") == ["at19-00-00.000 0 1 y"]
     expect block("ann", "NEWNEWS * 20270301 190001", "230").is_empty()
   })
 }
 
-fn set_clock(time_of_day: Str) {
+// Brings the server's time to exactly this, by posting to `french`, and then sets the clock behind
+// it. The simulator may deliver a post a millisecond late, so this aims that much early until it
+// does.
+fn stop_time_at(time_of_day: Str) {
   moment = time.parse("2027-03-01T{time_of_day}Z") else panic("it's a valid time")
-  move_clock(moment - Clock.now())
+  expect becomes_true(1m, () => {
+    expect code("ann", "POST") == "340"
+    move_clock(moment - 1ms - Clock.now())
+    expect code("ann", "From: ann\r\nSubject: Hi\r\nNewsgroups: french\r\n.") == "240"
+    move_clock(-1m)
+    stored_rows("time").any(row => row.value == "{moment.ms()}")
+  })
 }
 
 test "NEWNEWS finds a cross-post by any one of its groups" {

@@ -1,0 +1,19 @@
+// Keeps the server's own time, which State has the rules for, up to date and on disk.
+import tasks
+import server/rules
+import server/saved_state { Tx }
+import ./state { database }
+
+// What the clock shows as a change gets its turn. `tx.now` alone hides a step back of up to a
+// minute.
+pub fn clock(tx: Tx) -> Moment { min(tx.now, Clock.now()) }
+
+// If this can't be saved, the saved time just lags. It doesn't use the store's reserve for a full
+// disk, which it would soon spend, and which teachers need.
+pub fn tick() {
+  _ = database.change(rules.no_caller(), (state, tx) => state.follow_clock(clock(tx))) catch e {
+    if not tasks.is_canceled() {
+      Log.line("can't save the server's time, but will try again: {e}")
+    }
+  }
+}
