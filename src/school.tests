@@ -43,6 +43,13 @@ pub fn block(student: Str, line: Str, expected_code: Str) -> List<Text> {
   copy lines[1..lines.size - 1]
 }
 
+// Asks for the server's time, and returns it as NEWNEWS takes it.
+pub fn server_time(student: Str) -> Text {
+  response = status(student, "DATE")
+  expect response.starts_with("111 ") and response.size == 18
+  "{response[4..12]} {response[12..]}"
+}
+
 // The text of a short article.
 pub fn article(id: Str, groups: Str) -> Text {
   "From: ann@example.org\r\nSubject: Homework\r\nNewsgroups: {groups}\r\nMessage-ID: {id}\r\n\r\nHi\r\n"

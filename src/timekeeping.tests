@@ -1,6 +1,6 @@
 // Scenes in which the machine's clock is wrong.
-import server/scenarios { day, move_clock, send_sigterm, start, wait }
-import ./school { connect, post, status, teach, with_posts }
+import server/scenarios { day, move_clock, power_loss, send_sigterm, start, wait }
+import ./school { block, connect, post, server_time, status, teach, with_posts }
 
 with scenarios
 
@@ -40,5 +40,31 @@ test "a server that was off for 13 days expires posts at startup, but not after 
     start([])
     connect("ann")
     expect status("ann", "GROUP art") == expected
+  })
+}
+
+test "what arrives after DATE is new, however far the clock is set back and even after a crash" {
+  step = each(30s, 1h, year)
+  with_posts(0, () => {
+    wait(40s)
+    since = server_time("ann")
+    if each(false, true) {
+      power_loss()
+      move_clock(-step)
+      start([])
+      connect("ann")
+    } else {
+      move_clock(-step)
+    }
+
+    post("ann", "<late@x>", "art")
+    _ = teach("group maths Algebra")
+    expect block("ann", "NEWNEWS * {since}", "230") == ["<late@x>"]
+    expect block("ann", "NEWGROUPS {since}", "231") == ["maths 0 1 y"]
+    expect server_time("ann") >= since
+
+    move_clock(step)
+    wait(2m)
+    expect status("ann", "GROUP art") == "211 1 1 1 art"
   })
 }

@@ -3,17 +3,10 @@ import tasks
 import time
 import server/scenarios { becomes_true, move_clock, set_disk_fault, stored_rows, wait, write_bytes }
 import ./school {
-  article, block, code, connect, post, post_many, post_text, status, teach, with_posts,
+  article, block, code, connect, post, post_many, post_text, server_time, teach, with_posts,
 }
 
 with scenarios
-
-// Asks for the server's time, and returns it as NEWNEWS takes it.
-fn server_time(student: Str) -> Text {
-  response = status(student, "DATE")
-  expect response.starts_with("111 ") and response.size == 18
-  "{response[4..12]} {response[12..]}"
-}
 
 test "NEWNEWS goes by arrival, names a cross-post once, and leaves out what was removed" {
   with_posts(1, () => {
