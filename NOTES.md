@@ -1,7 +1,6 @@
 # Notes
 
 ## Open questions
-- **Should NEWNEWS guard against a clock that's set back?** Today it misses posts that arrive until the clock has caught up, even after a step of 30 seconds. RFC 3977 asks for a clock that doesn't step. The server could instead look back a few minutes further than it's asked to, and list some posts twice.
 - **Should numbers jump ahead after a restore?** Today a backup, or a log that was cut short after a crash, gives out again the numbers that it lacks, and newsreaders take those new posts as read. A teacher's command could skip ahead.
 
 ## Rules that must always hold
@@ -11,7 +10,7 @@
 4. **A post that was accepted is kept as I wrote it,** in every group that it names, until a teacher removes it or it's old enough to expire.
 5. **A removed post stays gone.** No command shows it, and sending it again with the same message ID doesn't bring it back.
 6. **Only a teacher on the server's machine can remove a post.** Nothing that a newsreader sends can.
-7. **Asking what's new misses nothing** that arrived since the time that DATE gave me, unless the machine's clock is set back.
+7. **Asking what's new misses nothing** that was accepted since DATE answered me, whatever the clock does.
 8. **Old posts expire,** however many are due at once.
 9. **No post expires before its days are up** by the server's time, which never moves back, or more than 14 days ahead at once.
 
@@ -27,6 +26,7 @@
 - A line may end with LF alone. It's stored and sent with CRLF.
 - A header's colon is always followed by a space on the same line. That's added if it had none, and takes the place of a tab or a fold there.
 - Expiry and NEWNEWS go by when a post arrived, and not by its Date, which may be from days offline. Expiry runs at startup and every minute, and a post can be read until then.
+- The server's time is saved at startup, every minute, at a clean stop, and with each DATE and post. While it can't be saved, DATE gives the last time that was, or 403 if there's none.
 - Removing a cross-posted article removes it from all its groups. A response that had already begun can still show it, and keeps it in memory until it ends. Its text can stay in the store's files for a day.
 - A group's name is up to 255 bytes of ASCII letters, digits, `+`, `-` and `_`, in words joined by dots, and its case matters.
 - A group takes no more posts once it has used number 2,147,483,647.

@@ -24,7 +24,7 @@ Everything is saved in the folder `data`, or the one that `serve --data` names. 
 The posts are also held in memory, where 100,000 of 2 KB take about 270 MB. When the disk is full, or posts take about 70% of memory, new ones are refused and reading goes on. To limit memory to less than the machine's, set `STET_MEMORY`, as in `STET_MEMORY=1G`.
 
 ## A wrong clock
-The server keeps its own time in the data folder, and a folder without one starts from the machine's clock. That time follows the clock, but stands still while the clock is behind it, or more than 14 days ahead of it. Expiry goes by the server's time. A post arrives, and a group is added, at the later of that time and the clock.
+The server keeps its own time in the data folder, and a folder without one starts from the machine's clock. That time follows the clock, but stands still while the clock is behind it, or more than 14 days ahead of it. DATE and expiry go by the server's time. A post arrives, and a group is added, at the later of that time and the clock.
 
 ## Commands
 | For | Commands |

@@ -65,6 +65,16 @@ pub State is saved_state.Stored {
     kept_real = tx.keeps_rule("the server's time never moves past the clock", time_is_real)
     proved require kept_real
 
+    arrivals_are_new = after.articles.all_changes(before.articles, (_, _, article) => {
+      not (article is some(added) and before.has_passed(added.arrived))
+    })
+      and after.groups.all_changes(before.groups, (_, earlier, later) => {
+        not (earlier is none and later is some(added) and before.has_passed(added.created))
+      })
+
+    kept_arrivals = tx.keeps_rule("nothing arrives before the server's time", arrivals_are_new)
+    proved require kept_arrivals
+
     counts_only_rise = after.groups.all_changes(before.groups, (name, _, _) => {
       after.numbers_used(name) >= before.numbers_used(name)
     })
@@ -192,6 +202,8 @@ pub fn State.follow_clock(edit self, clock: Moment) -> Moment {
 // The time to give a new post or group. Either the server's time or the clock may be behind, and
 // with the later of them a post can't expire early.
 fn State.stamp(edit self, clock: Moment) -> Moment { max(@follow_clock(clock), clock) }
+
+fn State.has_passed(self, moment: Moment) -> Bool { @time is some(time) and moment < time }
 
 // ## Groups
 

@@ -166,6 +166,24 @@ test "the rules refuse a sweep that's given a time ahead of the clock" {
     == "the server's time never moves past the clock"
 }
 
+test "the rules refuse a post or a group that arrives before the server's time" {
+  var before = sample()
+  before.time = Moment.epoch() + 1ms
+  is_post = each(true, false)
+  for (time, broken) in [(before.time, ""), (none, "nothing arrives before the server's time")] {
+    expect rule_broken(before, state => {
+      state.time = time
+      if is_post {
+        post_to(edit state, "<4@ann>")
+      } else {
+        _ = state.set_group("maths", "Algebra", Moment.epoch())
+      }
+
+      state.time = before.time
+    }) == broken
+  }
+}
+
 data WrittenHeader { content: List<u8>, folds: List<List<u8>> }
 
 // Any bytes that a line may hold, with its CRLF. The parser refuses a NUL or a stray CR.

@@ -10,6 +10,7 @@ import ./reading
 import ./receiving
 import ./refusal { Refusal }
 import ./state { database }
+import ./timekeeping
 import ./whats_new
 import ./wire { send_block, send_line }
 
@@ -40,7 +41,7 @@ type Outcome = stay_open | close
 
 pub fn handle_connection(edit connection: Connection) {
   // A newsreader can only make these two changes, and each claims that it keeps every article.
-  claim never uses saved_state.Database.change except [receiving.save, whats_new.date]
+  claim never uses saved_state.Database.change except [receiving.save, timekeeping.tick]
 
   // No snapshot outlasts its command.
   claim never uses saved_state.Database.state except [respond]

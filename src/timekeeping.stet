@@ -11,7 +11,12 @@ pub fn clock(tx: Tx) -> Moment { min(tx.now, Clock.now()) }
 // If this can't be saved, the saved time just lags. It doesn't use the store's reserve for a full
 // disk, which it would soon spend, and which teachers need.
 pub fn tick() {
-  _ = database.change(rules.no_caller(), (state, tx) => state.follow_clock(clock(tx))) catch e {
+  database.change(rules.no_caller(), (state, tx) => {
+    claim state.keeps_all_of(old state)
+
+    // DATE gives whole seconds, so however often it's asked, there's one write a second at most.
+    _ = state.follow_clock(clock(tx).round_down(1s))
+  }) catch e {
     if not tasks.is_canceled() {
       Log.line("can't save the server's time, but will try again: {e}")
     }

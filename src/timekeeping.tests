@@ -1,5 +1,6 @@
 // Scenes in which the machine's clock is wrong.
-import server/scenarios { day, move_clock, power_loss, send_sigterm, start, wait }
+import time
+import server/scenarios { day, move_clock, power_loss, send_sigterm, set_disk_fault, start, wait }
 import ./school { block, connect, post, server_time, status, teach, with_posts }
 
 with scenarios
@@ -66,5 +67,33 @@ test "what arrives after DATE is new, however far the clock is set back and even
     move_clock(step)
     wait(2m)
     expect status("ann", "GROUP art") == "211 1 1 1 art"
+  })
+}
+
+test "DATE gives no time that a full disk kept it from saving" {
+  with_posts(0, () => {
+    set_disk_fault(:full)
+    wait(40s)
+    since = server_time("ann")
+    power_loss()
+    set_disk_fault(:ok)
+    move_clock(-1h)
+    start([])
+    connect("ann")
+    post("ann", "<late@x>", "art")
+    expect block("ann", "NEWNEWS * {since}", "230") == ["<late@x>"]
+  })
+}
+
+test "DATE follows the clock through a quiet month, and stands at the time of a stop" {
+  with_posts(0, () => {
+    wait(day * 30)
+    stop = time.parse("2027-04-01T00:00:01.500Z") else panic("it's a valid time")
+    move_clock(stop - Clock.now())
+    send_sigterm()
+    move_clock(day * 200)
+    start([])
+    connect("ann")
+    expect server_time("ann") == "20270401 000001"
   })
 }

@@ -1,27 +1,24 @@
 // DATE, NEWGROUPS and NEWNEWS (RFC 3977, sections 7.1, 7.3 and 7.4). A newsreader saves what DATE
 // tells it, and on its next visit asks for all that has arrived since.
 import server/listener { Connection }
-import server/rules
+import server/saved_state
 import ./dates
 import ./lists
 import ./refusal { Refusal }
 import ./state { database, State }
+import ./timekeeping
 import ./wildmat { Wildmat }
 import ./wire { Block, send_line }
 
-// A post gets its arrival time before it's on disk, and can't be read until it is. So the time
-// comes from an empty change, which waits its turn behind such posts. With Clock.now(), one could
-// be too late for this visit's NEWNEWS and too early for the next one's.
+// This gives the time that's on disk, and no later one. Any post that can't be read yet will arrive
+// at or after it, even if it's being saved now, or if the power fails and the clock is set back.
 pub fn date(edit connection: Connection) {
-  now = database.change(rules.no_caller(), (state, tx) => {
-    claim identical(state, old state)
-
-    tx.now
-  }) catch e {
-    Log.line("can't wait for the posts that are being saved: {e}")
-    fail Refusal.store_down
+  claim before dates.format(given) {
+    last saved_state.Database<State>.state returned saved and saved.time == some(given)
   }
 
+  timekeeping.tick()
+  now = database.state().time else fail Refusal.store_down
   send_line(edit connection, "111 {dates.format(now)}")
 }
 
