@@ -97,3 +97,13 @@ test "DATE follows the clock through a quiet month, and stands at the time of a 
     expect server_time("ann") == "20270401 000001"
   })
 }
+
+test "a year of two digits means what DATE said, even if the clock is a century out" {
+  with_posts(1, () => {
+    wait(2s)
+    since = server_time("ann")
+    post("ann", "<2@art>", "art")
+    move_clock(year * each(101, -2))
+    expect block("ann", "NEWNEWS * {since[2..]}", "230") == ["<2@art>"]
+  })
+}
