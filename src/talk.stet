@@ -44,7 +44,7 @@ pub fn handle_connection(edit connection: Connection) {
   claim never uses saved_state.Database.change except [receiving.save, timekeeping.tick]
 
   // No snapshot outlasts its command.
-  claim never uses saved_state.Database.state except [respond]
+  claim never uses saved_state.Database.state except [respond, timekeeping.now]
 
   send_line(edit connection, greeting)
   var cursor = Cursor()
@@ -69,7 +69,7 @@ fn read_command(edit connection: Connection) -> Command {
     fail Refusal.line_too_long
   }
 
-  commands.parse(line, Clock.now())
+  commands.parse(line, timekeeping.now())
 }
 
 fn respond(edit connection: Connection, edit cursor: Cursor, command: Command) -> Outcome {

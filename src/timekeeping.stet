@@ -4,6 +4,9 @@ import server/rules
 import server/saved_state { Tx }
 import ./state { database }
 
+// The server's time. It may not be on disk yet.
+pub fn now() -> Moment { database.state().time_at(Clock.now()) }
+
 // What the clock shows as a change gets its turn. `tx.now` alone hides a step back of up to a
 // minute.
 pub fn clock(tx: Tx) -> Moment { min(tx.now, Clock.now()) }
