@@ -10,9 +10,9 @@
 4. **A post that was accepted is kept as I wrote it,** in every group that it names, until a teacher removes it or it's old enough to expire.
 5. **A removed post stays gone.** No command shows it, and sending it again with the same message ID doesn't bring it back.
 6. **Only a teacher on the server's machine can remove a post.** Nothing that a newsreader sends can.
-7. **Asking what's new misses nothing** that was accepted since DATE answered me, whatever the clock does.
+7. **Asking what's new misses nothing** that was accepted since DATE answered me, whatever the clock does, unless a teacher moves the server's time back.
 8. **Old posts expire,** however many are due at once.
-9. **No post expires before its days are up** by the server's time, which never moves back, or more than 14 days ahead at once.
+9. **No post expires before its days are up** by the server's time, and only a teacher can move that time back, or more than 14 days ahead at once.
 
 ## Other rules
 - An empty group reports its next number as its low mark, and one less as its high mark. Otherwise the marks are its first and last articles, so removing the latest post lowers the high mark.

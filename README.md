@@ -16,6 +16,7 @@ Once it has printed `listening on`, a teacher gives commands from the same folde
     tmp/main remove '<1@example.org>'                      # or by its Message-ID
     tmp/main keep 90                                       # keep posts for 90 days (180 at first)
     tmp/main keep                                          # show that setting
+    tmp/main trust-clock                                   # set the server's time to the clock's
 
 Removal can't be undone, and a shorter `keep` applies to existing posts within a minute. The commands go through the socket `teacher.sock`, or the one that `--socket` names.
 
@@ -25,6 +26,12 @@ The posts are also held in memory, where 100,000 of 2 KB take about 270 MB. When
 
 ## A wrong clock
 The server keeps its own time in the data folder, and a folder without one starts from the machine's clock. That time follows the clock, but stands still while the clock is behind it, or more than 14 days ahead of it. DATE and expiry go by the server's time. A post arrives, and a group is added, at the later of that time and the clock.
+
+`trust-clock` sets the server's time to the clock's, in either direction, and prints it. Check the clock first, since posts that are due by it expire within a minute. The limits are:
+- **A jump of up to 14 days is believed,** so a clock that's wrong by that much can expire posts that much early. Once it's put right, the server's time waits for it to catch up.
+- **A server that was off for longer needs `trust-clock`.** Until then, DATE stands still and no more posts come due.
+- **Trusting a clock that's behind can make NEWNEWS miss posts,** and NEWGROUPS groups, for a student who had already asked DATE.
+- A post that's made while the clock is ahead is kept for that much longer, and NEWNEWS lists it at each visit until that time comes.
 
 ## Commands
 | For | Commands |

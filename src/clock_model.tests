@@ -1,5 +1,6 @@
 // Compares the server with a plain model of its time, while the clock jumps either way by anything
-// from seconds to years, students post and ask what's new, and the server stops or loses power.
+// from seconds to years, students post and ask what's new, a teacher trusts the clock, and the
+// server stops or loses power.
 import random
 import server/scenarios { day, move_clock, power_loss, send_sigterm, start, wait }
 import ./dates
@@ -49,9 +50,16 @@ fn draw_jump(edit rng: random.Rng) -> Duration {
 }
 
 fn take_a_step(edit model: Model, edit rng: random.Rng, turn: Int) {
-  match rng.below(5) {
+  match rng.below(6) {
     0..=1 => move_clock(draw_jump(edit rng))
     2 => move_clock(model.time + 5m - Clock.now())  // The clock is put right.
+    3 => {
+      expect teach("trust-clock").starts_with("the server's time is now ")
+
+      // NEWNEWS may miss posts.
+      if Clock.now() < model.time { model.last_date = "19000101 000000" }
+      model.time = Clock.now()
+    }
     else => {
       if rng.below(2) == 0 { power_loss() } else { send_sigterm() }
       move_clock(draw_jump(edit rng))

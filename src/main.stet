@@ -26,6 +26,7 @@ type Action =
   | group(name: GroupName, description: Description)  // add a course's group, or describe it anew
   | remove(post: Text)  // remove a post, given as <MESSAGE-ID> or GROUP:NUMBER
   | keep(days: Days?)  // show or set how many days posts are kept for
+  | trust_clock  // set the server's time to this machine's clock
 
 data Serve {
   listen: net.Address,  // where newsreaders connect
@@ -35,6 +36,9 @@ data Serve {
 // An article only goes at a command on the teacher's socket, or by expiring.
 claim never uses State.remove except [serve_teachers, State.expire]
 claim never uses State.expire except [expiry.sweep]
+
+// Only a command on that socket can overrule the server's time.
+claim never uses State.trust_clock except [serve_teachers]
 
 // The exit code is 2 for a bad option, 3 if the data is in use, 4 if it's damaged, and 1 for any
 // other failure.
@@ -54,6 +58,7 @@ fn main() -> u8 {
       :remove(name)
     }
     :keep(days) => :keep(days)
+    :trust_clock => :trust_clock
   }
 
   match teacher.send_request(socket, request) {

@@ -35,6 +35,8 @@ pub type State {
   pub keep_days: Days = 180,
   // The server's own time, as of when it last read the clock. It's none until it first has.
   pub readonly time: Moment? = none,
+  // How often a teacher has set that time, which is how the rules know that one just did.
+  times_trusted: Int = 0,
   pub readonly groups: store.Table<Text, Group> = store.Table(),
   // The message ID of the article that has each number in each group.
   pub readonly numbers: store.Table<(Text, Int), Text> = store.Table(),
@@ -58,7 +60,9 @@ pub State is saved_state.Stored {
       (none, _) => true
     }
 
-    kept_time = tx.keeps_rule("the server's time never goes back or leaps ahead", time_is_steady)
+    was_trusted = after.times_trusted != before.times_trusted
+    kept_time =
+      tx.keeps_rule("only a teacher makes the time go back or leap", time_is_steady or was_trusted)
     proved require kept_time
 
     time_is_real = after.time == before.time or (after.time is some(time) and time <= tx.now)
@@ -197,6 +201,14 @@ pub fn State.follow_clock(edit self, clock: Moment) -> Moment {
   now = @time_at(clock)
   @time = now
   now
+}
+
+// A teacher vouches for the clock, however far it is from the server's time.
+pub fn State.trust_clock(edit self, clock: Moment) {
+  claim @time == some(clock) and @keeps_all_of(old self)
+
+  @time = clock
+  @times_trusted += 1
 }
 
 // The time to give a new post or group. Either the server's time or the clock may be behind, and

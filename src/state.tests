@@ -129,7 +129,7 @@ test "expiry takes the oldest first, from the very moment that their time is up"
   start = Moment.epoch()
   _ = state.set_group("art", "Drawing", start)
   post_to(edit state, "<1@ann>", start + 1h)
-  state.time = start  // It was set back.
+  state.trust_clock(start)  // The clock was set back.
   post_to(edit state, "<2@ann>", start)
   post_to(edit state, "<3@ann>", start + 1h)
 
@@ -149,13 +149,14 @@ test "the server's time follows a clock that's up to exactly 14 days ahead" {
   }
 }
 
-test "the rules refuse a change that takes the server's time back, or over 14 days ahead" {
+test "the rules let only a teacher take the server's time back, or over 14 days ahead" {
   before = sample()
   start = Moment.epoch()
   expect rule_broken(before, state => { state.time = start + 24h * 14 }) == ""
+  expect rule_broken(before, state => state.trust_clock(each(start - 1us, rules_clock))) == ""
   for time in [some(start - 1us), some(start + 24h * 14 + 1us), none] {
     expect rule_broken(before, state => { state.time = time })
-      == "the server's time never goes back or leaps ahead"
+      == "only a teacher makes the time go back or leap"
   }
 }
 

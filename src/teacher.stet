@@ -12,7 +12,7 @@ import ./timekeeping
 const max_line_size = 4_096
 const answer_timeout = 60s
 
-pub type Request = set_group(GroupName, Description) | remove(PostName) | keep(Days?)
+pub type Request = set_group(GroupName, Description) | remove(PostName) | keep(Days?) | trust_clock
 pub type PostName = by_id(MessageId) | by_number(GroupName, ArticleNumber)
 pub type Answer = done(Text) | failed(Text)
 
@@ -84,6 +84,10 @@ fn apply(edit state: State, request: Request, clock: Moment) -> Answer {
     :keep(days) => {
       if days is some(new_days) { state.keep_days = new_days }
       :done("posts are kept for {state.keep_days.with_noun("day", "days")}")
+    }
+    :trust_clock => {
+      state.trust_clock(clock)
+      :done("the server's time is now {timekeeping.format(clock)}")
     }
   }
 }

@@ -1,5 +1,6 @@
 // Keeps the server's own time, which State has the rules for, up to date and on disk.
 import tasks
+import time
 import server/rules
 import server/saved_state { Tx }
 import ./state { database }
@@ -25,3 +26,6 @@ pub fn tick() {
     }
   }
 }
+
+// How a time is shown to a teacher, as in 2027-03-01T09:00:00Z.
+pub fn format(moment: Moment) -> Text { time.Timestamp.of(moment).format_fixed(0) }

@@ -1,6 +1,9 @@
 // Scenes in which the machine's clock is wrong.
 import time
-import server/scenarios { day, move_clock, power_loss, send_sigterm, set_disk_fault, start, wait }
+import server/scenarios {
+  day, move_clock, power_loss, run_command, send_sigterm, set_disk_fault, start, wait,
+}
+import ./dates
 import ./school { block, connect, post, server_time, status, teach, with_posts }
 
 with scenarios
@@ -105,5 +108,54 @@ test "a year of two digits means what DATE said, even if the clock is a century 
     post("ann", "<2@art>", "art")
     move_clock(year * each(101, -2))
     expect block("ann", "NEWNEWS * {since[2..]}", "230") == ["<2@art>"]
+  })
+}
+
+// DATE gives whole seconds, and its response takes a moment.
+fn date_follows_clock() -> Bool {
+  date = server_time("ann").replace(" ", "")
+  dates.format(Clock.now() - 2s) <= date <= dates.format(Clock.now())
+}
+
+// Checks that the command prints the clock's time, and no warning.
+fn trust_clock() {
+  result = run_command("trust-clock")
+  expect (result.exit_code, result.stderr) == (0, "")
+  expect result.stdout.trim_end().strip_prefix("the server's time is now ") is some(printed)
+    and time.parse(printed) is some(moment)
+    and moment.is_within_last(2s, Clock.now())
+}
+
+test "after 200 days off, trusting the clock expires the old post and keeps the new one" {
+  with_posts(1, () => {
+    _ = teach("keep 7")
+    send_sigterm()
+    move_clock(day * 200)
+    start([])
+    connect("ann")
+    expect server_time("ann").starts_with("20270301 ")
+    post("ann", "<2@art>", "art")
+    expect status("ann", "GROUP art") == "211 2 1 2 art"
+
+    trust_clock()
+    wait(1m)
+    expect status("ann", "GROUP art") == "211 1 2 2 art"
+    expect date_follows_clock()
+  })
+}
+
+test "trusting a clock that's behind moves the server's time back, for good" {
+  with_posts(0, () => {
+    wait(40s)
+    _ = server_time("ann")
+    move_clock(-each(30s, year))
+    trust_clock()
+    if each(false, true) {
+      power_loss()
+      start([])
+      connect("ann")
+    }
+
+    expect date_follows_clock()
   })
 }
