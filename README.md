@@ -27,6 +27,8 @@ The posts are also held in memory, where 100,000 of 2 KB take about 270 MB. When
 ## A wrong clock
 The server keeps its own time in the data folder, and a folder without one starts from the machine's clock. That time follows the clock, but stands still while the clock is behind it, or more than 14 days ahead of it. DATE and expiry go by the server's time. A post arrives, and a group is added, at the later of that time and the clock.
 
+When the two come to differ by more than an hour, the server logs that once. While they do, each of the teacher's other commands also warns on standard error, with both times.
+
 `trust-clock` sets the server's time to the clock's, in either direction, and prints it. Check the clock first, since posts that are due by it expire within a minute. The limits are:
 - **A jump of up to 14 days is believed,** so a clock that's wrong by that much can expire posts that much early. Once it's put right, the server's time waits for it to catch up.
 - **A server that was off for longer needs `trust-clock`.** Until then, DATE stands still and no more posts come due.

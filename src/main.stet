@@ -61,7 +61,9 @@ fn main() -> u8 {
     :trust_clock => :trust_clock
   }
 
-  match teacher.send_request(socket, request) {
+  reply = teacher.send_request(socket, request)
+  if reply.drift is some(drift) { Log.line("classnews: warning: {drift}") }
+  match reply.answer {
     :done(message) => {
       Console.print(message)
       0

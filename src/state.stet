@@ -37,6 +37,8 @@ pub type State {
   pub readonly time: Moment? = none,
   // How often a teacher has set that time, which is how the rules know that one just did.
   times_trusted: Int = 0,
+  // The log has said that the clock and that time differ, and they haven't agreed since.
+  pub is_drift_logged: Bool = false,
   pub readonly groups: store.Table<Text, Group> = store.Table(),
   // The message ID of the article that has each number in each group.
   pub readonly numbers: store.Table<(Text, Int), Text> = store.Table(),

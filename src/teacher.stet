@@ -7,7 +7,7 @@ import server/listener
 import server/rules
 import ./names { ArticleNumber, Days, Description, GroupName, MessageId }
 import ./state { database, State }
-import ./timekeeping
+import ./timekeeping { Drift }
 
 const max_line_size = 4_096
 const answer_timeout = 60s
@@ -15,9 +15,10 @@ const answer_timeout = 60s
 pub type Request = set_group(GroupName, Description) | remove(PostName) | keep(Days?) | trust_clock
 pub type PostName = by_id(MessageId) | by_number(GroupName, ArticleNumber)
 pub type Answer = done(Text) | failed(Text)
+pub data Reply { answer: Answer, drift: Drift? = none }
 
 Request is Json
-Answer is Json
+Reply is Json
 
 pub const options: listener.Options = listener.Options { max_connections: 32, shutdown_timeout: 4s }
 
@@ -31,17 +32,19 @@ pub fn parse_post_name(text: Str) -> PostName? {
   :by_number(try GroupName.of(group), try ArticleNumber.of(number))
 }
 
-pub fn send_request(server: net.Host, request: Request) -> Answer {
+pub fn send_request(server: net.Host, request: Request) -> Reply {
   socket = net.connect(server, 0) catch e {
-    return :failed("can't reach the server ({e}). Is it running, with the same --socket?")
+    return Reply {
+      answer: :failed("can't reach the server ({e}). Is it running, with the same --socket?"),
+    }
   }
 
   var connection = listener.wrap_outgoing(socket.id(), answer_timeout)
   {
     connection.send("{json.encode(request)}\n")
-    json.decode<Answer>(connection.read_line(max_line_size).utf8_lossy())
+    json.decode<Reply>(connection.read_line(max_line_size).utf8_lossy())
   } catch _ {
-    :failed("the server didn't answer, so this may or may not have been done")
+    Reply { answer: :failed("the server didn't answer, so this may or may not have been done") }
   }
 }
 
@@ -55,7 +58,10 @@ pub fn handle_connection(edit connection: listener.Connection) {
     none => :failed("the server didn't understand the request")
   }
 
-  connection.send("{json.encode(answer)}\n")
+  // This is a change of its own, so that a command which saves nothing works on a full disk.
+  timekeeping.tick()
+  reply = Reply { answer, drift: timekeeping.drift_at(database.state(), Clock.now()) }
+  connection.send("{json.encode(reply)}\n")
 }
 
 fn carry_out(request: Request) -> Answer {

@@ -1,7 +1,7 @@
 // Scenes in which the machine's clock is wrong.
 import time
 import server/scenarios {
-  day, move_clock, power_loss, run_command, send_sigterm, set_disk_fault, start, wait,
+  checkpoint, day, move_clock, power_loss, run_command, send_sigterm, set_disk_fault, start, wait,
 }
 import ./dates
 import ./school { block, connect, post, server_time, status, teach, with_posts }
@@ -18,10 +18,15 @@ test "posts outlast a clock that's a year ahead, and a restart then" {
     start([])
     connect("ann")
     expect status("ann", "GROUP art") == "211 3 1 3 art"
+    kept = run_command("keep")
+    expect (kept.exit_code, kept.stdout) == (0, "posts are kept for 180 days\n")
+    expect kept.stderr.contains("trust-clock")
 
     move_clock(-year)
     wait(2m)
     expect status("ann", "GROUP art") == "211 3 1 3 art"
+    expect date_follows_clock()
+    expect run_command("keep").stderr == ""
   })
 }
 
@@ -36,14 +41,17 @@ test "a post that's made while the clock is a year behind is still there once it
 }
 
 test "a server that was off for 13 days expires posts at startup, but not after 200" {
-  (days_off, expected) = each((13, "211 0 2 1 art"), (200, "211 1 1 1 art"))
+  (days_off, expected, warns) = each((13, "211 0 2 1 art", false), (200, "211 1 1 1 art", true))
   with_posts(1, () => {
+    since = checkpoint()
     _ = teach("keep 7")
     send_sigterm()
     move_clock(day * days_off)
     start([])
     connect("ann")
     expect status("ann", "GROUP art") == expected
+    expect since.was_logged("trust-clock") == warns
+    expect teach("keep").contains("trust-clock") == warns
   })
 }
 
@@ -157,5 +165,68 @@ test "trusting a clock that's behind moves the server's time back, for good" {
     }
 
     expect date_follows_clock()
+  })
+}
+
+test "while the times differ, each command warns with both, and its result is the same" {
+  (jump, clock) = each((year, "2028-02-29T09:00:00Z"), (-61m, "2027-03-01T07:59:00Z"))
+  with_posts(1, () => {
+    move_clock(jump)
+    warning = "classnews: warning: the server's time is 2027-03-01T09:00:00Z, but the clock says "
+      + "{clock}. If the clock is right, run trust-clock"
+    for (command, exit_code, output) in [
+      ("group maths Algebra", 0, "added maths\n"),
+      ("keep 9", 0, "posts are kept for 9 days\n"),
+      ("remove art:1", 0, "removed <1@art>\n"),
+      ("remove art:1", 1, ""),
+    ] {
+      result = run_command(command)
+      expect (result.exit_code, result.stdout) == (exit_code, output)
+      expect result.stderr.lines()[0] == warning
+    }
+  })
+}
+
+test "a clock that's an hour behind, or that was believed, gets no warning" {
+  with_posts(1, () => {
+    since = checkpoint()
+    move_clock(each(-1h, day * 13))
+    expect run_command("keep").stderr == ""
+    wait(2m)
+    expect not since.was_logged("trust-clock")
+  })
+}
+
+test "the server logs it once each time that the two come to differ" {
+  jump = each(year, -2h)
+  with_posts(0, () => {
+    for ending in ["put right", "trusted", "left"] {
+      since = checkpoint()
+      move_clock(jump)
+      wait(1m)
+      expect since.was_logged("trust-clock")
+
+      _ = server_time("ann")
+      start([])
+      connect("ann")
+      wait(3m)
+      expect since.log_lines().count(line => line.contains("trust-clock")) == 1
+      if ending == "trusted" { trust_clock() }
+      if ending == "put right" {
+        move_clock(-jump)
+        wait(1m)
+      }
+    }
+  })
+}
+
+test "a command that saves nothing works and warns while the disk is full" {
+  with_posts(0, () => {
+    set_disk_fault(:full)
+    wait(2s)
+    expect teach("keep") == "posts are kept for 180 days"
+    move_clock(year)
+    result = run_command("keep")
+    expect result.exit_code == 0 and result.stderr.contains("trust-clock")
   })
 }
