@@ -2,6 +2,7 @@
 """Drives the built server with nntplib, a client that shares none of our reading of RFC 3977."""
 import datetime
 import os
+import shutil
 import stat
 import subprocess
 import sys
@@ -18,11 +19,16 @@ except ImportError:
 PROGRAM, PORT = os.environ["PROGRAM"], int(os.environ["PORT"])
 
 
-def start_server():
-    command = [PROGRAM, "serve", "--listen", f"127.0.0.1:{PORT}"]
+def start_server(port=PORT):
+    command = [PROGRAM, "serve", "--listen", f"127.0.0.1:{port}"]
     started = subprocess.Popen(command, stdout=subprocess.PIPE, umask=0)
     assert started.stdout.readline().startswith(b"listening on")
     return started
+
+
+def stop(running):
+    running.terminate()
+    assert running.wait() == 0
 
 
 def teach(*arguments):
@@ -72,6 +78,27 @@ try:
         assert news.group("evening.french")[1:4] == (0, 4, 3)
         post(news, b"Four", b"Hello again")
         assert news.group("evening.french")[1:4] == (1, 4, 4)
+
+    # A backup is taken, students read 5 and 6, and it's restored as README.md says.
+    stop(server)
+    shutil.copytree("data", "backup")
+    server = start_server()
+    with nntplib.NNTP("127.0.0.1", PORT, timeout=30) as news:
+        for subject in [b"Five", b"Six"]:
+            post(news, subject, b"This will be lost")
+        assert news.group("evening.french")[1:4] == (3, 4, 6)
+
+    stop(server)
+    shutil.rmtree("data")
+    shutil.copytree("backup", "data")
+    server = start_server(port=0)
+    teach("skip", "1000")
+    stop(server)
+    server = start_server()
+
+    with nntplib.NNTP("127.0.0.1", PORT, timeout=30) as news:
+        post(news, b"Seven", b"After the restore")
+        assert news.group("evening.french")[1:4] == (2, 4, 1005)
 finally:
     server.kill()
     server.wait()
