@@ -1,5 +1,6 @@
 // Compares the whole server with a plain model that's written from SPEC.md and RFC 3977, while two
-// students read, post and make mistakes, a teacher removes posts, days pass and the power fails.
+// students read, post and make mistakes, a teacher removes posts and skips numbers, days pass and
+// the power fails.
 import random
 import server/scenarios { close, day, move_clock, power_loss, start, wait }
 import ./school { ask, block, connect, status, teach, with_school }
@@ -9,6 +10,7 @@ with scenarios
 const groups: List<Text> = ["art", "french", "latin", "maths"]
 const students: List<Text> = ["ann", "bo"]
 const keep_days = 3
+const skipped = "<skipped@x>"
 
 // Most of these are a slip away from a command that would move the reader.
 const malformed: List<(Text, Text)> = [
@@ -57,7 +59,8 @@ fn Argument.written(self) -> Text {
 
 type Refused { code: Text }
 
-// A group's list has an entry for every post that it ever had, and post n is at n - 1.
+// A group's list has an entry for every post that it ever had and every number that it skipped, and
+// number n is at n - 1.
 type Model {
   posts: Map<Text, List<Text>> = Map.of(groups, group => (group, List<Text>())),
   alive: Map<Text, Posted> = Map(),
@@ -231,12 +234,12 @@ fn take_a_step(edit model: Model, edit rng: random.Rng, turn: Int) {
   one = arguments[rng.below(3)]
   many = arguments[rng.below(5)]
 
-  match rng.below(40) {
+  match rng.below(41) {
     0..=7 => {
       others = groups.filter(name => name != group and rng.below(2) == 0)
       send_post(edit model, student, "<{turn}@x>", [group] + others, turn)
     }
-    8 => if model.posts[group].has(known_id) {
+    8 => if known_id != skipped and model.posts[group].has(known_id) {
       send_post(edit model, student, known_id, [pick(edit rng, groups)], turn)
     }
     9 => send_post(edit model, student, "<{turn}@x>", [group, "greek"], turn)
@@ -289,6 +292,11 @@ fn take_a_step(edit model: Model, edit rng: random.Rng, turn: Int) {
       wait(61s)
       model.today += 1
       model.alive.retain((_, posted) => model.today - posted.day < keep_days)
+    }
+    39 => {
+      count = rng.below(3) + 1
+      expect teach("skip {count}") == "skipped ahead in {groups.size} groups"
+      for name in groups { model.posts[name].grow_by(count, skipped) }
     }
     else => {
       power_loss()
