@@ -1,10 +1,10 @@
 # Notes
 
 ## Open questions
-- **Should numbers jump ahead after a restore?** Today a backup, or a log that was cut short after a crash, gives out again the numbers that it lacks, and newsreaders take those new posts as read. A teacher's command could skip ahead.
+None.
 
 ## Rules that must always hold
-1. **A number that I've seen never means another post.** A group's numbers only go up, through removal, expiry, an empty group, a restart and a crash.
+1. **A number that I've seen never means another post.** A group's numbers only go up, through removal, expiry, an empty group, a restart and a crash. A number that was used or skipped is never given out. After a restore, that takes a teacher's `skip`.
 2. **I don't lose my place.** My current group and article move only as RFC 3977 says. A failed request, a fetch by message ID and other people's connections leave them alone.
 3. **Stepping shows me every post that's still there,** in order, and none that's gone.
 4. **A post that was accepted is kept as I wrote it,** in every group that it names, until a teacher removes it or it's old enough to expire.
@@ -31,6 +31,6 @@
 - In NEWNEWS and NEWGROUPS, a year of two digits is the latest such year by the server's time. A Date header that the server adds is from the clock.
 - Removing a cross-posted article removes it from all its groups. A response that had already begun can still show it, and keeps it in memory until it ends. Its text can stay in the store's files for a day.
 - A group's name is up to 255 bytes of ASCII letters, digits, `+`, `-` and `_`, in words joined by dots, and its case matters.
-- A group takes no more posts once it has used number 2,147,483,647.
+- A group takes no more posts once it has used number 2,147,483,647, and from then on every `skip` fails.
 - A connection is closed after ten idle minutes, or if one post takes ten minutes to arrive.
 - There's no limit on the posts or connections from one address, since a class may share one.

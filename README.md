@@ -16,13 +16,26 @@ Once it has printed `listening on`, a teacher gives commands from the same folde
     tmp/main remove '<1@example.org>'                      # or by its Message-ID
     tmp/main keep 90                                       # keep posts for 90 days (180 at first)
     tmp/main keep                                          # show that setting
+    tmp/main skip 1000                                     # raise every group's next number by 1,000
     tmp/main trust-clock                                   # set the server's time to the clock's
 
 Removal can't be undone, and a shorter `keep` applies to existing posts within a minute. The commands go through the socket `teacher.sock`, or the one that `--socket` names.
 
-Everything is saved in the folder `data`, or the one that `serve --data` names. **That folder is what remembers the article numbers.** An empty one starts again from 1, and an old backup from where it was taken. After the first run, set `DATA_THERE=1`, so that the server won't start without it.
+Everything is saved in the folder `data`, or the one that `serve --data` names. **That folder is what remembers the article numbers.** An empty one starts again from 1, and an old backup from where it was taken (see below). After the first run, set `DATA_THERE=1`, so that the server won't start without it.
 
 The posts are also held in memory, where 100,000 of 2 KB take about 270 MB. When the disk is full, or posts take about 70% of memory, new ones are refused and reading goes on. To limit memory to less than the machine's, set `STET_MEMORY`, as in `STET_MEMORY=1G`.
+
+## Restoring a backup
+To take a backup, stop the server and copy the data folder. A backup doesn't know the numbers that were given out after it, and a newsreader takes a new post with one of those as read. So skip past them before any student can post:
+
+1. Stop the server, and put a copy of the backup in place of the data folder.
+2. Start it where no newsreader looks, with `tmp/main serve --listen 127.0.0.1:0`, which takes a spare port on this machine alone. Posts that are due by the backup's `keep` can expire at once.
+3. Add again each group that was added since the backup. Do this before you skip, or it will start at 1.
+4. Run `tmp/main skip COUNT`, with more than the numbers that any one group can have used or skipped since the backup. COUNT is from 1 to 1,000,000, and you can run it again for more.
+5. Redo the removals that were made since the backup, as those posts are back, and any change to `keep` or a description. If the backup is over 14 days old, check the clock and run `trust-clock`.
+6. Stop the server, take a new backup, and start it at its usual address.
+
+`skip` prints how many groups it raised, and can't be undone. Articles and readers' places stay as they are. If any group would have no number left, it exits with 1 and changes nothing.
 
 ## A wrong clock
 The server keeps its own time in the data folder, and a folder without one starts from the machine's clock. That time follows the clock, but stands still while the clock is behind it, or more than 14 days ahead of it. DATE and expiry go by the server's time. A post arrives, and a group is added, at the later of that time and the clock.

@@ -7,7 +7,7 @@ import unix
 import server/listener
 import server/saved_state
 import ./expiry
-import ./names { Days, Description, GroupName }
+import ./names { Days, Description, GroupName, SkipCount }
 import ./state { database, State }
 import ./talk
 import ./teacher
@@ -26,6 +26,7 @@ type Action =
   | group(name: GroupName, description: Description)  // add a course's group, or describe it anew
   | remove(post: Text)  // remove a post, given as <MESSAGE-ID> or GROUP:NUMBER
   | keep(days: Days?)  // show or set how many days posts are kept for
+  | skip(count: SkipCount)  // raise every group's next number, after a backup is restored
   | trust_clock  // set the server's time to this machine's clock
 
 data Serve {
@@ -58,6 +59,7 @@ fn main() -> u8 {
       :remove(name)
     }
     :keep(days) => :keep(days)
+    :skip(count) => :skip(count)
     :trust_clock => :trust_clock
   }
 

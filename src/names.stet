@@ -13,6 +13,9 @@ pub type Description = Text
 pub const max_article_number = 2_147_483_647
 pub type ArticleNumber = Int where 1 <= it <= max_article_number
 
+// How many numbers a teacher may skip at once.
+pub type SkipCount = Int where 1 <= it <= 1_000_000
+
 pub type Days = Int where 1 <= it <= 36_500
 
 pub type MessageId = Text where is_message_id(it)

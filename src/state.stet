@@ -1,14 +1,16 @@
 // The stored data, and the rules that every change to it has to follow.
 import server/saved_state
 import server/store
-import ./names { ArticleNumber, Days, Description, GroupName, MessageId, max_article_number }
+import ./names {
+  ArticleNumber, Days, Description, GroupName, MessageId, SkipCount, max_article_number,
+}
 import ./posting { Header, Post, Rejection }
 
 pub data Group {
   description: Description,
   created: Moment,
-  // How many numbers have ever been given out. It can't be worked out from the group's articles,
-  // since the latest may be gone.
+  // How many numbers have ever been given out or skipped. It can't be worked out from the group's
+  // articles, since the latest may be gone.
   numbers_used: NumberCount = 0,
 }
 
@@ -235,6 +237,29 @@ pub fn State.set_group(
 }
 
 fn State.numbers_used(self, group: Str) -> Int { @groups.get(group)?.numbers_used else 0 }
+
+// Raises every group's next number. Returns false if that would leave any group without one.
+pub fn State.skip(edit self, count: SkipCount) -> Bool {
+  claim result == every name: Text {
+    if (old @groups).row(name) is some(group) { group.numbers_used + count < max_article_number }
+  }
+
+  claim if not result { identical(self, old self) }
+  claim identical(self, State { ..old self, groups: @groups })
+  claim every name: Text {
+    if result and (old @groups).row(name) is some(group) {
+      @numbers_used(name) == group.numbers_used + count
+    }
+  }
+
+  names = @groups.all().keys()
+  if names.any(name => @numbers_used(name) + count >= max_article_number) { return false }
+  for name in names {
+    _ = @groups.update(name, group => { group.numbers_used += count })
+  }
+
+  true
+}
 
 // How many articles a group has, and its water marks.
 pub data Extent { count: Int, low: Int, high: Int }

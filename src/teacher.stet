@@ -5,14 +5,20 @@ import json { Json }
 import net
 import server/listener
 import server/rules
-import ./names { ArticleNumber, Days, Description, GroupName, MessageId }
+import ./names { ArticleNumber, Days, Description, GroupName, MessageId, SkipCount }
 import ./state { database, State }
 import ./timekeeping { Drift }
 
 const max_line_size = 4_096
 const answer_timeout = 60s
 
-pub type Request = set_group(GroupName, Description) | remove(PostName) | keep(Days?) | trust_clock
+pub type Request =
+  | set_group(GroupName, Description)
+  | remove(PostName)
+  | keep(Days?)
+  | skip(SkipCount)
+  | trust_clock
+
 pub type PostName = by_id(MessageId) | by_number(GroupName, ArticleNumber)
 pub type Answer = done(Text) | failed(Text)
 pub data Reply { answer: Answer, drift: Drift? = none }
@@ -90,6 +96,13 @@ fn apply(edit state: State, request: Request, clock: Moment) -> Answer {
     :keep(days) => {
       if days is some(new_days) { state.keep_days = new_days }
       :done("posts are kept for {state.keep_days.with_noun("day", "days")}")
+    }
+    :skip(count) => {
+      if not state.skip(count) {
+        return :failed("nothing was skipped, as a group would have no article number left")
+      }
+
+      :done("skipped ahead in {state.groups.size().with_noun("group", "groups")}")
     }
     :trust_clock => {
       state.trust_clock(clock)

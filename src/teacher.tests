@@ -69,6 +69,69 @@ test "numbers go on rising after a group empties and the power fails" {
   })
 }
 
+test "skipping raises each group's next number, and leaves articles and readers where they are" {
+  with_posts(3, () => {
+    _ = ask("ann", "GROUP art")
+    _ = ask("ann", "STAT 3")
+    expect teach("skip 1000") == "skipped ahead in 2 groups"
+    connect("bo")
+    expect status("bo", "GROUP art") == "211 3 1 3 art"
+    expect status("bo", "GROUP french") == "211 0 1001 1000 french"
+
+    post("bo", "<both@bo>", "art,french")
+    expect block("bo", "HEAD <both@bo>", "221").has("Xref: classnews.invalid art:1004 french:1001")
+    expect status("ann", "NEXT") == "223 1004 <both@bo>"
+
+    _ = teach("group maths Algebra")
+    post("bo", "<maths@bo>", "maths")
+    expect status("bo", "GROUP maths") == "211 1 1 1 maths"
+  })
+}
+
+test "a count that's out of range skips nothing, and a skip outlasts a crash" {
+  (count, next) = each((5, 6), (1_000_000, 1_000_001))
+  with_posts(0, () => {
+    for bad in ["0", "1000001", "-1", "x", ""] { expect run_command("skip {bad}").exit_code == 2 }
+    expect run_command("skip {count}").exit_code == 0
+    power_loss()
+    start([])
+    connect("ann")
+    post("ann", "<1@art>", "art")
+    expect status("ann", "GROUP art") == "211 1 {next} {next} art"
+  })
+}
+
+test "a skip that would leave one group with no number fails, and changes no group" {
+  set_time_limit(120s)
+  with_posts(0, () => {
+    for _ in 0..2_147 { _ = teach("skip 1000000") }
+    post("ann", "<1@french>", "french")
+    _ = teach("group maths Algebra")
+    before = block("ann", "LIST", "215")
+    result = run_command("skip 483646")
+    expect result.exit_code == 1 and result.stderr.contains("no article number left")
+    expect block("ann", "LIST", "215") == before
+
+    expect teach("skip 483645") == "skipped ahead in 3 groups"
+    post("ann", "<2@french>", "french")
+    expect status("ann", "GROUP french") == "211 2 2147000001 2147483647 french"
+  })
+}
+
+test "when two teachers skip as a post arrives, both skips count and the post gets neither's numbers" {
+  with_posts(0, () => {
+    _ = simulate(
+      only: [],
+      () => tasks.all(
+        () => tasks.map_index(2, _ => teach("skip 10")),
+        () => post("ann", "<1@art>", "art"),
+      ),
+    )
+    post("ann", "<2@art>", "art")
+    expect block("ann", "LISTGROUP art", "211") is ["1" | "11" | "21", "22"]
+  })
+}
+
 test "a teacher is told if there's no such post" {
   with_posts(1, () => {
     for name in ["art:2", "french:1", "<2@art>"] {

@@ -177,6 +177,7 @@ test "while the times differ, each command warns with both, and its result is th
     for (command, exit_code, output) in [
       ("group maths Algebra", 0, "added maths\n"),
       ("keep 9", 0, "posts are kept for 9 days\n"),
+      ("skip 1", 0, "skipped ahead in 3 groups\n"),
       ("remove art:1", 0, "removed <1@art>\n"),
       ("remove art:1", 1, ""),
     ] {
