@@ -26,7 +26,7 @@ None.
 - A line may end with LF alone. It's stored and sent with CRLF.
 - A header's colon is always followed by a space on the same line. That's added if it had none, and takes the place of a tab or a fold there.
 - Expiry and NEWNEWS go by when a post arrived, and not by its Date, which may be from days offline. Expiry runs at startup and every minute, and a post can be read until then.
-- The server's time is saved at startup, every minute, at a clean stop, and with each DATE, post and teacher's command. While it can't be saved, DATE gives the last time that was, or 403 if there's none.
+- The server's time is saved at startup, every minute, at a clean stop, and with each DATE, post and teacher's command. While it can't be saved, DATE gives the last time that was, or 403 if there's none. If that lasts over 14 days, it takes `trust-clock`.
 - That the clock and the server's time differ is logged within a minute, unless the disk is full. It isn't logged again, even after a restart, until they have agreed.
 - In NEWNEWS and NEWGROUPS, a year of two digits is the latest such year by the server's time. A Date header that the server adds is from the clock.
 - Removing a cross-posted article removes it from all its groups. A response that had already begun can still show it, and keeps it in memory until it ends. Its text can stay in the store's files for a day.

@@ -231,3 +231,49 @@ test "a command that saves nothing works and warns while the disk is full" {
     expect result.exit_code == 0 and result.stderr.contains("trust-clock")
   })
 }
+
+test "whatever fails as DATE is answered, the next visit finds a post made with the clock set back" {
+  with_posts(0, () => {
+    wait(40s)
+    response = simulate(() => status("ann", "DATE"))
+    power_loss()
+    move_clock(-1h)
+    start([])
+    connect("bo")
+    post("bo", "<late@x>", "art")
+    if response.strip_prefix("111 ") is some(date) {
+      expect block("bo", "NEWNEWS * {date[..8]} {date[8..]}", "230") == ["<late@x>"]
+    }
+  })
+}
+
+test "reading goes on while the disk keeps the server's time from being saved" {
+  with_posts(1, () => {
+    set_disk_fault(each(:full, :error))
+    wait(3m)
+    expect status("ann", "GROUP art") == "211 1 1 1 art"
+    expect server_time("ann") == "20270301 090000"
+  })
+}
+
+test "a stop while the server's time is being saved is clean" {
+  with_posts(0, () => {
+    since = checkpoint()
+    set_disk_fault(:slow(1s))
+    wait(60s)
+    send_sigterm()
+    expect since.exit_codes() == [0]
+  })
+}
+
+test "posts still expire by the clock after a few days in which the disk was full" {
+  with_posts(1, () => {
+    _ = teach("keep 3")
+    set_disk_fault(:full)
+    wait(day * 4)
+    set_disk_fault(:ok)
+    wait(1m)
+    connect("ann")
+    expect status("ann", "GROUP art") == "211 0 2 1 art"
+  })
+}
