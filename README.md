@@ -38,12 +38,12 @@ To take a backup, stop the server and copy the data folder. A backup doesn't kno
 `skip` prints how many groups it raised, and can't be undone. Articles and readers' places stay as they are. If any group would have no number left, it exits with 1 and changes nothing.
 
 ## A wrong clock
-The server keeps its own time in the data folder, and a folder without one starts from the machine's clock. That time follows the clock, but stands still while the clock is behind it, or more than 14 days ahead of it. DATE and expiry go by the server's time. A post arrives, and a group is added, at the later of that time and the clock.
+The server keeps its own time in the data folder, and a folder without one starts from the machine's clock. (A build from before it did so won't start on that folder again.) That time follows the clock, but stands still while the clock is behind it, or more than 14 days ahead of it. DATE and expiry go by the server's time. A post arrives, and a group is added, at the later of that time and the clock.
 
 When the two come to differ by more than an hour, the server logs that once. While they do, each of the teacher's other commands also warns on standard error, with both times.
 
 `trust-clock` sets the server's time to the clock's, in either direction, and prints it. Check the clock first, since posts that are due by it expire within a minute. The limits are:
-- **A jump of up to 14 days is believed,** so a clock that's wrong by that much can expire posts that much early. Once it's put right, the server's time waits for it to catch up.
+- **A jump of up to 14 days is believed,** counting from when the server last read the clock, which it does every minute. So a clock that's wrong by that much can expire posts that much early. Once it's put right, the server's time waits for it to catch up.
 - **A server that was off for longer needs `trust-clock`.** Until then, DATE stands still and no more posts come due.
 - **Trusting a clock that's behind can make NEWNEWS miss posts,** and NEWGROUPS groups, for a student who had already asked DATE.
 - A post that's made while the clock is ahead is kept for that much longer, and NEWNEWS lists it at each visit until that time comes.
@@ -61,26 +61,31 @@ When the two come to differ by more than an hour, the server logs that once. Whi
 These take the store's own code on trust, and are about calls that don't panic.
 
 **Every change to the saved data** keeps these rules, which are also checked as the server runs:
-- No article gets a number that its group has used before, and no group forgets the numbers that it has used.
+- No article gets a number that its group has used or skipped, and no group forgets those numbers.
 - No stored article is edited, and none is stored under the message ID of one that was removed or has expired.
 - An article comes and goes together with its body and its number in each of its groups.
+- The server's time goes back, or more than 14 days ahead at once, only in a change that's marked as a `trust-clock`. It never moves to a time that the store's clock hasn't reached.
+- No post arrives, and no group is added, before the server's time.
 
-So those tables always agree, and they keep nothing of a removed post but its ID and when it went. That's proved of a new data folder and of each change to it, but a folder isn't checked when it's opened. What's proved below of a removal, and that a fetch never finds a removed post, starts from tables that agree.
+So the tables always agree, and they keep nothing of a removed post but its ID and when it went. That's proved of a new data folder and of each change to it, but a folder isn't checked when it's opened. What's proved below of a removal, and that a fetch never finds a removed post, starts from tables that agree.
 
 **Each job:**
 - **Posting.** If there's room, a parsed post is filed exactly when its ID is new, and each group that it names exists and has a number left. It gets the next number in each, with its headers and body as they were parsed, and every other post stays as it was. Parsing it, and the store's saving it, are only tested.
 - **Removing.** A removal takes that post out of all its groups, and touches no other. Only the teacher's socket and the expiry sweep can reach the code that removes. Who can open that socket, and which post a teacher's command names, are only tested.
-- **Expiry.** A sweep keeps every article that isn't yet old enough, and unless it fails, goes on until it finds none that is. That sweeps run, with the right time, and come to an end is only tested.
+- **Skipping.** It raises every group's next number by the count and touches no article, or, exactly when a group would have no number left, changes nothing. That the command passes the right count, and its exit code, are only tested.
+- **Expiry.** A sweep keeps every article that isn't yet old enough by the server's time, and unless it fails, goes on until it finds none that is. That sweeps run, and come to an end, is only tested.
+- **The server's time.** Only the teacher's socket can reach the code that trusts the clock, and DATE writes out no time but the saved one. That this time keeps up with a right clock, and the warnings, are only tested.
 - **A reader's place.** Selecting a group goes to its first article. A step from a current article goes to the nearest number in that direction that still has an article, and succeeds whenever there is one. A fetch finds exactly the article that's named by its number, by its message ID or as the current one, whenever it's there, and never a removed one. Only GROUP, LISTGROUP, NEXT, LAST and a fetch by number move a reader, and not if they're refused. That a line is read as the right command, that a malformed one moves nothing, that each command asks for just the right selection, step or fetch, and that its response is worded rightly, are only tested.
 - **Lists.** If it finishes, NEWNEWS has listed just the articles that arrived at or after its time in any group that its pattern matches, and LISTGROUP just the group's numbers in its range. Matching a pattern, reading a time or a range, the order of the lines, that none is repeated, and their way onto the wire are only tested.
 - **Dot-stuffing** a line never makes it look like the end of an article, and unstuffing gives the same line back. That every line is sent that way is only tested.
 
 ## What's only tested
 Everything else, including these:
-- Accepted posts, removals and used numbers survive crashes, power failures and a full disk, in a simulation.
+- Accepted posts, removals, used numbers and the time that DATE gave survive crashes, power failures and a full disk, in a simulation.
 - An article comes back byte for byte as it was posted, and overviews, NEWGROUPS, and a group's count and marks are right.
-- DATE waits for the posts that are being saved, so that none falls between two visits.
-- The whole server agrees with a plain model (src/model.tests) on posts, removals, expiry, fetches, steps, overviews, NEWNEWS and malformed commands.
+- No post falls between two visits, even if it's being saved as DATE is answered. That, DATE and expiry agree with a model (src/clock_model.tests) while the clock jumps either way.
+- A backup that's restored and skipped past gives out no number again.
+- The whole server agrees with a plain model (src/model.tests) on posts, removals, skips, expiry, fetches, steps, overviews, NEWNEWS and malformed commands.
 - Students can read, and a teacher can make room, when memory is full. A long search doesn't hold up other students.
 - It works with Python's nntplib, the largest articles and 100 students at once (test/).
 
