@@ -7,12 +7,13 @@ None.
 1. **A number that I've seen never means another post.** A group's numbers only go up, through removal, expiry, an empty group, a restart and a crash. A number that was used or skipped is never given out. After a restore, that takes a teacher's `skip`.
 2. **I don't lose my place.** My current group and article move only as RFC 3977 says. A failed request, a fetch by message ID and other people's connections leave them alone.
 3. **Stepping shows me every post that's still there,** in order, and none that's gone.
-4. **A post that was accepted is kept as I wrote it,** in every group that it names, until a teacher removes it or it's old enough to expire.
+4. **A post that was accepted is kept as I wrote it,** in every group that it names, until a teacher removes it or it's due. A post is *due* when it isn't pinned, and the longest days of its groups are up by the server's time.
 5. **A removed post stays gone.** No command shows it, and sending it again with the same message ID doesn't bring it back.
-6. **Only a teacher on the server's machine can remove a post.** Nothing that a newsreader sends can.
+6. **Only a teacher on the server's machine can remove a post,** or change a pin or a group's days. Nothing that a newsreader sends can.
 7. **Asking what's new misses nothing** that was accepted since DATE answered me, whatever the clock does, unless a teacher moves the server's time back.
-8. **Old posts expire,** however many are due at once.
-9. **No post expires before its days are up** by the server's time, and only a teacher can move that time back, or more than 14 days ahead at once.
+8. **A post that's due expires within a minute or so,** however many are due at once, and however many older posts are being kept.
+9. **No post expires while it's pinned, or before the longest days of its groups are up** by the server's time, and only a teacher can move that time back, or more than 14 days ahead at once.
+10. **No teacher's command makes a post due without `--yes`.**
 
 ## Other rules
 - An empty group reports its next number as its low mark, and one less as its high mark. Otherwise the marks are its first and last articles, so removing the latest post lowers the high mark.
@@ -26,6 +27,12 @@ None.
 - A line may end with LF alone. It's stored and sent with CRLF.
 - A header's colon is always followed by a space on the same line. That's added if it had none, and takes the place of a tab or a fold there.
 - Expiry and NEWNEWS go by when a post arrived, and not by its Date, which may be from days offline. Expiry runs at startup and every minute, and a post can be read until then.
+- Until a due post has expired, `courses` counts it, and a pin or longer days still save it.
+- A group that's given the same days as the school has them as its own, and doesn't follow a later `keep`.
+- Only `keep`, `unpin` and `trust-clock` take `--yes`. A name that no group or post could have exits with 2, as it does for `remove`.
+- A count in a sentence has commas, as in `1,000 posts would expire`. The numbers in a list have none.
+- In `pins`, the control characters are U+0000 to U+001F and U+007F to U+009F. A tab in a Subject is a space, as in OVER.
+- Each list shows one moment. If the server stops partway through it, none of it is printed, and the command exits with 1.
 - The server's time is saved at startup, every minute, at a clean stop, and with each DATE, post and teacher's command. While it can't be saved, DATE gives the last time that was, or 403 if there's none. If that lasts over 14 days, it takes `trust-clock`.
 - That the clock and the server's time differ is logged within a minute, unless the disk is full. It isn't logged again, even after a restart, until they have agreed.
 - In NEWNEWS and NEWGROUPS, a year of two digits is the latest such year by the server's time. A Date header that the server adds is from the clock.
