@@ -71,7 +71,7 @@ fn main() -> u8 {
       0
     }
     :failed(message) => {
-      Log.line("classnews: {message}")
+      Log.line("classnews: {system.unquoted_line(message)}")
       1
     }
   }

@@ -136,7 +136,9 @@ test "a teacher is told if there's no such post" {
   with_posts(1, () => {
     for name in ["art:2", "french:1", "<2@art>"] {
       result = run_command("remove {name}")
-      expect result.exit_code == 1 and result.stderr.contains("no such post")
+      expect result.exit_code == 1
+      expect result.stderr
+        == "classnews: there's no such post, though it may have been removed or have expired\n"
     }
 
     for name in ["art", "art:0", "1@art"] { expect run_command("remove {name}").exit_code == 2 }
