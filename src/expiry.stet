@@ -9,6 +9,10 @@ const sweep_interval = 1m
 // Posts wait while a batch is removed, so a large backlog is taken a little at a time.
 const batch_size = 200
 
+// Each search goes past the old posts that are being kept, so it finds many batches at once. Their
+// IDs still fit in the memory that posting leaves spare.
+const search_size = 50 * batch_size
+
 // Sweeps at startup and then at each interval, until it's canceled.
 pub fn run() {
   loop {
@@ -26,14 +30,43 @@ pub fn run() {
 fn sweep() {
   // It only stops once it has seen that nothing more is due.
   claim if succeeds {
-    last State.has_expired_posts(seen, clock) returned _
+    last find_due(seen, clock, _) returned _
       and every id: Text { not seen.is_due(id, seen.time_at(clock)) }
   }
 
-  while database.state().has_expired_posts(Clock.now()) {
-    database.change(rules.no_caller(), (state, tx) => {
-      tx.allow_when_full()
-      state.expire(timekeeping.clock(tx), batch_size)
-    })
+  loop {
+    found = find_due(database.state(), Clock.now(), search_size)
+    if found.is_empty() { return }
+    for batch in found.chunks(batch_size) {
+      database.change(rules.no_caller(), (state, tx) => {
+        tx.allow_when_full()
+        state.expire(timekeeping.clock(tx), batch)
+      })
+    }
   }
+}
+
+// Returns the IDs of the oldest articles that are due, up to a limit. It takes turns with students.
+pub fn find_due(state: State, clock: Moment, limit: Size) -> List<Text> {
+  claim if succeeds {
+    every id in result { state.is_due(id, state.time_at(clock)) }
+  }
+
+  // It only leaves one out if it has reached the limit.
+  claim every id: Text {
+    if succeeds and state.is_due(id, state.time_at(clock)) {
+      result.has(id) or result.size == limit
+    }
+  }
+
+  now = state.time_at(clock)
+  var found = List<Text>()
+  for row in state.old_articles(now) {
+    if found.size == limit { break }
+    if not tasks.yield_now() { fail NoAnswer {} }
+    id = row.key()
+    if state.may_expire(id, now) { found.push(id) }
+  }
+
+  found
 }

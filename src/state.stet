@@ -520,28 +520,34 @@ pub proof fn what_was_removed_stays_gone(state: State, id: Text) {
   claim state.is_gone(id)
 }
 
+// ## Expiry
+
 // The article is stored, and has been kept for long enough.
 pub spec fn State.is_due(self, id: Str, now: Moment) -> Bool {
   @articles.row(id) is some(article) and article.arrived <= now - 24h * @keep_days
 }
 
-// Returns the IDs of the oldest articles that have been kept for long enough, up to a limit.
-pub fn State.expired_ids(self, now: Moment, limit: Size) -> List<Text> {
-  claim every id in result { @is_due(id, now) }
+pub fn State.may_expire(self, id: Str, now: Moment) -> Bool {
+  claim result == @is_due(id, now)
 
-  // It only leaves one out if it has reached the limit.
+  @articles.read(id, article => article.arrived <= now - 24h * @keep_days) == some(true)
+}
+
+// The articles that are old enough that they could be due, oldest first.
+pub fn State.old_articles(
+  self,
+  now: Moment,
+) -> store.Iter<Text, Article, store.InMemory, store.ByIndex<Moment>> {
   claim every id: Text {
-    if @is_due(id, now) { result.has(id) or result.size == limit }
+    if @is_due(id, now) { result.rows_left().get(id) is not none }
   }
 
-  @articles.all_by(it => it.arrived).through(now - 24h * @keep_days).limit(limit).keys()
+  @articles.all_by(it => it.arrived).through(now - 24h * @keep_days)
 }
 
-pub fn State.has_expired_posts(self, clock: Moment) -> Bool {
-  not @expired_ids(@time_at(clock), 1).is_empty()
-}
-
-pub fn State.expire(edit self, clock: Moment, limit: Size) {
+// Removes those of these articles that are due. A teacher may have saved some since they were
+// found.
+pub fn State.expire(edit self, clock: Moment, found: [Text]) {
   claim @time == some((old self).time_at(clock))
 
   // Nothing expires before its days are up by the server's time.
@@ -562,13 +568,13 @@ pub fn State.expire(edit self, clock: Moment, limit: Size) {
     }
   }
 
-  // It takes all that are due, or a whole batch of them.
-  claim every id in (old self).expired_ids((old self).time_at(clock), limit) {
-    @articles.row(id) is none
+  // It takes all of them that are due.
+  claim every id in found {
+    if (old self).is_due(id, (old self).time_at(clock)) { @articles.row(id) is none }
   }
 
   now = @follow_clock(clock)
-  ids = @expired_ids(now, limit)
+  ids = found.filter(id => @may_expire(id, now))
   for done, id in ids {
     invariant every i in 0..done { @articles.row(ids[i]) is none }
     invariant every other: Text {

@@ -1,4 +1,5 @@
 import uuid
+import ./expiry { find_due }
 
 fn post_to(edit state: State, id: Str, now: Moment = Moment.epoch(), groups: Str = "art") {
   text = "From: ann\r\nSubject: Hi\r\nNewsgroups: {groups}\r\nMessage-ID: {id}\r\n"
@@ -119,7 +120,12 @@ test "removal and expiry leave nothing of a cross-post but its ID" {
   var state = with_cross_post()
   state.keep_days = 7
   later = Moment.epoch() + 24h * 7
-  if each(true, false) { expect state.remove("<1@ann>", later) } else { state.expire(later, 1) }
+  if each(true, false) {
+    expect state.remove("<1@ann>", later)
+  } else {
+    state.expire(later, ["<1@ann>"])
+  }
+
   expect (state.articles.size(), state.bodies.size(), state.numbers.size()) == (0, 0, 0)
   expect state.removed.all().keys() == ["<1@ann>"]
 }
@@ -133,10 +139,21 @@ test "expiry takes the oldest first, from the very moment that their time is up"
   post_to(edit state, "<2@ann>", start)
   post_to(edit state, "<3@ann>", start + 1h)
 
-  expect state.expired_ids(start + 24h - 1ms, 9).is_empty()
-  expect state.expired_ids(start + 24h, 9) == ["<2@ann>"]
-  state.expire(start + 25h, 2)
+  expect find_due(state, start + 24h - 1ms, 9).is_empty()
+  expect find_due(state, start + 24h, 9) == ["<2@ann>"]
+  state.expire(start + 25h, find_due(state, start + 25h, 2))
   expect state.extent("art") == Extent { count: 1, low: 3, high: 3 }
+}
+
+test "a post that's saved after a sweep has found it doesn't expire" {
+  var state = with_cross_post()
+  state.keep_days = 7
+  later = Moment.epoch() + 24h * 7
+  found = find_due(state, later, 9)
+  expect found == ["<1@ann>"]
+  state.keep_days = 8
+  state.expire(later, found)
+  expect state.articles.has("<1@ann>")
 }
 
 test "the server's time follows a clock that's up to exactly 14 days ahead" {
@@ -162,8 +179,8 @@ test "the rules let only a teacher take the server's time back, or over 14 days 
 
 test "the rules refuse a sweep that's given a time ahead of the clock" {
   before = State { time: rules_clock - 1m }
-  expect rule_broken(before, state => state.expire(rules_clock, 1)) == ""
-  expect rule_broken(before, state => state.expire(rules_clock + 1ms, 1))
+  expect rule_broken(before, state => state.expire(rules_clock, [])) == ""
+  expect rule_broken(before, state => state.expire(rules_clock + 1ms, []))
     == "the server's time never moves past the clock"
 }
 
