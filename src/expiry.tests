@@ -1,22 +1,9 @@
 import server/scenarios { day, move_clock, run_command, send_sigterm, set_disk_fault, start, wait }
-import ./school { article, code, connect, post, post_many, post_text, status, teach, with_posts }
+import ./school {
+  article, code, connect, pass, post, post_many, post_text, status, teach, with_posts,
+}
 
 with scenarios
-
-// Lets this much time pass, and then a sweep. It goes in jumps that the server believes.
-fn pass(time: Duration) {
-  longest = day * 13
-  var left = time
-  while left > longest {
-    move_clock(longest - sweep_interval)
-    wait(sweep_interval)
-    left -= longest
-  }
-
-  move_clock(left)
-  wait(sweep_interval)
-  connect("ann")
-}
 
 test "a post expires 180 days after it arrived, whatever its Date says" {
   with_posts(0, () => {

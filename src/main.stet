@@ -25,7 +25,7 @@ type Action =
   | serve(Serve)  // run the server
   | group(name: GroupName, description: Description)  // add a course's group, or describe it anew
   | remove(post: Text)  // remove a post, given as <MESSAGE-ID> or GROUP:NUMBER
-  | keep(days: Days?)  // show or set how many days posts are kept for
+  | keep(days: Days?, Keep)  // show or set how many days posts are kept for
   | skip(count: SkipCount)  // raise every group's next number, after a backup is restored
   | trust_clock  // set the server's time to this machine's clock
 
@@ -34,11 +34,17 @@ data Serve {
   data: cli.File?,      // the folder that holds the posts (data by default)
 }
 
+data Keep {
+  group: GroupName?,  // the course to show or set them for, in place of the whole school
+  default: Bool,      // have that course follow the school's days again
+}
+
 // An article only goes at a command on the teacher's socket, or by expiring.
 claim never uses State.remove except [serve_teachers, State.expire]
 claim never uses State.expire except [expiry.sweep]
 
-// Only a command on that socket can overrule the server's time.
+// Only a command on that socket can change a group's days, or overrule the server's time.
+claim never uses State.set_own_days except [serve_teachers]
 claim never uses State.trust_clock except [serve_teachers]
 
 // The exit code is 2 for a bad option, 3 if the data is in use, 4 if it's damaged, and 1 for any
@@ -58,7 +64,7 @@ fn main() -> u8 {
         else fail cli.invalid("classnews", "name the post as <MESSAGE-ID> or GROUP:NUMBER")
       :remove(name)
     }
-    :keep(days) => :keep(days)
+    :keep(days, keep) => keep_request(days, keep)
     :skip(count) => :skip(count)
     :trust_clock => :trust_clock
   }
@@ -74,6 +80,16 @@ fn main() -> u8 {
       Log.line("classnews: {system.unquoted_line(message)}")
       1
     }
+  }
+}
+
+fn keep_request(days: Days?, keep: Keep) -> teacher.Request {
+  match (keep.group, days, keep.default) {
+    (none, _, false) => :keep(days)
+    (some(name), none, false) => :keep_group(name, :show)
+    (some(name), some(own), false) => :keep_group(name, :own(own))
+    (some(name), none, true) => :keep_group(name, :follow_school)
+    else => fail cli.invalid("classnews", "--default needs --group, and takes no DAYS")
   }
 }
 

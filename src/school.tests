@@ -1,5 +1,7 @@
 // Helpers for scenes, which run the real main on a simulated network, disk and clock.
-import server/scenarios { connect_to, run_command, write_bytes, write_bytes_until }
+import server/scenarios {
+  connect_to, day, move_clock, run_command, wait, write_bytes, write_bytes_until,
+}
 import ./main
 
 // Runs the scene against a server that has the groups `art` and `french`.
@@ -87,4 +89,21 @@ pub fn post_many(count: Size, groups: Str) -> List<Text> {
   }
 
   ids
+}
+
+// Lets this much time pass, and then a sweep. It goes in jumps that the server believes, and Ann
+// connects again.
+pub fn pass(time: Duration) {
+  sweep_interval = 1m
+  longest = day * 13
+  var left = time
+  while left > longest {
+    move_clock(longest - sweep_interval)
+    wait(sweep_interval)
+    left -= longest
+  }
+
+  move_clock(left)
+  wait(sweep_interval)
+  connect("ann")
 }

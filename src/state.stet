@@ -34,7 +34,9 @@ pub ArticleIndexes is store.Indexes<Text, Article> {
 }
 
 pub type State {
+  // The school's days, which a group follows unless it has its own.
   pub keep_days: Days = 180,
+  pub readonly own_days: store.Table<Text, Days> = store.Table(),
   // The server's own time, as of when it last read the clock. It's none until it first has.
   pub readonly time: Moment? = none,
   // How often a teacher has set that time, which is how the rules know that one just did.
@@ -440,9 +442,15 @@ spec fn State.has_room_for(self, post: Post) -> Bool {
 
 // Every article of the earlier State is here as it was, and will be kept for as long.
 pub spec fn State.keeps_all_of(self, earlier: State) -> Bool {
-  @keep_days == earlier.keep_days and every id: Text {
+  @keeps_settings_of(earlier) and every id: Text {
     if earlier.articles.row(id) is not none { @keeps(earlier, id) }
   }
+}
+
+// What a teacher has chosen to keep is as it was in the earlier State.
+spec fn State.keeps_settings_of(self, earlier: State) -> Bool {
+  @keep_days == earlier.keep_days
+    and every name: Text { @own_days.row(name) == earlier.own_days.row(name) }
 }
 
 // The article is here as it was in the earlier State, with its body and all of its numbers.
@@ -522,15 +530,42 @@ pub proof fn what_was_removed_stays_gone(state: State, id: Text) {
 
 // ## Expiry
 
-// The article is stored, and has been kept for long enough.
+pub fn State.days_in(self, group: Str) -> Days {
+  claim result == (@own_days.row(group) else @keep_days)
+
+  @own_days.get(group) else @keep_days
+}
+
+// With none, the group follows the school's days.
+pub fn State.set_own_days(edit self, group: GroupName, days: Days?) {
+  claim @own_days.row(group) == days and @own_days.differs_only_at(old @own_days, group)
+  claim identical(self, State { ..old self, own_days: @own_days })
+
+  if days is some(own) { @own_days.put(group, own) } else { @own_days.remove(group) }
+}
+
+fn State.shortest_days(self) -> Days {
+  claim every group: Text { result <= @days_in(group) }
+
+  min(@keep_days, @own_days.all().values().min() else @keep_days)
+}
+
+// The article is stored, and has been kept for the days of each of its groups.
 pub spec fn State.is_due(self, id: Str, now: Moment) -> Bool {
-  @articles.row(id) is some(article) and article.arrived <= now - 24h * @keep_days
+  @articles.row(id) is some(article)
+    and not article.places.is_empty()
+    and every place in article.places {
+      article.arrived <= now - 24h * (@own_days.row(place.group) else @keep_days)
+    }
 }
 
 pub fn State.may_expire(self, id: Str, now: Moment) -> Bool {
   claim result == @is_due(id, now)
 
-  @articles.read(id, article => article.arrived <= now - 24h * @keep_days) == some(true)
+  @articles.read(id, article => {
+    not article.places.is_empty()
+      and article.places.all(place => article.arrived <= now - 24h * @days_in(place.group))
+  }) == some(true)
 }
 
 // The articles that are old enough that they could be due, oldest first.
@@ -542,19 +577,20 @@ pub fn State.old_articles(
     if @is_due(id, now) { result.rows_left().get(id) is not none }
   }
 
-  @articles.all_by(it => it.arrived).through(now - 24h * @keep_days)
+  @articles.all_by(it => it.arrived).through(now - 24h * @shortest_days())
 }
 
 // Removes those of these articles that are due. A teacher may have saved some since they were
 // found.
 pub fn State.expire(edit self, clock: Moment, found: [Text]) {
   claim @time == some((old self).time_at(clock))
+  claim @keeps_settings_of(old self)
 
-  // Nothing expires before its days are up by the server's time.
+  // Nothing expires before the days of any of its groups are up by the server's time.
   claim every id: Text {
     if (old @articles).row(id) is some(article)
         and @time is some(time)
-        and article.arrived > time - 24h * old @keep_days {
+        and any place in article.places { time < article.arrived + 24h * @days_in(place.group) } {
       @articles.row(id) is not none
     }
   }

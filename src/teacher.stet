@@ -16,9 +16,11 @@ pub type Request =
   | set_group(GroupName, Description)
   | remove(PostName)
   | keep(Days?)
+  | keep_group(GroupName, GroupDays)
   | skip(SkipCount)
   | trust_clock
 
+pub type GroupDays = show | own(Days) | follow_school
 pub type PostName = by_id(MessageId) | by_number(GroupName, ArticleNumber)
 pub type Answer = done(Text) | failed(Text)
 pub data Reply { answer: Answer, drift: Drift? = none }
@@ -96,6 +98,17 @@ fn apply(edit state: State, request: Request, clock: Moment) -> Answer {
     :keep(days) => {
       if days is some(new_days) { state.keep_days = new_days }
       :done("posts are kept for {state.keep_days.with_noun("day", "days")}")
+    }
+    :keep_group(name, days) => {
+      if not state.groups.has(name) { return :failed("there's no group named {name}") }
+      match days {
+        :show => {}
+        :own(new_days) => state.set_own_days(name, new_days)
+        :follow_school => state.set_own_days(name, none)
+      }
+
+      ending = if state.own_days.has(name) { "" } else { " (default)" }
+      :done("posts in {name} are kept for {state.days_in(name).with_noun("day", "days")}{ending}")
     }
     :skip(count) => {
       if not state.skip(count) {
