@@ -1,6 +1,6 @@
 // Scenes in which a teacher chooses what each course keeps.
-import server/scenarios { day, power_loss, run_command, start }
-import ./school { pass, post, post_many, status, teach, with_posts }
+import server/scenarios { day, move_clock, power_loss, run_command, set_disk_fault, start, wait }
+import ./school { ask, block, pass, post, server_time, post_many, status, teach, with_posts }
 
 with scenarios
 
@@ -84,5 +84,76 @@ test "bad days, a misplaced --default and an unknown group change nothing" {
     for name in ["art", "french", "maths"] {
       expect teach("keep --group {name}") == "posts in {name} are kept for 180 days (default)"
     }
+  })
+}
+
+test "a pinned post outlasts a crash and its days, but can still be removed" {
+  with_posts(0, () => {
+    _ = teach("keep 7")
+    for number in 1..=3 { post("ann", "<{number}@x>", "art") }
+    for name in ["art:1", "'<1@x>'"] { expect teach("pin {name}") == "pinned <1@x>" }
+    power_loss()
+    start([])
+
+    pass(day * 8)
+    post("ann", "<4@x>", "art")
+    expect status("ann", "GROUP art") == "211 2 1 4 art"
+    expect status("ann", "NEXT") == "223 4 <4@x>"
+
+    expect teach("remove art:1") == "removed <1@x>"
+    for command in ["pin art:1", "pin <1@x>", "unpin art:1", "unpin <2@x>"] {
+      result = run_command(command)
+      expect result.exit_code == 1 and result.stderr.starts_with("classnews: there's no such post")
+    }
+
+    expect run_command("{each("pin", "unpin")} art").exit_code == 2
+  })
+}
+
+test "a pin holds a cross-post in all its groups, and newsreaders see no change in it" {
+  with_posts(0, () => {
+    post("ann", "<both@x>", "art,french")
+    wait(2s)
+    since = server_time("ann")
+    requests = ["ARTICLE <both@x>", "LISTGROUP art", "LISTGROUP french", "OVER 1"]
+    before = requests.map(request => ask("ann", request))
+    _ = teach("pin french:1")
+    pass(day * 200)
+    for i, request in requests { expect ask("ann", request) == before[i] }
+    expect block("ann", "NEWNEWS * {since}", "230").is_empty()
+  })
+}
+
+test "once a post is unpinned, its days count from its arrival" {
+  with_posts(1, () => {
+    _ = teach("pin art:1")
+    pass(day * 179)
+    for _ in 0..2 { expect teach("unpin art:1") == "unpinned <1@art>" }
+    power_loss()
+    start([])
+    pass(day - 5m)
+    expect status("ann", "GROUP art") == "211 1 1 1 art"
+    pass(5m)
+    expect status("ann", "GROUP art") == "211 0 2 1 art"
+  })
+}
+
+test "a post that's due but can still be read can be pinned" {
+  with_posts(2, () => {
+    _ = teach("keep 1")
+    move_clock(day * 2)
+    expect teach("pin art:1") == "pinned <1@art>"
+    pass(1m)
+    expect status("ann", "GROUP art") == "211 1 1 1 art"
+  })
+}
+
+test "while the disk is full, a new pin fails, and one that's already there is confirmed" {
+  with_posts(2, () => {
+    _ = teach("pin art:1")
+    set_disk_fault(:full)
+    expect teach("pin art:1") == "pinned <1@art>"
+    expect teach("pin art:2") == "classnews: the change wasn't saved: it can't be saved now"
+    expect teach("unpin art:2") == "unpinned <2@art>"
   })
 }

@@ -25,6 +25,8 @@ type Action =
   | serve(Serve)  // run the server
   | group(name: GroupName, description: Description)  // add a course's group, or describe it anew
   | remove(post: Text)  // remove a post, given as <MESSAGE-ID> or GROUP:NUMBER
+  | pin(post: Text)  // keep a post from expiring, named as for remove
+  | unpin(post: Text)  // let a post expire again
   | keep(days: Days?, Keep)  // show or set how many days posts are kept for
   | skip(count: SkipCount)  // raise every group's next number, after a backup is restored
   | trust_clock  // set the server's time to this machine's clock
@@ -43,7 +45,8 @@ data Keep {
 claim never uses State.remove except [serve_teachers, State.expire]
 claim never uses State.expire except [expiry.sweep]
 
-// Only a command on that socket can change a group's days, or overrule the server's time.
+// Only a command on that socket can change a pin or a group's days, or overrule the server's time.
+claim never uses State.set_pinned except [serve_teachers]
 claim never uses State.set_own_days except [serve_teachers]
 claim never uses State.trust_clock except [serve_teachers]
 
@@ -59,11 +62,9 @@ fn main() -> u8 {
       return 0
     }
     :group(name, description) => :set_group(name, description)
-    :remove(post) => {
-      name = teacher.parse_post_name(post)
-        else fail cli.invalid("classnews", "name the post as <MESSAGE-ID> or GROUP:NUMBER")
-      :remove(name)
-    }
+    :remove(post) => :remove(post_name(post))
+    :pin(post) => :pin(post_name(post))
+    :unpin(post) => :unpin(post_name(post))
     :keep(days, keep) => keep_request(days, keep)
     :skip(count) => :skip(count)
     :trust_clock => :trust_clock
@@ -81,6 +82,11 @@ fn main() -> u8 {
       1
     }
   }
+}
+
+fn post_name(post: Str) -> teacher.PostName {
+  teacher.parse_post_name(post)
+    else fail cli.invalid("classnews", "name the post as <MESSAGE-ID> or GROUP:NUMBER")
 }
 
 fn keep_request(days: Days?, keep: Keep) -> teacher.Request {

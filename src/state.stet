@@ -48,6 +48,8 @@ pub type State {
   pub readonly numbers: store.Table<(Text, Int), Text> = store.Table(),
   pub readonly articles: store.Table<Text, Article, store.InMemory, ArticleIndexes> = store.Table(),
   bodies: store.Table<Text, List<u8>> = store.Table(),
+  // The articles that never expire, by message ID.
+  pub readonly pins: store.Table<Text, ()> = store.Table(),
   // When each article that's gone was removed. A newsreader that never heard its post accepted
   // will send it again, and that mustn't bring it back.
   removed: store.Table<Text, Moment> = store.Table(),
@@ -138,6 +140,16 @@ pub State is saved_state.Stored {
     kept_bodies = tx.keeps_rule("a body only comes or goes with its article", bodies_follow)
     proved require kept_bodies
 
+    pins_follow = after.pins.all_changes(before.pins, (id, _, pin) => {
+      pin is none or after.articles.has(id)
+    })
+      and after.articles.all_changes(before.articles, (id, _, article) => {
+        article is not none or not after.pins.has(id)
+      })
+
+    kept_pins = tx.keeps_rule("only a stored article has a pin", pins_follow)
+    proved require kept_pins
+
     numbers_follow = after.numbers.all_changes(before.numbers, (key, earlier, later) => {
       (group, number) = key
       match (earlier, later) {
@@ -160,7 +172,11 @@ pub State is saved_state.Stored {
 // The tables agree about which articles there are, and where. A new State is valid, and the rules
 // prove that every change keeps it so.
 pub spec fn State.is_valid(self) -> Bool {
-  @bodies_match() and @places_have_numbers() and @numbers_have_places() and @removed_are_gone()
+  @bodies_match()
+    and @places_have_numbers()
+    and @numbers_have_places()
+    and @removed_are_gone()
+    and @pins_have_articles()
 }
 
 spec fn State.bodies_match(self) -> Bool {
@@ -187,6 +203,10 @@ spec fn State.numbers_have_places(self) -> Bool {
 
 spec fn State.removed_are_gone(self) -> Bool {
   every id: Text { @removed.row(id) is none or @articles.row(id) is none }
+}
+
+spec fn State.pins_have_articles(self) -> Bool {
+  every id: Text { @pins.row(id) is none or @articles.row(id) is not none }
 }
 
 pub proof fn new_state_is_valid() { claim State {}.is_valid() }
@@ -451,6 +471,7 @@ pub spec fn State.keeps_all_of(self, earlier: State) -> Bool {
 spec fn State.keeps_settings_of(self, earlier: State) -> Bool {
   @keep_days == earlier.keep_days
     and every name: Text { @own_days.row(name) == earlier.own_days.row(name) }
+    and every id: Text { @pins.row(id) == earlier.pins.row(id) }
 }
 
 // The article is here as it was in the earlier State, with its body and all of its numbers.
@@ -480,11 +501,11 @@ fn xref_header(places: [Place]) -> Header {
 
 // ## Removing
 
-// Takes an article out of all its groups. Returns false if there's no such article.
+// Takes an article out of all its groups, with any pin. Returns false if there's no such article.
 pub fn State.remove(edit self, id: Str, now: Moment) -> Bool {
   claim result == ((old @articles).row(id) is not none)
   claim @articles.row(id) is none
-  claim @articles.differs_only_at(old @articles, id)
+  claim @articles.differs_only_at(old @articles, id) and @pins.differs_only_at(old @pins, id)
   claim if (old self).is_valid() { @is_valid() }
   claim if result and (old self).is_valid() { @is_gone(id) }
 
@@ -509,6 +530,7 @@ pub fn State.remove(edit self, id: Str, now: Moment) -> Bool {
 
   @articles.remove(id)
   @bodies.remove(id)
+  @pins.remove(id)
   @removed.insert(id, now)
   true
 }
@@ -517,6 +539,7 @@ pub fn State.remove(edit self, id: Str, now: Moment) -> Bool {
 spec fn State.is_gone(self, id: Str) -> Bool {
   @articles.row(id) is none
     and @bodies.row(id) is none
+    and @pins.row(id) is none
     and @removed.row(id) is not none
     and every group: Text, number: Int { @numbers.row((group, number)) != some(id) }
 }
@@ -544,15 +567,28 @@ pub fn State.set_own_days(edit self, group: GroupName, days: Days?) {
   if days is some(own) { @own_days.put(group, own) } else { @own_days.remove(group) }
 }
 
+// Returns false if there's no such article.
+pub fn State.set_pinned(edit self, id: Str, is_pinned: Bool) -> Bool {
+  claim result == (@articles.row(id) is not none)
+  claim if result { (@pins.row(id) is not none) == is_pinned }
+  claim @pins.differs_only_at(old @pins, id) and identical(self, State { ..old self, pins: @pins })
+
+  if not @articles.has(id) { return false }
+  if @pins.has(id) == is_pinned { return true }  // This saves nothing, so it works on a full disk.
+  if is_pinned { @pins.put(id, ()) } else { @pins.remove(id) }
+  true
+}
+
 fn State.shortest_days(self) -> Days {
   claim every group: Text { result <= @days_in(group) }
 
   min(@keep_days, @own_days.all().values().min() else @keep_days)
 }
 
-// The article is stored, and has been kept for the days of each of its groups.
+// The article is stored, isn't pinned, and has been kept for the days of each of its groups.
 pub spec fn State.is_due(self, id: Str, now: Moment) -> Bool {
   @articles.row(id) is some(article)
+    and @pins.row(id) is none
     and not article.places.is_empty()
     and every place in article.places {
       article.arrived <= now - 24h * (@own_days.row(place.group) else @keep_days)
@@ -562,10 +598,11 @@ pub spec fn State.is_due(self, id: Str, now: Moment) -> Bool {
 pub fn State.may_expire(self, id: Str, now: Moment) -> Bool {
   claim result == @is_due(id, now)
 
-  @articles.read(id, article => {
-    not article.places.is_empty()
-      and article.places.all(place => article.arrived <= now - 24h * @days_in(place.group))
-  }) == some(true)
+  not @pins.has(id)
+    and @articles.read(id, article => {
+      not article.places.is_empty()
+        and article.places.all(place => article.arrived <= now - 24h * @days_in(place.group))
+    }) == some(true)
 }
 
 // The articles that are old enough that they could be due, oldest first.
@@ -585,6 +622,11 @@ pub fn State.old_articles(
 pub fn State.expire(edit self, clock: Moment, found: [Text]) {
   claim @time == some((old self).time_at(clock))
   claim @keeps_settings_of(old self)
+
+  // Nothing expires while it's pinned.
+  claim every id: Text {
+    if (old @pins).row(id) is not none { @articles.row(id) == (old @articles).row(id) }
+  }
 
   // Nothing expires before the days of any of its groups are up by the server's time.
   claim every id: Text {

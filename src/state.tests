@@ -107,6 +107,16 @@ test "the rules refuse a body or a number that comes or goes without its article
     == for_number
 }
 
+test "the rules refuse a pin without its article" {
+  var before = sample()
+  expect before.set_pinned("<3@ann>", true)
+  expect rule_broken(before, state => { _ = state.remove("<3@ann>", Moment.epoch()) }) == ""
+  expect rule_broken(before, state => {
+    _ = state.remove("<3@ann>", Moment.epoch())
+    state.pins.put(each("<2@ann>", "<3@ann>"), ())
+  }) == "only a stored article has a pin"
+}
+
 test "a cross-post is filed in every group, once in each, and its Xref says where" {
   var state = with_cross_post()
   post_to(edit state, "<2@ann>", groups: "maths,art,maths,latin")
@@ -151,7 +161,12 @@ test "a post that's saved after a sweep has found it doesn't expire" {
   later = Moment.epoch() + 24h * 7
   found = find_due(state, later, 9)
   expect found == ["<1@ann>"]
-  state.keep_days = 8
+  match each("keep", "own days", "pin") {
+    "keep" => state.keep_days = 8
+    "own days" => state.set_own_days("latin", 8)
+    else => expect state.set_pinned("<1@ann>", true)
+  }
+
   state.expire(later, found)
   expect state.articles.has("<1@ann>")
 }

@@ -11,10 +11,13 @@ import ./timekeeping { Drift }
 
 const max_line_size = 4_096
 const answer_timeout = 60s
+const no_such_post = "there's no such post, though it may have been removed or have expired"
 
 pub type Request =
   | set_group(GroupName, Description)
   | remove(PostName)
+  | pin(PostName)
+  | unpin(PostName)
   | keep(Days?)
   | keep_group(GroupName, GroupDays)
   | skip(SkipCount)
@@ -93,7 +96,21 @@ fn apply(edit state: State, request: Request, clock: Moment) -> Answer {
         return :done("removed {id}")
       }
 
-      :failed("there's no such post, though it may have been removed or have expired")
+      :failed(no_such_post)
+    }
+    :pin(name) => {
+      if id_of(state, name) is some(id) and state.set_pinned(id, true) {
+        return :done("pinned {id}")
+      }
+
+      :failed(no_such_post)
+    }
+    :unpin(name) => {
+      if id_of(state, name) is some(id) and state.set_pinned(id, false) {
+        return :done("unpinned {id}")
+      }
+
+      :failed(no_such_post)
     }
     :keep(days) => {
       if days is some(new_days) { state.keep_days = new_days }
