@@ -54,7 +54,13 @@ fn take_a_step(edit model: Model, edit rng: random.Rng, turn: Int) {
     0..=1 => move_clock(draw_jump(edit rng))
     2 => move_clock(model.time + 5m - Clock.now())  // The clock is put right.
     3 => {
-      expect teach("trust-clock").starts_with("the server's time is now ")
+      lost = model.arrivals.count((_, arrived) => Clock.now() - arrived >= day * keep_days)
+      if lost > 0 {
+        expect teach("trust-clock").contains(": {lost.with_noun("post", "posts")} would expire")
+      }
+
+      command = if lost > 0 { "trust-clock --yes" } else { "trust-clock" }
+      expect teach(command).starts_with("the server's time is now ")
 
       // NEWNEWS may miss posts.
       if Clock.now() < model.time { model.last_date = "19000101 000000" }

@@ -69,7 +69,7 @@ test "a shorter keep applies to existing posts within a minute, and a longer one
     _ = teach("keep 200")
     pass(day * 199)
     expect status("ann", "GROUP art") == "211 1 1 1 art"
-    _ = teach("keep 199")
+    _ = teach("keep 199 --yes")
     wait(1m)
     expect status("ann", "GROUP art") == "211 0 2 1 art"
     expect post_text("ann", article("<1@art>", "art")).starts_with("441 An article with that")

@@ -1,6 +1,11 @@
 // Scenes in which a teacher chooses what each course keeps.
-import server/scenarios { day, move_clock, power_loss, run_command, set_disk_fault, start, wait }
-import ./school { ask, block, pass, post, server_time, post_many, status, teach, with_posts }
+import tasks
+import server/scenarios {
+  day, move_clock, power_loss, run_command, send_sigterm, set_disk_fault, start, wait,
+}
+import ./school {
+  ask, block, connect, pass, post, server_time, post_many, status, teach, with_posts,
+}
 
 with scenarios
 
@@ -155,5 +160,93 @@ test "while the disk is full, a new pin fails, and one that's already there is c
     expect teach("pin art:1") == "pinned <1@art>"
     expect teach("pin art:2") == "classnews: the change wasn't saved: it can't be saved now"
     expect teach("unpin art:2") == "unpinned <2@art>"
+  })
+}
+
+// ## No loss by accident
+
+fn expect_refusal(command: Str, posts: Str) {
+  result = run_command(command)
+  expect (result.exit_code, result.stdout) == (1, "")
+  expect result.stderr.lines().last()
+    == some("classnews: {posts} would expire, so nothing was changed. To go ahead, add --yes")
+}
+
+test "a keep that would cost posts is refused until it's given --yes" {
+  with_posts(3, () => {
+    pass(day * 20)
+    post("ann", "<4@art>", "art")
+    expect_refusal("keep 9", "3 posts")
+    expect_refusal("keep 9 --group art", "3 posts")
+    expect teach("keep") == "posts are kept for 180 days"
+    wait(2m)
+    expect status("ann", "GROUP art") == "211 4 1 4 art"
+
+    expect teach(each("keep 90", "keep 90 --yes")) == "posts are kept for 90 days"
+    expect teach("keep 9 --yes") == "posts are kept for 9 days\n3 posts will expire"
+    wait(2m)
+    expect status("ann", "GROUP art") == "211 1 4 4 art"
+  })
+}
+
+test "a refusal counts a cross-post once, and no post that's pinned or already due" {
+  with_posts(0, () => {
+    _ = teach("keep 10")
+    for name in ["art", "french"] { _ = teach("keep 365 --group {name}") }
+    post("ann", "<a@x>", "art")
+    post("ann", "<both@x>", "art,french")
+    pass(day * 20)
+
+    expect_refusal("keep --default --group art", "1 post")
+    expect teach("keep --default --group art --yes")
+      == "posts in art are kept for 10 days (default)\n1 post will expire"
+    expect_refusal("keep 5 --group french", "1 post")
+    expect teach("unpin art:1") == "unpinned <a@x>"
+    _ = teach("pin french:1")
+    expect teach("keep 5 --group french") == "posts in french are kept for 5 days"
+    expect_refusal("unpin art:2", "1 post")
+    wait(2m)
+    expect status("ann", "GROUP art") == "211 1 2 2 art"
+
+    expect teach("unpin art:2 --yes") == "unpinned <both@x>\n1 post will expire"
+    wait(2m)
+    expect block("ann", "LIST", "215") == ["art 2 3 y", "french 1 2 y"]
+  })
+}
+
+test "trusting a clock that would cost a post takes --yes, and spares a pinned one" {
+  with_posts(2, () => {
+    _ = teach("keep 7")
+    _ = teach("pin art:1")
+    send_sigterm()
+    move_clock(day * 200)
+    start([])
+    connect("ann")
+    expect_refusal("trust-clock", "1 post")
+    expect server_time("ann").starts_with("20270301 ")
+
+    // The clock is 200 days on, but a command is judged by the server's time.
+    expect run_command("keep 6").exit_code == 0
+    expect teach("trust-clock --yes").ends_with("Z\n1 post will expire")
+    wait(2m)
+    expect status("ann", "GROUP art") == "211 1 1 1 art"
+  })
+}
+
+test "when two teachers each take away one of a post's two protections, one is refused" {
+  other = each("unpin art:1", "keep 5 --group french")
+  with_posts(0, () => {
+    post("ann", "<both@x>", "art,french")
+    if other == "unpin art:1" {
+      _ = teach("pin art:1")
+      _ = teach("keep 5 --group french")
+    }
+
+    pass(day * 6)
+    commands = ["keep 5 --group art", other]
+    codes = simulate(only: [], () => tasks.map(commands, command => run_command(command).exit_code))
+    expect codes.sorted() == [0, 1]
+    wait(2m)
+    expect status("ann", "GROUP art") == "211 1 1 1 art"
   })
 }

@@ -26,10 +26,10 @@ type Action =
   | group(name: GroupName, description: Description)  // add a course's group, or describe it anew
   | remove(post: Text)  // remove a post, given as <MESSAGE-ID> or GROUP:NUMBER
   | pin(post: Text)  // keep a post from expiring, named as for remove
-  | unpin(post: Text)  // let a post expire again
+  | unpin(post: Text, Confirm)  // let a post expire again
   | keep(days: Days?, Keep)  // show or set how many days posts are kept for
   | skip(count: SkipCount)  // raise every group's next number, after a backup is restored
-  | trust_clock  // set the server's time to this machine's clock
+  | trust_clock(Confirm)  // set the server's time to this machine's clock
 
 data Serve {
   listen: net.Address,  // where newsreaders connect
@@ -39,6 +39,11 @@ data Serve {
 data Keep {
   group: GroupName?,  // the course to show or set them for, in place of the whole school
   default: Bool,      // have that course follow the school's days again
+  yes: Bool,          // go ahead even if posts will expire
+}
+
+data Confirm {
+  yes: Bool,  // go ahead even if posts will expire
 }
 
 // An article only goes at a command on the teacher's socket, or by expiring.
@@ -64,13 +69,14 @@ fn main() -> u8 {
     :group(name, description) => :set_group(name, description)
     :remove(post) => :remove(post_name(post))
     :pin(post) => :pin(post_name(post))
-    :unpin(post) => :unpin(post_name(post))
+    :unpin(post, _) => :unpin(post_name(post))
     :keep(days, keep) => keep_request(days, keep)
     :skip(count) => :skip(count)
-    :trust_clock => :trust_clock
+    :trust_clock(_) => :trust_clock
   }
 
-  reply = teacher.send_request(socket, request)
+  reply =
+    teacher.send_request(socket, teacher.Order { request, is_confirmed: says_yes(options.action) })
   if reply.drift is some(drift) { Log.line("classnews: warning: {drift}") }
   match reply.answer {
     :done(message) => {
@@ -81,6 +87,14 @@ fn main() -> u8 {
       Log.line("classnews: {system.unquoted_line(message)}")
       1
     }
+  }
+}
+
+fn says_yes(action: Action) -> Bool {
+  match action {
+    :keep(_, keep) => keep.yes
+    :unpin(_, confirm) | :trust_clock(confirm) => confirm.yes
+    else => false
   }
 }
 

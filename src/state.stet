@@ -617,6 +617,29 @@ pub fn State.old_articles(
   @articles.all_by(it => it.arrived).through(now - 24h * @shortest_days())
 }
 
+// The article is due, and wasn't in the earlier State when the clock showed the same.
+pub spec fn State.is_newly_due(self, earlier: State, id: Str, clock: Moment) -> Bool {
+  @is_due(id, @time_at(clock)) and not earlier.is_due(id, earlier.time_at(clock))
+}
+
+pub fn State.has_made_due(self, earlier: State, id: Str, clock: Moment) -> Bool {
+  claim result == @is_newly_due(earlier, id, clock)
+
+  @may_expire(id, @time_at(clock)) and not earlier.may_expire(id, earlier.time_at(clock))
+}
+
+pub fn State.count_made_due(self, earlier: State, clock: Moment) -> Int {
+  claim result >= 0
+  claim (result > 0) == any id: Text { @is_newly_due(earlier, id, clock) }
+
+  var count = 0
+  for row in @old_articles(@time_at(clock)) {
+    if @has_made_due(earlier, row.key(), clock) { count += 1 }
+  }
+
+  count
+}
+
 // Removes those of these articles that are due. A teacher may have saved some since they were
 // found.
 pub fn State.expire(edit self, clock: Moment, found: [Text]) {

@@ -1,6 +1,7 @@
 // Both ends of the teacher's commands. Only the running server can open the store, so a command
 // sends it one line of JSON through a Unix socket, and gets one line back. The
 // socket's permissions are all that decides who is a teacher.
+import error
 import json { Json }
 import net
 import server/listener
@@ -23,12 +24,15 @@ pub type Request =
   | skip(SkipCount)
   | trust_clock
 
+// Only a confirmed request, which is one with --yes, may make a post due.
+pub data Order { request: Request, is_confirmed: Bool = false }
+
 pub type GroupDays = show | own(Days) | follow_school
 pub type PostName = by_id(MessageId) | by_number(GroupName, ArticleNumber)
 pub type Answer = done(Text) | failed(Text)
 pub data Reply { answer: Answer, drift: Drift? = none }
 
-Request is Json
+Order is Json
 Reply is Json
 
 pub const options: listener.Options = listener.Options { max_connections: 32, shutdown_timeout: 4s }
@@ -43,7 +47,7 @@ pub fn parse_post_name(text: Str) -> PostName? {
   :by_number(try GroupName.of(group), try ArticleNumber.of(number))
 }
 
-pub fn send_request(server: net.Host, request: Request) -> Reply {
+pub fn send_request(server: net.Host, order: Order) -> Reply {
   socket = net.connect(server, 0) catch e {
     return Reply {
       answer: :failed("can't reach the server ({e}). Is it running, with the same --socket?"),
@@ -52,7 +56,7 @@ pub fn send_request(server: net.Host, request: Request) -> Reply {
 
   var connection = listener.wrap_outgoing(socket.id(), answer_timeout)
   {
-    connection.send("{json.encode(request)}\n")
+    connection.send("{json.encode(order)}\n")
     json.decode<Reply>(connection.read_line(max_line_size).utf8_lossy())
   } catch _ {
     Reply { answer: :failed("the server didn't answer, so this may or may not have been done") }
@@ -64,8 +68,8 @@ pub fn send_request(server: net.Host, request: Request) -> Reply {
 pub fn handle_connection(edit connection: listener.Connection) {
   connection.mark_idle()
   line = connection.read_line(max_line_size).utf8_lossy()
-  answer: Answer = match json.try_decode<Request>(line) {
-    some(request) => carry_out(request)
+  answer: Answer = match json.try_decode<Order>(line) {
+    some(order) => carry_out(order)
     none => :failed("the server didn't understand the request")
   }
 
@@ -75,15 +79,57 @@ pub fn handle_connection(edit connection: listener.Connection) {
   connection.send("{json.encode(reply)}\n")
 }
 
-fn carry_out(request: Request) -> Answer {
+type WouldExpire { count: Int }
+
+fn carry_out(order: Order) -> Answer {
   database.change(rules.no_caller(), (state, tx) => {
     tx.allow_when_full()  // A teacher has to be able to make room.
-    apply(edit state, request, timekeeping.clock(tx))
+    apply_or_refuse(edit state, order, timekeeping.clock(tx))
   }) catch e {
-    outcome = if e.had_no_effect() { "wasn't" } else { "may not have been" }
-    :failed("the change {outcome} saved: {e}")
+    match e {
+      WouldExpire(loss) =>
+        :failed("{posts(loss.count)} would expire, so nothing was changed. To go ahead, add --yes")
+      error.Error(failure) => {
+        outcome = if failure.had_no_effect() { "wasn't" } else { "may not have been" }
+        :failed("the change {outcome} saved: {failure}")
+      }
+    }
   }
 }
+
+// The posts are counted in the change itself, so no other command can come between. If this fails,
+// discard the State.
+fn apply_or_refuse(edit state: State, order: Order, clock: Moment) -> Answer fails WouldExpire {
+  // Without --yes, no command makes a post due.
+  claim every id: Text {
+    if succeeds and not order.is_confirmed { not state.is_newly_due(old state, id, clock) }
+  }
+
+  // Only a command that would is refused.
+  claim if fails {
+    not order.is_confirmed and any id: Text { state.is_newly_due(old state, id, clock) }
+  }
+
+  earlier = copy state
+  answer = apply(edit state, order.request, clock)
+  count = match order.request {
+    :keep(some(_)) | :keep_group(_, :own(_) | :follow_school) | :trust_clock =>
+      state.count_made_due(earlier, clock)
+    :unpin(name) => if id_of(state, name) is some(id) and state.has_made_due(earlier, id, clock) {
+      1
+    } else {
+      0
+    }
+    else => 0
+  }
+
+  if count == 0 { return answer }
+  if not order.is_confirmed { fail WouldExpire { count } }
+  :done(message) = answer else return answer
+  :done("{message}\n{posts(count)} will expire")
+}
+
+fn posts(count: Int) -> Text { count.with_noun("post", "posts") }
 
 fn apply(edit state: State, request: Request, clock: Moment) -> Answer {
   match request {

@@ -125,11 +125,13 @@ fn date_follows_clock() -> Bool {
   dates.format(Clock.now() - 2s) <= date <= dates.format(Clock.now())
 }
 
-// Checks that the command prints the clock's time, and no warning.
-fn trust_clock() {
-  result = run_command("trust-clock")
+// Checks that the command prints the clock's time and then these lines, and no warning.
+fn trust_clock(options: Str = "", more_lines: Str = "") {
+  result = run_command("trust-clock{options}")
   expect (result.exit_code, result.stderr) == (0, "")
-  expect result.stdout.trim_end().strip_prefix("the server's time is now ") is some(printed)
+  (first, rest) = result.stdout.cut('\n')
+  expect rest == some(more_lines)
+  expect first.strip_prefix("the server's time is now ") is some(printed)
     and time.parse(printed) is some(moment)
     and moment.is_within_last(2s, Clock.now())
 }
@@ -145,7 +147,7 @@ test "after 200 days off, trusting the clock expires the old post and keeps the 
     post("ann", "<2@art>", "art")
     expect status("ann", "GROUP art") == "211 2 1 2 art"
 
-    trust_clock()
+    trust_clock(" --yes", "1 post will expire\n")
     wait(1m)
     expect status("ann", "GROUP art") == "211 1 2 2 art"
     expect date_follows_clock()
