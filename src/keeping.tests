@@ -61,10 +61,12 @@ test "due posts expire from behind many older ones that are kept" {
     _ = teach("keep 1")
     _ = teach("keep 365 --group art")
     _ = post_many(1_000, "art")
-    post("ann", "<due@x>", "french")
+    _ = post_many(1_000, "french", host: "french")
+    for number in 1..=500 { _ = teach("pin french:{number}") }
     pass(day * 2)
     expect status("ann", "GROUP art") == "211 1000 1 1000 art"
-    expect status("ann", "GROUP french") == "211 0 2 1 french"
+    expect status("ann", "GROUP french") == "211 500 1 500 french"
+    expect teach("pins").lines().size == 500
   })
 }
 
@@ -85,6 +87,7 @@ test "bad days, a misplaced --default and an unknown group change nothing" {
       expect (result.exit_code, result.stderr) == (1, "classnews: there's no group named maths\n")
     }
 
+    expect teach("courses") == "art\t0\t0\t180\tdefault\nfrench\t0\t0\t180\tdefault"
     _ = teach("group maths Algebra")
     for name in ["art", "french", "maths"] {
       expect teach("keep --group {name}") == "posts in {name} are kept for 180 days (default)"
@@ -106,6 +109,7 @@ test "a pinned post outlasts a crash and its days, but can still be removed" {
     expect status("ann", "NEXT") == "223 4 <4@x>"
 
     expect teach("remove art:1") == "removed <1@x>"
+    expect teach("pins") == ""
     for command in ["pin art:1", "pin <1@x>", "unpin art:1", "unpin <2@x>"] {
       result = run_command(command)
       expect result.exit_code == 1 and result.stderr.starts_with("classnews: there's no such post")

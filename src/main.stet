@@ -28,6 +28,8 @@ type Action =
   | pin(post: Text)  // keep a post from expiring, named as for remove
   | unpin(post: Text, Confirm)  // let a post expire again
   | keep(days: Days?, Keep)  // show or set how many days posts are kept for
+  | courses  // list each course's posts, pins and days
+  | pins  // list the pinned posts
   | skip(count: SkipCount)  // raise every group's next number, after a backup is restored
   | trust_clock(Confirm)  // set the server's time to this machine's clock
 
@@ -61,40 +63,37 @@ fn main() -> u8 {
   system.private_file_modes()  // This keeps other users from reading the posts.
   options = cli.read<Options>("classnews")
   socket = net.socket_at(options.socket?.path() else "teacher.sock")
-  request: teacher.Request = match options.action {
+  order: teacher.Order = match options.action {
     :serve(serving) => {
       serve(serving.listen, socket, serving.data?.path() else "data")
       return 0
     }
-    :group(name, description) => :set_group(name, description)
-    :remove(post) => :remove(post_name(post))
-    :pin(post) => :pin(post_name(post))
-    :unpin(post, _) => :unpin(post_name(post))
-    :keep(days, keep) => keep_request(days, keep)
-    :skip(count) => :skip(count)
-    :trust_clock(_) => :trust_clock
+    :group(name, description) => :change(:set_group(name, description), false)
+    :remove(post) => :change(:remove(post_name(post)), false)
+    :pin(post) => :change(:pin(post_name(post)), false)
+    :unpin(post, confirm) => :change(:unpin(post_name(post)), confirm.yes)
+    :keep(days, keep) => :change(keep_request(days, keep), keep.yes)
+    :courses => :list(:courses)
+    :pins => :list(:pins)
+    :skip(count) => :change(:skip(count), false)
+    :trust_clock(confirm) => :change(:trust_clock, confirm.yes)
   }
 
-  reply =
-    teacher.send_request(socket, teacher.Order { request, is_confirmed: says_yes(options.action) })
+  (reply, lines) = teacher.send_order(socket, order)
   if reply.drift is some(drift) { Log.line("classnews: warning: {drift}") }
   match reply.answer {
     :done(message) => {
       Console.print(message)
       0
     }
+    :listed => {
+      for line in lines { Console.print(line) }
+      0
+    }
     :failed(message) => {
       Log.line("classnews: {system.unquoted_line(message)}")
       1
     }
-  }
-}
-
-fn says_yes(action: Action) -> Bool {
-  match action {
-    :keep(_, keep) => keep.yes
-    :unpin(_, confirm) | :trust_clock(confirm) => confirm.yes
-    else => false
   }
 }
 

@@ -78,8 +78,8 @@ pub fn with_posts(count: Int, scene: fn()) {
 
 // Has Ann post `<1@many>`, `<2@many>` and so on, without waiting for each response. Returns the
 // IDs.
-pub fn post_many(count: Size, groups: Str) -> List<Text> {
-  ids = List.filled_by(count, i => "<{i + 1}@many>")
+pub fn post_many(count: Size, groups: Str, host: Str = "many") -> List<Text> {
+  ids = List.filled_by(count, i => "<{i + 1}@{host}>")
   for batch in ids.chunks(100) {
     requests = batch.map(id => "POST\r\n{article(id, groups)}.\r\n").join("")
     last_response = "240 {batch[batch.size - 1]} Article received\r\n"

@@ -495,8 +495,11 @@ fn State.give_number(edit self, name: GroupName, id: MessageId) -> ArticleNumber
 
 // With this, a newsreader marks a cross-posted article as read in all of its groups.
 fn xref_header(places: [Place]) -> Header {
-  locations = places.map(place => "{place.group}:{place.number}").join(" ")
-  Header { name: "Xref", content: "{posting.server_name} {locations}".bytes }
+  Header { name: "Xref", content: "{posting.server_name} {format_places(places)}".bytes }
+}
+
+pub fn format_places(places: [Place]) -> Text {
+  places.map(place => "{place.group}:{place.number}").join(" ")
 }
 
 // ## Removing

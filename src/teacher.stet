@@ -1,14 +1,17 @@
 // Both ends of the teacher's commands. Only the running server can open the store, so a command
-// sends it one line of JSON through a Unix socket, and gets one line back. The
-// socket's permissions are all that decides who is a teacher.
+// sends it one line of JSON through a Unix socket, and gets one line back, and then any list as a
+// block. The socket's permissions are all that decides who is a teacher.
 import error
 import json { Json }
 import net
+import system
 import server/listener
 import server/rules
+import ./kept { Listing }
 import ./names { ArticleNumber, Days, Description, GroupName, MessageId, SkipCount }
 import ./state { database, State }
 import ./timekeeping { Drift }
+import ./wire
 
 const max_line_size = 4_096
 const answer_timeout = 60s
@@ -25,11 +28,11 @@ pub type Request =
   | trust_clock
 
 // Only a confirmed request, which is one with --yes, may make a post due.
-pub data Order { request: Request, is_confirmed: Bool = false }
+pub type Order = change(request: Request, is_confirmed: Bool) | list(Listing)
 
 pub type GroupDays = show | own(Days) | follow_school
 pub type PostName = by_id(MessageId) | by_number(GroupName, ArticleNumber)
-pub type Answer = done(Text) | failed(Text)
+pub type Answer = done(Text) | listed | failed(Text)
 pub data Reply { answer: Answer, drift: Drift? = none }
 
 Order is Json
@@ -47,20 +50,32 @@ pub fn parse_post_name(text: Str) -> PostName? {
   :by_number(try GroupName.of(group), try ArticleNumber.of(number))
 }
 
-pub fn send_request(server: net.Host, order: Order) -> Reply {
+// Returns the reply, and the lines of any list. They're all read before any is printed, so that the
+// server never waits for a teacher's pager.
+pub fn send_order(server: net.Host, order: Order) -> (Reply, List<Text>) {
   socket = net.connect(server, 0) catch e {
-    return Reply {
-      answer: :failed("can't reach the server ({e}). Is it running, with the same --socket?"),
-    }
+    return unanswered("can't reach the server ({e}). Is it running, with the same --socket?")
   }
 
   var connection = listener.wrap_outgoing(socket.id(), answer_timeout)
   {
     connection.send("{json.encode(order)}\n")
-    json.decode<Reply>(connection.read_line(max_line_size).utf8_lossy())
+    reply = json.decode<Reply>(connection.read_line(max_line_size).utf8_lossy())
+    (reply, if reply.answer is :listed { read_list(edit connection) } else { [] })
   } catch _ {
-    Reply { answer: :failed("the server didn't answer, so this may or may not have been done") }
+    unanswered("the server didn't answer, so this may or may not have been done")
   }
+}
+
+fn unanswered(message: Str) -> (Reply, List<Text>) { (Reply { answer: :failed(message) }, []) }
+
+fn read_list(edit connection: listener.Connection) -> List<Text> {
+  var lines = List<Text>()
+  while wire.unstuffed(connection.read_line(system.no_limit)) is some(line) {
+    lines.push(line.utf8_lossy())
+  }
+
+  lines
 }
 
 // ## The server's end
@@ -68,23 +83,29 @@ pub fn send_request(server: net.Host, order: Order) -> Reply {
 pub fn handle_connection(edit connection: listener.Connection) {
   connection.mark_idle()
   line = connection.read_line(max_line_size).utf8_lossy()
-  answer: Answer = match json.try_decode<Order>(line) {
-    some(order) => carry_out(order)
+  order = json.try_decode<Order>(line)
+  answer: Answer = match order {
+    some(:change(request, is_confirmed)) => carry_out(request, is_confirmed)
+    some(:list(_)) => :listed
     none => :failed("the server didn't understand the request")
   }
 
   // This is a change of its own, so that a command which saves nothing works on a full disk.
   timekeeping.tick()
   reply = Reply { answer, drift: timekeeping.drift_at(database.state(), Clock.now()) }
-  connection.send("{json.encode(reply)}\n")
+  if order is some(:list(listing)) {
+    kept.send(edit connection, database.state(), listing, json.encode(reply))
+  } else {
+    connection.send("{json.encode(reply)}\n")
+  }
 }
 
 type WouldExpire { count: Int }
 
-fn carry_out(order: Order) -> Answer {
+fn carry_out(request: Request, is_confirmed: Bool) -> Answer {
   database.change(rules.no_caller(), (state, tx) => {
     tx.allow_when_full()  // A teacher has to be able to make room.
-    apply_or_refuse(edit state, order, timekeeping.clock(tx))
+    apply_or_refuse(edit state, request, is_confirmed, timekeeping.clock(tx))
   }) catch e {
     match e {
       WouldExpire(loss) =>
@@ -99,20 +120,21 @@ fn carry_out(order: Order) -> Answer {
 
 // The posts are counted in the change itself, so no other command can come between. If this fails,
 // discard the State.
-fn apply_or_refuse(edit state: State, order: Order, clock: Moment) -> Answer fails WouldExpire {
+fn apply_or_refuse(edit state: State, request: Request, is_confirmed: Bool, clock: Moment) -> Answer
+    fails WouldExpire {
   // Without --yes, no command makes a post due.
   claim every id: Text {
-    if succeeds and not order.is_confirmed { not state.is_newly_due(old state, id, clock) }
+    if succeeds and not is_confirmed { not state.is_newly_due(old state, id, clock) }
   }
 
   // Only a command that would is refused.
   claim if fails {
-    not order.is_confirmed and any id: Text { state.is_newly_due(old state, id, clock) }
+    not is_confirmed and any id: Text { state.is_newly_due(old state, id, clock) }
   }
 
   earlier = copy state
-  answer = apply(edit state, order.request, clock)
-  count = match order.request {
+  answer = apply(edit state, request, clock)
+  count = match request {
     :keep(some(_)) | :keep_group(_, :own(_) | :follow_school) | :trust_clock =>
       state.count_made_due(earlier, clock)
     :unpin(name) => if id_of(state, name) is some(id) and state.has_made_due(earlier, id, clock) {
@@ -124,7 +146,7 @@ fn apply_or_refuse(edit state: State, order: Order, clock: Moment) -> Answer fai
   }
 
   if count == 0 { return answer }
-  if not order.is_confirmed { fail WouldExpire { count } }
+  if not is_confirmed { fail WouldExpire { count } }
   :done(message) = answer else return answer
   :done("{message}\n{posts(count)} will expire")
 }

@@ -148,7 +148,7 @@ test "a teacher is told if there's no such post" {
 
 test "a newsreader can't remove a post" {
   with_posts(1, () => {
-    expect code("ann", json.encode(Order { request: :remove(:by_id("<1@art>")) })) == "500"
+    expect code("ann", json.encode(Order.change(:remove(:by_id("<1@art>")), true))) == "500"
     expect post_text("ann", "Control: cancel <1@art>\r\n{article("<2@art>", "art")}")
       .starts_with("441 ")
     _ = post_text("ann", "Supersedes: <1@art>\r\n{article("<3@art>", "art")}")

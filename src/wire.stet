@@ -72,7 +72,7 @@ pub fn read_block(edit connection: Connection, max_size: Size) -> List<u8>? {
 }
 
 // Returns the line that was meant, or none for the dot that ends a block.
-fn unstuffed(sent: [u8]) -> [u8]? {
+pub fn unstuffed(sent: [u8]) -> [u8]? {
   if sent.first() != some('.') { sent } else if sent.size > 1 { sent[1..] } else { none }
 }
 

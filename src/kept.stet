@@ -1,0 +1,63 @@
+// The lists that show a teacher what's kept. Their fields have tabs between them.
+import server/listener { Connection }
+import ./posting
+import ./state { Article, State }
+import ./wire { Block }
+
+pub type Listing = courses | pins
+
+// Sends the first line, and then the list as a block.
+pub fn send(edit connection: Connection, state: State, listing: Listing, first_line: Str) {
+  var block = Block(first_line)
+  match listing {
+    :courses => add_courses(edit block, edit connection, state)
+    :pins => add_pins(edit block, edit connection, state)
+  }
+
+  block.finish(edit connection)
+}
+
+fn add_courses(edit block: Block, edit connection: Connection, state: State) {
+  var pinned = Map<Text, Int>()
+  for row in state.pins.all() {
+    wire.let_others_run()
+    state.read_article(row.key(), article => {
+      for place in article.places { pinned.increment(place.group) }
+    })
+  }
+
+  for row in state.groups.all() {
+    wire.let_others_run()
+    name = row.key()
+    counts = "{state.numbers.count_under(name)}\t{pinned.get(name) else 0}"
+    whose = if state.own_days.has(name) { "own" } else { "default" }
+    block.add(edit connection, "{name}\t{counts}\t{state.days_in(name)}\t{whose}")
+  }
+}
+
+fn add_pins(edit block: Block, edit connection: Connection, state: State) {
+  for row in state.articles.all_by(it => it.arrived) {
+    wire.let_others_run()
+    id = row.key()
+    if state.pins.has(id) {
+      block.add(edit connection, row.read(article => pin_line(id, article)))
+    }
+  }
+}
+
+fn pin_line(id: Str, article: Article) -> Text {
+  subject = printable(posting.content_of(article.headers, "Subject"))
+  "{id}\t{state.format_places(article.places)}\t{subject}"
+}
+
+// Puts `?` for each control character, and for each byte that isn't part of a character.
+fn printable(bytes: [u8]) -> Text {
+  var text = "", at = 0
+  while at < bytes.size {
+    (char, size) = bytes.decode_char(at) else ('?', 1)
+    text.push_char(if Int(char) is 0..=0x1f | 0x7f..=0x9f { '?' } else { char })
+    at += size
+  }
+
+  text
+}
