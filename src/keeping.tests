@@ -1,7 +1,8 @@
 // Scenes in which a teacher chooses what each course keeps.
 import tasks
 import server/scenarios {
-  day, move_clock, power_loss, run_command, send_sigterm, set_disk_fault, start, wait,
+  current_failure, day, move_clock, power_loss, run_command, send_sigterm, set_disk_fault, start,
+  wait,
 }
 import ./school {
   ask, block, connect, pass, post, server_time, post_many, status, teach, with_posts,
@@ -164,6 +165,36 @@ test "while the disk is full, a new pin fails, and one that's already there is c
     expect teach("pin art:1") == "pinned <1@art>"
     expect teach("pin art:2") == "classnews: the change wasn't saved: it can't be saved now"
     expect teach("unpin art:2") == "unpinned <2@art>"
+  })
+}
+
+test "whatever fails, a pin or a group's days that were confirmed go on saving a post" {
+  command = each("pin art:1", "keep 365 --group art")
+  with_posts(1, () => {
+    _ = teach("keep 7")
+    was_confirmed = simulate(() => run_command(command).exit_code == 0)
+
+    // `simulate` follows a process crash with a power cut, and then doesn't run the server again.
+    if current_failure() is not some(:process_crash(_)) { power_loss() }
+    start([])
+    was_saved = teach("courses").lines()[0] != "art\t1\t0\t7\tdefault"
+    expect was_saved or not was_confirmed
+    pass(day * 8)
+    expect status("ann", "GROUP art") == if was_saved { "211 1 1 1 art" } else { "211 0 2 1 art" }
+  })
+}
+
+test "a pin that races with a sweep either saves its post or fails" {
+  with_posts(0, () => {
+    ids = post_many(201, "art")  // The last of these is in the sweep's second batch.
+    _ = teach("keep 1")
+    move_clock(day * 2)
+    set_disk_fault(:slow(1s))
+    wait(each(58s, 60s, 61s, 65s))
+    was_pinned = run_command("pin art:{ids.size}").exit_code == 0
+    wait(2m)
+    expect status("ann", "GROUP art")
+      == if was_pinned { "211 1 201 201 art" } else { "211 0 202 201 art" }
   })
 }
 

@@ -1,6 +1,6 @@
 // Compares the whole server with a plain model that's written from SPEC.md and RFC 3977, while two
-// students read, post and make mistakes, a teacher removes posts and skips numbers, days pass and
-// the power fails.
+// students read, post and make mistakes, a teacher removes posts, skips numbers and chooses what's
+// kept, days pass and the power fails.
 import random
 import server/scenarios { close, day, move_clock, power_loss, start, wait }
 import ./school { ask, block, connect, status, teach, with_school }
@@ -65,6 +65,9 @@ type Model {
   posts: Map<Text, List<Text>> = Map.of(groups, group => (group, List<Text>())),
   alive: Map<Text, Posted> = Map(),
   today: Int = 0,
+  school_days: Int = keep_days,
+  own_days: Map<Text, Int> = Map(),
+  pinned: Set<Text> = Set(),
   current_group: Map<Text, Text> = Map(),
   current_number: Map<Text, Int> = Map(),
   last_visit: Map<Text, (Int, Text)> = Map(),  // The turn, and what DATE said then.
@@ -166,6 +169,30 @@ fn Model.forget_place(edit self, student: Str) {
   @current_number.swap_remove(student)
 }
 
+fn Model.days_of(self, group: Str) -> Int { @own_days.get(group) else @school_days }
+
+fn Model.due_ids(self) -> List<Text> {
+  @alive.keys().filter(id => {
+    longest = groups.filter(name => @posts[name].has(id)).map(name => @days_of(name)).max()
+    not @pinned.has(id) and longest is some(days) and @today - @alive[id].day >= days
+  })
+}
+
+fn Model.courses(self) -> List<Text> {
+  groups.map(name => {
+    ids = @posts[name].filter(id => @alive.has(id))
+    whose = if @own_days.has(name) { "own" } else { "default" }
+    "{name}\t{ids.size}\t{ids.count(id => @pinned.has(id))}\t{@days_of(name)}\t{whose}"
+  })
+}
+
+fn Model.pins(self) -> List<Text> {
+  @alive.keys().filter(id => @pinned.has(id)).sorted_by(id => @alive[id].turn).map(id => {
+    places = @alive[id].header("Xref").replace("classnews.invalid ", "")
+    "{id}\t{places}\t{@alive[id].header("Subject")}"
+  })
+}
+
 fn as_block(lines: [Text]) -> List<Text> {
   lines.map(line => if line.starts_with(".") { ".{line}" } else { line }) + ["."]
 }
@@ -216,6 +243,62 @@ fn visit(edit model: Model, student: Str, group: Str, turn: Int) {
   model.last_visit[student] = (turn, "{date[4..12]} {date[12..]}")
 }
 
+fn sweep(edit model: Model) {
+  wait(61s)
+  for id in model.due_ids() { model.alive.swap_remove(id) }
+}
+
+// Gives a command that may cost posts. None is due beforehand, since a sweep follows any that does.
+fn try_command(edit model: Model, command: Str, says_yes: Bool, change: fn(edit Model) -> Text) {
+  var changed = copy model
+  usual_line = change(edit changed)
+  lost = changed.due_ids().size
+  posts = if lost == 1 { "1 post" } else { "{lost} posts" }
+  printed = teach(if says_yes { "{command} --yes" } else { command })
+  if lost > 0 and not says_yes {
+    expect printed.starts_with("classnews: {posts} would expire")
+    return
+  }
+
+  expect printed == if lost > 0 { "{usual_line}\n{posts} will expire" } else { usual_line }
+  model = changed
+  if lost > 0 { sweep(edit model) }
+}
+
+fn choose_what_is_kept(edit model: Model, edit rng: random.Rng, group: Str, number: Int) {
+  days = rng.below(5) + 1
+  says_yes = rng.below(3) == 0
+  id: Text = copy model.posts[group].get(number - 1) else "<nobody@x>"
+  match rng.below(6) {
+    0 => try_command(edit model, "keep {days}", says_yes, changed => {
+      changed.school_days = days
+      "posts are kept for {days.with_noun("day")}"
+    })
+    1 => try_command(edit model, "keep {days} --group {group}", says_yes, changed => {
+      changed.own_days[group] = days
+      "posts in {group} are kept for {days.with_noun("day")}"
+    })
+    2 => try_command(edit model, "keep --default --group {group}", says_yes, changed => {
+      changed.own_days.swap_remove(group)
+      "posts in {group} are kept for {changed.school_days.with_noun("day")} (default)"
+    })
+    3..=4 => {
+      expect (teach("pin {group}:{number}") == "pinned {id}") == model.alive.has(id)
+      if model.alive.has(id) { model.pinned.add(id) }
+    }
+    else => if model.pins().first() is some(line) {
+      oldest = copy line.cut('\t').0
+      try_command(edit model, "unpin {oldest}", says_yes, changed => {
+        changed.pinned.swap_remove(oldest)
+        "unpinned {oldest}"
+      })
+    }
+  }
+
+  expect teach("courses") == model.courses().join("\n")
+  expect teach("pins") == model.pins().join("\n")
+}
+
 fn pick(edit rng: random.Rng, choices: [Text]) -> Text { choices[rng.below(choices.size)] }
 
 fn take_a_step(edit model: Model, edit rng: random.Rng, turn: Int) {
@@ -234,7 +317,7 @@ fn take_a_step(edit model: Model, edit rng: random.Rng, turn: Int) {
   one = arguments[rng.below(3)]
   many = arguments[rng.below(5)]
 
-  match rng.below(41) {
+  match rng.below(49) {
     0..=7 => {
       others = groups.filter(name => name != group and rng.below(2) == 0)
       send_post(edit model, student, "<{turn}@x>", [group] + others, turn)
@@ -289,15 +372,15 @@ fn take_a_step(edit model: Model, edit rng: random.Rng, turn: Int) {
     }
     38 => {
       move_clock(day)
-      wait(61s)
       model.today += 1
-      model.alive.retain((_, posted) => model.today - posted.day < keep_days)
+      sweep(edit model)
     }
     39 => {
       count = rng.below(3) + 1
       expect teach("skip {count}") == "skipped ahead in {groups.size} groups"
       for name in groups { model.posts[name].grow_by(count, skipped) }
     }
+    40..=47 => choose_what_is_kept(edit model, edit rng, group, number)
     else => {
       power_loss()
       start([])
@@ -315,7 +398,7 @@ test "the server agrees with a plain model" {
     for name in groups { _ = teach("group {name} Course") }
     _ = teach("keep {keep_days}")
     for student in students { connect(student) }
-    for turn in 0..300 {
+    for turn in 0..360 {
       take_a_step(edit model, edit rng, turn)
       for student in students {
         check(student, "STAT", () => model.fetch(student, "STAT", :nothing))
