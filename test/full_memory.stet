@@ -2,7 +2,8 @@
 // removing them makes room.
 import tasks
 import ./school {
-  as_student, ask, fill_memory, max_article_size, post, read_block, required_headers, teach,
+  as_student, ask, fill_memory, max_article_size, output_of, post, read_block, required_headers,
+  teach,
 }
 
 fn main() {
@@ -17,6 +18,11 @@ fn main() {
     download_all_at_once(articles.size)
 
     teach(["keep", "90"])
+    teach(["keep", "365", "--group", "art"])
+    for number in 1..=articles.size { teach(["pin", "art:{number}"]) }
+    if output_of(["pins"]).lines().size != articles.size { panic("pins is wrong") }
+    teach(["courses"])
+    teach(["unpin", "art:1"])
     teach(["group", "french", "Conversation"])
     as_student(slow => {
       _ = ask(edit slow, "POST", "340")

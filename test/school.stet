@@ -25,7 +25,9 @@ fn classnews(arguments: [Text]) -> exec.Command {
 
 fn port() -> net.Port { settings.port("PORT") else panic("PORT isn't set") }
 
-pub fn teach(arguments: [Text]) { _ = exec.output(classnews(arguments)) }
+pub fn teach(arguments: [Text]) { _ = output_of(arguments) }
+
+pub fn output_of(arguments: [Text]) -> Text { exec.output(classnews(arguments)) }
 
 pub fn as_student<E>(visit: fn(edit Connection) fails E) {
   socket = net.connect("127.0.0.1", port())
