@@ -62,6 +62,10 @@ pub fn find_due(state: State, clock: Moment, limit: Size) -> List<Text> {
   now = state.time_at(clock)
   var found = List<Text>()
   for row in state.old_articles(now) {
+    invariant every id: Text {
+      if state.is_due(id, now) { found.has(id) or _rest.rows_left().get(id) is not none }
+    }
+
     if found.size == limit { break }
     if not tasks.yield_now() { fail NoAnswer {} }
     id = row.key()

@@ -57,6 +57,9 @@ claim never uses State.set_pinned except [serve_teachers]
 claim never uses State.set_own_days except [serve_teachers]
 claim never uses State.trust_clock except [serve_teachers]
 
+// No command can get past the test for posts that it would make due.
+claim never uses teacher.apply except [teacher.apply_or_refuse]
+
 // The exit code is 2 for a bad option, 3 if the data is in use, 4 if it's damaged, and 1 for any
 // other failure.
 fn main() -> u8 {

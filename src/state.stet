@@ -594,7 +594,7 @@ pub spec fn State.is_due(self, id: Str, now: Moment) -> Bool {
     and @pins.row(id) is none
     and not article.places.is_empty()
     and every place in article.places {
-      article.arrived <= now - 24h * (@own_days.row(place.group) else @keep_days)
+      now - article.arrived >= 24h * (@own_days.row(place.group) else @keep_days)
     }
 }
 
@@ -604,7 +604,7 @@ pub fn State.may_expire(self, id: Str, now: Moment) -> Bool {
   not @pins.has(id)
     and @articles.read(id, article => {
       not article.places.is_empty()
-        and article.places.all(place => article.arrived <= now - 24h * @days_in(place.group))
+        and article.places.all(place => now - article.arrived >= 24h * @days_in(place.group))
     }) == some(true)
 }
 
@@ -637,6 +637,15 @@ pub fn State.count_made_due(self, earlier: State, clock: Moment) -> Int {
 
   var count = 0
   for row in @old_articles(@time_at(clock)) {
+    invariant count >= 0
+    invariant if count > 0 {
+      any id: Text { @is_newly_due(earlier, id, clock) }
+    }
+
+    invariant every id: Text {
+      if @is_newly_due(earlier, id, clock) { count > 0 or _rest.rows_left().get(id) is not none }
+    }
+
     if @has_made_due(earlier, row.key(), clock) { count += 1 }
   }
 
@@ -658,7 +667,7 @@ pub fn State.expire(edit self, clock: Moment, found: [Text]) {
   claim every id: Text {
     if (old @articles).row(id) is some(article)
         and @time is some(time)
-        and any place in article.places { time < article.arrived + 24h * @days_in(place.group) } {
+        and any place in article.places { time - article.arrived < 24h * @days_in(place.group) } {
       @articles.row(id) is not none
     }
   }

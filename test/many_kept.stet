@@ -1,5 +1,6 @@
 // Checks that the built server expires posts from behind 100,000 older ones that are kept, without
 // holding up a student, and that the teacher's commands work at that size.
+import tasks
 import uuid
 import server/listener { Connection }
 import server/rules
@@ -30,30 +31,38 @@ fn main() {
 }
 
 // The built server's clock can't be moved, so this saves posts that arrived ten days ago. The
-// school keeps them for a day, and `art` for a year. The oldest are pinned or cross-posted, in
-// turn.
+// school keeps them for a day, and `art` for a year. The oldest are pinned or cross-posted.
 fn write_old_posts() {
   start = Clock.now() - 24h * 10
   with saved_state.Store = database.open_in("data", saved_state.Options {}) {
     database.upkeep().run(() => {
+      for name in ["art", "french"] {
+        database.change(rules.no_caller(), (state, tx) => {
+          _ = state.set_group(name, "A course", min(start, tx.now))
+        })
+      }
+
       database.change(rules.no_caller(), (state, _) => {
-        for name in ["art", "french"] { _ = state.set_group(name, "A course", start) }
         state.keep_days = 1
         state.set_own_days("art", 365)
       })
 
-      for first in 0..kept + due by 1_000 {
-        database.change(rules.no_caller(), (state, _) => {
-          for i in first..first + 1_000 {
-            groups = if i < kept and i % 2 == 0 { "french,art" } else { "french" }
-            text = "{required_headers.replace("art", groups)}Message-ID: <{i}@x>\r\n\r\nHi\r\n"
-            state.add(posting.parse(text, start, uuid.nil), start + 1ms * i)
-            if i < kept and i % 2 == 1 { _ = state.set_pinned("<{i}@x>", true) }
-          }
-        })
-      }
+      write_posts("pinned", kept / 2, "french", start, is_pinned: true)
+      write_posts("shared", kept / 2, "french,art", start + 1h)
+      write_posts("due", due, "french", start + 2h)
     })
   }
+}
+
+fn write_posts(host: Str, count: Size, groups: Str, arrived: Moment, is_pinned: Bool = false) {
+  head = required_headers.replace("art", groups)
+  _ = tasks.map_index(count, max_tasks: 500, i => {
+    post = posting.parse("{head}Message-ID: <{i}@{host}>\r\n\r\nHi\r\n", arrived, uuid.nil)
+    database.change(rules.no_caller(), (state, tx) => state.add(post, min(arrived, tx.now)))
+    if is_pinned {
+      _ = database.change(rules.no_caller(), (state, _) => state.set_pinned(post.id, true))
+    }
+  })
 }
 
 // A student asks again and again until the due posts have gone. DATE waits its turn among changes,
