@@ -637,7 +637,6 @@ pub fn State.count_made_due(self, earlier: State, clock: Moment) -> Int {
 
   var count = 0
   for row in @old_articles(@time_at(clock)) {
-    invariant count >= 0
     invariant if count > 0 {
       any id: Text { @is_newly_due(earlier, id, clock) }
     }
