@@ -1,6 +1,6 @@
 # classnews
 
-An NNTP server (RFC 3977) for an evening school, with one newsgroup for each course. Students download the discussions with any newsreader, and post their replies when they reconnect. A teacher can remove posts, and old ones expire.
+An NNTP server (RFC 3977) for an evening school, with one newsgroup for each course. Students download the discussions with any newsreader, and post their replies when they reconnect. A teacher can remove posts, and old ones expire unless they're pinned.
 
 There's no sign-in, so anyone who can reach the port can read, and can post under any name. [OMITTED.md](OMITTED.md) lists all that's left out, and [NOTES.md](NOTES.md) has the finer rules.
 
@@ -16,24 +16,54 @@ Once it has printed `listening on`, a teacher gives commands from the same folde
     tmp/main remove '<1@example.org>'                      # or by its Message-ID
     tmp/main keep 90                                       # keep posts for 90 days (180 at first)
     tmp/main keep                                          # show that setting
+    tmp/main keep 365 --group evening.french               # give a course its own days
+    tmp/main keep --group evening.french                   # show a course's days
+    tmp/main keep --default --group evening.french         # have it follow the school's again
+    tmp/main pin evening.french:2                          # keep a post from expiring
+    tmp/main unpin evening.french:2                        # let it expire again
+    tmp/main courses                                       # list each course's posts and days
+    tmp/main pins                                          # list the pinned posts
     tmp/main skip 1000                                     # raise every group's next number by 1,000
     tmp/main trust-clock                                   # set the server's time to the clock's
 
-Removal can't be undone, and a shorter `keep` applies to existing posts within a minute. The commands go through the socket `teacher.sock`, or the one that `--socket` names.
+Removal can't be undone. An unknown group or post exits with 1, and a malformed command with 2, and neither changes anything. The commands go through the socket `teacher.sock`, or the one that `--socket` names.
 
 Everything is saved in the folder `data`, or the one that `serve --data` names. **That folder is what remembers the article numbers.** An empty one starts again from 1, and an old backup from where it was taken (see below). After the first run, set `DATA_THERE=1`, so that the server won't start without it.
 
 The posts are also held in memory, where 100,000 of 2 KB take about 270 MB. When the disk is full, or posts take about 70% of memory, new ones are refused and reading goes on. To limit memory to less than the machine's, set `STET_MEMORY`, as in `STET_MEMORY=1G`.
 
-## Restoring a backup
-To take a backup, stop the server and copy the data folder. A backup doesn't know the numbers that were given out after it, and a newsreader takes a new post with one of those as read. So skip past them before any student can post:
+## Choosing what's kept
+**Days.** A group follows the school's `keep`, now and whenever it changes, unless it has its own days. Those are from 1 to 36,500, may be longer or shorter than the school's, and stay when the group is described anew. Days count from a post's arrival, and apply to existing posts too. A cross-posted article is kept for the longest days of its groups, and then leaves them all at once.
 
-1. Stop the server, and put a copy of the backup in place of the data folder.
-2. Start it where no newsreader looks, with `tmp/main serve --listen 127.0.0.1:0`, which takes a spare port on this machine alone. Posts that are due by the backup's `keep` can expire at once.
+**Pins.** `pin` and `unpin` name a post as `remove` does. Any post that can still be read can be pinned, and then it never expires, in any of its groups. Newsreaders see no change in it. Once it's unpinned, its days count from its arrival, as before. `remove` still removes a pinned post, and its pin.
+
+**No loss by accident.** A post is *due* when it isn't pinned and its days are up by the server's time, and it then expires within a minute or so. If `keep`, `unpin` or `trust-clock` would make a post due that isn't already, it changes nothing and exits with 1. With `--yes`, it goes ahead:
+
+    $ tmp/main keep 9
+    classnews: 3 posts would expire, so nothing was changed. To go ahead, add --yes
+    $ tmp/main keep 9 --yes
+    posts are kept for 9 days
+    3 posts will expire
+
+**The lists** have tabs between fields, no heading, and no limit on their length.
+- `courses` has a line for each group, in byte order of name: its name, how many posts it has, how many of those are pinned, its days, and `own` or `default`.
+- `pins` has a line for each pinned post, oldest arrival first and then in byte order of ID: its ID, its places as Xref gives them, and its Subject. Each control character there, and each byte that isn't valid UTF-8, is shown as `?`.
+
+Days and pins are saved with the posts. Data from a build that didn't have them opens with no pins and every group on the default. Back it up first, since that build won't start on it once they've been used, and restart the server, which only understands commands from its own build.
+
+Each minute, expiry searches the posts that are older than the shortest days, taking turns with students. With 100,000 kept, no reader waited over 15 ms for that or for the removal of 100,000 more. Changing `keep` or running `trust-clock` goes through them too, and a new post can wait about 0.2 s for it.
+
+## Restoring a backup
+To take a backup, stop the server and copy the data folder. Take one after you pin posts or lengthen days, since a backup only has the pins and days of its time. A backup also doesn't know the numbers that were given out after it, and a newsreader takes a new post with one of those as read. So skip past them before any student can post:
+
+1. If the server still runs, save what `courses` and `pins` print. Stop it, and put a copy of the backup in place of the data folder.
+2. Start it where no newsreader looks, with `tmp/main serve --listen 127.0.0.1:0`, which takes a spare port on this machine alone. **Posts that are due by the backup's days and pins expire at once,** even if you've pinned them since, unless the backup is over 14 days old. To prevent that, first set the machine's clock to before the backup was taken.
 3. Add again each group that was added since the backup. Do this before you skip, or it will start at 1.
 4. Run `tmp/main skip COUNT`, with more than the numbers that any one group can have used or skipped since the backup. COUNT is from 1 to 1,000,000, and you can run it again for more.
-5. Redo the removals that were made since the backup, as those posts are back, and any change to `keep` or a description. If the backup is over 14 days old, check the clock and run `trust-clock`.
-6. Stop the server, take a new backup, and start it at its usual address.
+5. Redo the pins and the longer days that were set since the backup, for the school and for each group. Only then put the clock right, if you set it back.
+6. Redo the removals, as those posts are back, and any unpinning, shorter days or new description. Check the result with `courses` and `pins`.
+7. If the backup is over 14 days old, check the clock and run `trust-clock`. It says how many posts would expire, if any, and then needs `--yes`.
+8. Stop the server, take a new backup, and start it at its usual address.
 
 `skip` prints how many groups it raised, and can't be undone. Articles and readers' places stay as they are. If any group would have no number left, it exits with 1 and changes nothing.
 
@@ -42,7 +72,7 @@ The server keeps its own time in the data folder, and a folder without one start
 
 When the two come to differ by more than an hour, the server logs that once. While they do, each of the teacher's other commands also warns on standard error, with both times.
 
-`trust-clock` sets the server's time to the clock's, in either direction, and prints it. Check the clock first, since posts that are due by it expire within a minute. The limits are:
+`trust-clock` sets the server's time to the clock's, in either direction, and prints it. Check the clock before you add `--yes`, since posts that are due by it expire within a minute. The limits are:
 - **A jump of up to 14 days is believed,** counting from when the server last read the clock, which it does every minute. So a clock that's wrong by that much can expire posts that much early. Once it's put right, the server's time waits for it to catch up.
 - **A server that was off for longer needs `trust-clock`.** Until then, DATE stands still and no more posts come due.
 - **Trusting a clock that's behind can make NEWNEWS miss posts,** and NEWGROUPS groups, for a student who had already asked DATE.
@@ -63,7 +93,7 @@ These take the store's own code on trust, and are about calls that don't panic.
 **Every change to the saved data** keeps these rules, which are also checked as the server runs:
 - No article gets a number that its group has used or skipped, and no group forgets those numbers.
 - No stored article is edited, and none is stored under the message ID of one that was removed or has expired.
-- An article comes and goes together with its body and its number in each of its groups.
+- An article comes and goes together with its body and its number in each of its groups, and only a stored article has a pin.
 - The server's time goes back, or more than 14 days ahead at once, only in a change that's marked as a `trust-clock`. It never moves to a time that the store's clock hasn't reached.
 - No post arrives, and no group is added, before the server's time.
 
@@ -73,7 +103,9 @@ So the tables always agree, and they keep nothing of a removed post but its ID a
 - **Posting.** If there's room, a parsed post is filed exactly when its ID is new, and each group that it names exists and has a number left. It gets the next number in each, with its headers and body as they were parsed, and every other post stays as it was. Parsing it, and the store's saving it, are only tested.
 - **Removing.** A removal takes that post out of all its groups, and touches no other. Only the teacher's socket and the expiry sweep can reach the code that removes. Who can open that socket, and which post a teacher's command names, are only tested.
 - **Skipping.** It raises every group's next number by the count and touches no article, or, exactly when a group would have no number left, changes nothing. That the command passes the right count, and its exit code, are only tested.
-- **Expiry.** A sweep keeps every article that isn't yet old enough by the server's time, and unless it fails, goes on until it finds none that is. That sweeps run, and come to an end, is only tested.
+- **Expiry.** A sweep keeps every article that's pinned, or that has days left in any of its groups by the server's time, and changes no pin or days. Unless it fails, it goes on until it finds none that's due. That sweeps run, and come to an end in time, is only tested.
+- **Days and pins.** Only the teacher's socket can reach the code that sets a pin or a group's days, and neither of the changes that a newsreader can cause alters them, or the school's days. That a command sets just what it names is only tested.
+- **No loss by accident.** A teacher's request that isn't confirmed makes no post due, and it's only refused for that if it would have. That only `--yes` confirms one, that the store discards a refused change, and the number of posts in the message are only tested.
 - **The server's time.** Only the teacher's socket can reach the code that trusts the clock, and DATE writes out no time but the saved one. That this time keeps up with a right clock, and the warnings, are only tested.
 - **A reader's place.** Selecting a group goes to its first article. A step from a current article goes to the nearest number in that direction that still has an article, and succeeds whenever there is one. A fetch finds exactly the article that's named by its number, by its message ID or as the current one, whenever it's there, and never a removed one. Only GROUP, LISTGROUP, NEXT, LAST and a fetch by number move a reader, and not if they're refused. That a line is read as the right command, that a malformed one moves nothing, that each command asks for just the right selection, step or fetch, and that its response is worded rightly, are only tested.
 - **Lists.** If it finishes, NEWNEWS has listed just the articles that arrived at or after its time in any group that its pattern matches, and LISTGROUP just the group's numbers in its range. Matching a pattern, reading a time or a range, the order of the lines, that none is repeated, and their way onto the wire are only tested.
@@ -81,16 +113,17 @@ So the tables always agree, and they keep nothing of a removed post but its ID a
 
 ## What's only tested
 Everything else, including these:
-- Accepted posts, removals, used numbers and the time that DATE gave survive crashes, power failures and a full disk, in a simulation.
+- Accepted posts, removals, pins, days, used numbers and the time that DATE gave survive crashes, power failures and a full disk, in a simulation.
 - An article comes back byte for byte as it was posted, and overviews, NEWGROUPS, and a group's count and marks are right.
 - No post falls between two visits, even if it's being saved as DATE is answered. That, DATE and expiry agree with a model (src/clock_model.tests) while the clock jumps either way.
 - A backup that's restored and skipped past gives out no number again.
-- The whole server agrees with a plain model (src/model.tests) on posts, removals, skips, expiry, fetches, steps, overviews, NEWNEWS and malformed commands.
+- The whole server agrees with a plain model (src/model.tests) on posts, removals, skips, days, pins, refusals, `courses`, `pins`, expiry, fetches, steps, overviews, NEWNEWS and malformed commands.
 - Students can read, and a teacher can make room, when memory is full. A long search doesn't hold up other students.
+- Due posts expire from behind 100,000 that are kept, while a student is answered. No Subject can send a control character through `pins`.
 - It works with Python's nntplib, the largest articles and 100 students at once (test/).
 
 ## The code
-- **main.stet** reads the command line, and **teacher.stet** is both ends of the teacher's commands.
+- **main.stet** reads the command line, and **teacher.stet** is both ends of the teacher's commands, with their lists in **kept.stet**.
 - **state.stet** has the saved data and its rules, **expiry.stet** sweeps it, and **timekeeping.stet** keeps its time.
 - **talk.stet** handles a connection, whose place is in **cursor.stet**. **commands.stet** parses each line, with **wildmat.stet** and **dates.stet**.
 - **reading.stet**, **lists.stet**, **overview.stet**, **whats_new.stet** and **receiving.stet** respond, through **wire.stet**. **posting.stet** parses a posted article.

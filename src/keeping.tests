@@ -198,6 +198,21 @@ test "a pin that races with a sweep either saves its post or fails" {
   })
 }
 
+// README.md gives this as a step of a restore, where the data lacks the latest pins and days.
+test "a server that's started with the clock set back lets a teacher save posts first" {
+  with_posts(2, () => {
+    _ = teach("keep 7")
+    send_sigterm()
+    move_clock(-day)
+    start([])
+    wait(2m)
+    expect run_command("pin art:1").exit_code == 0
+    move_clock(day * 9)
+    pass(0s)
+    expect status("ann", "GROUP art") == "211 1 1 1 art"
+  })
+}
+
 // ## No loss by accident
 
 fn expect_refusal(command: Str, posts: Str) {
