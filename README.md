@@ -57,7 +57,7 @@ Each minute, expiry searches the posts that are older than the shortest days, ta
 To take a backup, stop the server and copy the data folder. Take one after you pin posts or lengthen days, since a backup only has the pins and days of its time. A backup also doesn't know the numbers that were given out after it, and a newsreader takes a new post with one of those as read. So skip past them before any student can post:
 
 1. If the server still runs, save what `courses` and `pins` print. Stop it, and put a copy of the backup in place of the data folder.
-2. Start it where no newsreader looks, with `tmp/main serve --listen 127.0.0.1:0`, which takes a spare port on this machine alone. **Posts that are due by the backup's days and pins expire at once,** even if you've pinned them since, unless the backup is over 14 days old. To prevent that, first set the machine's clock to before the backup was taken.
+2. Start it where no newsreader looks, with `tmp/main serve --listen 127.0.0.1:0`, which takes a spare port on this machine alone. **Posts that are due by the backup's days and pins expire at once,** even if you've pinned them since, unless the backup is over 14 days old. To prevent that, first set the machine's clock to before the backup was taken, and ignore the warnings about it until step 5.
 3. Add again each group that was added since the backup. Do this before you skip, or it will start at 1.
 4. Run `tmp/main skip COUNT`, with more than the numbers that any one group can have used or skipped since the backup. COUNT is from 1 to 1,000,000, and you can run it again for more.
 5. Redo the pins and the longer days that were set since the backup, for the school and for each group. Only then put the clock right, if you set it back.
