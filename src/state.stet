@@ -16,11 +16,18 @@ pub data Group {
 
 type NumberCount = Int where 0 <= it <= max_article_number
 
+// What's remembered of a name since its group was last deleted.
+data Deletion {
+  // No article is still in a place with this number or a lower one.
+  last_number: NumberCount,
+}
+
 pub data Place { group: GroupName, number: ArticleNumber }
 
 // All of an article but its body, which an overview doesn't need to read.
 pub data Article {
   arrived: Moment,
+  // Where it was filed, as its Xref says. `State.places_of` leaves out groups deleted since.
   places: List<Place>,
   headers: List<Header>,
   body_size: Size,
@@ -44,6 +51,8 @@ pub type State {
   // The log has said that the clock and that time differ, and they haven't agreed since.
   pub is_drift_logged: Bool = false,
   pub readonly groups: store.Table<Text, Group> = store.Table(),
+  // A row stays when its name is used again.
+  deletions: store.Table<Text, Deletion> = store.Table(),
   // The message ID of the article that has each number in each group.
   pub readonly numbers: store.Table<(Text, Int), Text> = store.Table(),
   pub readonly articles: store.Table<Text, Article, store.InMemory, ArticleIndexes> = store.Table(),
@@ -93,6 +102,16 @@ pub State is saved_state.Stored {
 
     kept_counts = tx.keeps_rule("a group never forgets a number that it has used", counts_only_rise)
     proved require kept_counts
+
+    deletions_are_whole = after.deletions.all_changes(before.deletions, (name, _, _) => {
+      not after.groups.has(name)
+        and not after.own_days.has(name)
+        and after.last_deleted(name) == before.numbers_used(name)
+        and after.number_after(name, 0) is none
+    })
+
+    kept_deletions = tx.keeps_rule("a group is deleted whole", deletions_are_whole)
+    proved require kept_deletions
 
     numbers_are_fresh = after.numbers.all_changes(before.numbers, (key, _, id) => {
       (group, number) = key
@@ -156,12 +175,13 @@ pub State is saved_state.Stored {
         (none, some(id)) =>
           after.articles.read(id, article => article.is_at(group, number)) == some(true)
         (some(id), none) => not after.articles.has(id)
+          or (number <= after.last_deleted(group) and after.is_outside(group, id))
         else => false
       }
     })
 
     // Its proof needs to know that the numbers which a removal takes are that article's own.
-    tx.guard_rule("a number only comes or goes with its article", numbers_follow)
+    tx.guard_rule("a number only comes or goes with its article or group", numbers_follow)
     if not tx.skips_proof {
       proved require if before.is_valid() { numbers_follow }
       proved require if before.is_valid() { after.is_valid() }
@@ -177,6 +197,7 @@ pub spec fn State.is_valid(self) -> Bool {
     and @numbers_have_places()
     and @removed_are_gone()
     and @pins_have_articles()
+    and @deleted_were_used()
 }
 
 spec fn State.bodies_match(self) -> Bool {
@@ -186,7 +207,9 @@ spec fn State.bodies_match(self) -> Bool {
 spec fn State.places_have_numbers(self) -> Bool {
   every id: Text {
     if @articles.row(id) is some(article) {
-      every place in article.places { @numbers.row((place.group, place.number)) == some(id) }
+      every place in article.places {
+        if @still_has(place) { @numbers.row((place.group, place.number)) == some(id) }
+      }
     }
   }
 }
@@ -194,7 +217,7 @@ spec fn State.places_have_numbers(self) -> Bool {
 spec fn State.numbers_have_places(self) -> Bool {
   every group: Text, number: Int {
     if @numbers.row((group, number)) is some(id) {
-      1 <= number <= @numbers_used(group)
+      @last_deleted(group) < number <= @numbers_used(group)
         and @articles.row(id) is some(article)
         and article.is_at(group, number)
     }
@@ -207,6 +230,10 @@ spec fn State.removed_are_gone(self) -> Bool {
 
 spec fn State.pins_have_articles(self) -> Bool {
   every id: Text { @pins.row(id) is none or @articles.row(id) is not none }
+}
+
+spec fn State.deleted_were_used(self) -> Bool {
+  every name: Text { @last_deleted(name) <= @numbers_used(name) }
 }
 
 pub proof fn new_state_is_valid() { claim State {}.is_valid() }
@@ -254,11 +281,19 @@ pub fn State.set_group(
 ) -> Bool {
   if @groups.update(name, group => { group.description = description }) { return false }
   created = @stamp(clock)
-  @groups.insert(name, Group { description, created })
+  @groups.insert(name, Group { description, created, numbers_used: @numbers_used(name) })
   true
 }
 
-fn State.numbers_used(self, group: Str) -> Int { @groups.get(group)?.numbers_used else 0 }
+// Newsreaders remember numbers by a group's name, so the count outlasts the group.
+fn State.numbers_used(self, group: Str) -> NumberCount {
+  @groups.get(group)?.numbers_used else @last_deleted(group)
+}
+
+fn State.last_deleted(self, group: Str) -> NumberCount { @deletions.get(group)?.last_number else 0 }
+
+// The place's group hasn't been deleted since its number was given out.
+pub fn State.still_has(self, place: Place) -> Bool { place.number > @last_deleted(place.group) }
 
 // Raises every group's next number. Returns false if that would leave any group without one.
 pub fn State.skip(edit self, count: SkipCount) -> Bool {
@@ -356,6 +391,17 @@ pub inline fn State.read_body<E>(self, id: Str, visit: fn(List<u8>) fails E) fai
 }
 
 fn State.id_at(self, place: Place) -> Text? { @numbers.get((place.group, place.number)) }
+
+pub fn State.places_of(self, article: Article) -> List<Place> {
+  article.places.filter(place => @still_has(place))
+}
+
+// The article is stored, and is in some group other than this one.
+fn State.is_outside(self, group: Str, id: Str) -> Bool {
+  @articles.read(id, article => {
+    article.places.any(place => place.group != group and @still_has(place))
+  }) == some(true)
+}
 
 fn Article.is_at(self, group: Str, number: Int) -> Bool {
   @places.any(place => place.group == group and place.number == number)
@@ -554,6 +600,23 @@ pub proof fn what_was_removed_stays_gone(state: State, id: Text) {
   claim state.is_gone(id)
 }
 
+// Deletes a group, and removes the articles that are in no other. Returns false if there's no such
+// group. The articles that stay aren't rewritten, so their size costs this change nothing.
+pub fn State.delete_group(edit self, name: GroupName, now: Moment) -> Bool {
+  group = @groups.get(name) else return false
+  numbers = copy @numbers
+  for row in numbers.all().under(name) {
+    id = row.value()
+    if not @is_outside(name, id) { _ = @remove(id, now) }
+    @numbers.remove(row.key())
+  }
+
+  @groups.remove(name)
+  @own_days.remove(name)
+  @deletions.put(name, Deletion { last_number: group.numbers_used })
+  true
+}
+
 // ## Expiry
 
 pub fn State.days_in(self, group: Str) -> Days {
@@ -588,13 +651,16 @@ fn State.shortest_days(self) -> Days {
   min(@keep_days, @own_days.all().values().min() else @keep_days)
 }
 
-// The article is stored, isn't pinned, and has been kept for the days of each of its groups.
+// The article is stored, isn't pinned, and has been kept for the days of each group that it's still
+// in.
 pub spec fn State.is_due(self, id: Str, now: Moment) -> Bool {
   @articles.row(id) is some(article)
     and @pins.row(id) is none
-    and not article.places.is_empty()
+    and (any place in article.places { @still_has(place) })
     and every place in article.places {
-      now - article.arrived >= 24h * (@own_days.row(place.group) else @keep_days)
+      if @still_has(place) {
+        now - article.arrived >= 24h * (@own_days.row(place.group) else @keep_days)
+      }
     }
 }
 
@@ -603,8 +669,9 @@ pub fn State.may_expire(self, id: Str, now: Moment) -> Bool {
 
   not @pins.has(id)
     and @articles.read(id, article => {
-      not article.places.is_empty()
-        and article.places.all(place => now - article.arrived >= 24h * @days_in(place.group))
+      article.places.all(place => {
+        now - article.arrived >= 24h * @days_in(place.group) or not @still_has(place)
+      }) and article.places.any(place => @still_has(place))
     }) == some(true)
 }
 
@@ -666,7 +733,9 @@ pub fn State.expire(edit self, clock: Moment, found: [Text]) {
   claim every id: Text {
     if (old @articles).row(id) is some(article)
         and @time is some(time)
-        and any place in article.places { time - article.arrived < 24h * @days_in(place.group) } {
+        and any place in article.places {
+          @still_has(place) and time - article.arrived < 24h * @days_in(place.group)
+        } {
       @articles.row(id) is not none
     }
   }

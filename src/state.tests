@@ -101,7 +101,7 @@ test "the rules refuse a body or a number that comes or goes without its article
   expect rule_broken(before, state => state.bodies.remove("<1@ann>")) == for_body
   expect rule_broken(before, state => state.bodies.put("<2@ann>", [])) == for_body
 
-  for_number = "a number only comes or goes with its article"
+  for_number = "a number only comes or goes with its article or group"
   expect rule_broken(before, state => state.numbers.remove((each(cross_posted), 1))) == for_number
   expect rule_broken(before, state => { _ = state.give_number("art", each("<1@ann>", "<2@ann>")) })
     == for_number
@@ -138,6 +138,60 @@ test "removal and expiry leave nothing of a cross-post but its ID" {
 
   expect (state.articles.size(), state.bodies.size(), state.numbers.size()) == (0, 0, 0)
   expect state.removed.all().keys() == ["<1@ann>"]
+}
+
+test "a cross-post outlasts all but the last of its groups, and then only its ID is left" {
+  var state = with_cross_post()
+  expect state.set_pinned("<1@ann>", true)
+  for done, name in cross_posted {
+    expect state.places_of(state.article("<1@ann>")).map(place => "{place.group}")
+      == cross_posted[done..]
+    expect rule_broken(state, after => { _ = after.delete_group(name, Moment.epoch()) }) == ""
+    expect state.delete_group(name, Moment.epoch())
+  }
+
+  expect [state.articles.size(), state.bodies.size(), state.numbers.size(), state.pins.size()]
+    == [0; 4]
+  expect state.removed.all().keys() == ["<1@ann>"]
+}
+
+test "the rules refuse a deletion that leaves part of a group, or forgets its numbers" {
+  before = with_cross_post()
+  expect rule_broken(before, state => {
+    _ = state.delete_group("art", Moment.epoch())
+    match each("days", "number", "count") {
+      "days" => state.set_own_days("art", 7)
+      "number" => state.numbers.put(("art", 1), "<1@ann>")
+      else => {
+        _ = state.set_group("art", "Drawing", Moment.epoch())
+        _ = state.deletions.update("art", deletion => { deletion.last_number = 0 })
+      }
+    }
+  }) == "a group is deleted whole"
+
+  var deleted = with_cross_post()
+  expect deleted.delete_group("art", Moment.epoch())
+  expect rule_broken(deleted, state => state.deletions.remove("art")) == "a group is deleted whole"
+}
+
+test "the rules refuse a deletion that leaves a post in no group" {
+  var deleted = sample()
+  expect deleted.delete_group("art", Moment.epoch())
+  expect rule_broken(sample(), state => {
+    state.groups.remove("art")
+    state.numbers.remove(("art", 3))
+    state.deletions.put("art", deleted.deletions.get("art") else panic("it was deleted"))
+  }) == "a number only comes or goes with its article or group"
+}
+
+test "a new group's days don't keep a post of the deleted one that had its name" {
+  var state = with_cross_post()
+  state.keep_days = 7
+  expect state.delete_group("art", Moment.epoch())
+  expect state.set_group("art", "Painting", Moment.epoch())
+  state.set_own_days("art", 365)
+  expect state.extent("art") == Extent { count: 0, low: 2, high: 1 }
+  expect find_due(state, Moment.epoch() + 24h * 7, 9) == ["<1@ann>"]
 }
 
 test "expiry takes the oldest first, from the very moment that their time is up" {
