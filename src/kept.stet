@@ -1,7 +1,7 @@
 // The lists that show a teacher what's kept. Their fields have tabs between them.
 import server/listener { Connection }
 import ./posting
-import ./state { Article, State }
+import ./state { Article, format_places, State }
 import ./wire { Block }
 
 pub type Listing = courses | pins
@@ -22,7 +22,7 @@ fn add_courses(edit block: Block, edit connection: Connection, state: State) {
   for row in state.pins.all() {
     wire.let_others_run()
     state.read_article(row.key(), article => {
-      for place in article.places { pinned.increment(place.group) }
+      for place in state.places_of(article) { pinned.increment(place.group) }
     })
   }
 
@@ -40,14 +40,14 @@ fn add_pins(edit block: Block, edit connection: Connection, state: State) {
     wire.let_others_run()
     id = row.key()
     if state.pins.has(id) {
-      block.add(edit connection, row.read(article => pin_line(id, article)))
+      block.add(edit connection, row.read(article => pin_line(state, id, article)))
     }
   }
 }
 
-fn pin_line(id: Str, article: Article) -> Text {
+fn pin_line(state: State, id: Str, article: Article) -> Text {
   subject = printable(posting.content_of(article.headers, "Subject"))
-  "{id}\t{state.format_places(article.places)}\t{subject}"
+  "{id}\t{format_places(state.places_of(article))}\t{subject}"
 }
 
 // Puts `?` for each control character, and for each byte that isn't part of a character.

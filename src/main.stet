@@ -24,6 +24,7 @@ Options is cli.Cli { action as "COMMAND" }
 type Action =
   | serve(Serve)  // run the server
   | group(name: GroupName, description: Description)  // add a course's group, or describe it anew
+  | delete_group(name: GroupName, Delete)  // delete a course's group, which can't be undone
   | remove(post: Text)  // remove a post, given as <MESSAGE-ID> or GROUP:NUMBER
   | pin(post: Text)  // keep a post from expiring, named as for remove
   | unpin(post: Text, Confirm)  // let a post expire again
@@ -36,6 +37,10 @@ type Action =
 data Serve {
   listen: net.Address,  // where newsreaders connect
   data: cli.File?,      // the folder that holds the posts (data by default)
+}
+
+data Delete {
+  yes: Bool,  // go ahead even if it has posts
 }
 
 data Keep {
@@ -52,7 +57,9 @@ data Confirm {
 claim never uses State.remove except [serve_teachers, State.expire]
 claim never uses State.expire except [expiry.sweep]
 
-// Only a command on that socket can change a pin or a group's days, or overrule the server's time.
+// Only a command on that socket can delete a group, change a pin or a group's days, or overrule the
+// server's time.
+claim never uses State.delete_group except [serve_teachers]
 claim never uses State.set_pinned except [serve_teachers]
 claim never uses State.set_own_days except [serve_teachers]
 claim never uses State.trust_clock except [serve_teachers]
@@ -72,6 +79,7 @@ fn main() -> u8 {
       return 0
     }
     :group(name, description) => :change(:set_group(name, description), false)
+    :delete_group(name, delete) => :change(:delete_group(name), delete.yes)
     :remove(post) => :change(:remove(post_name(post)), false)
     :pin(post) => :change(:pin(post_name(post)), false)
     :unpin(post, confirm) => :change(:unpin(post_name(post)), confirm.yes)

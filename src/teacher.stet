@@ -19,6 +19,7 @@ const no_such_post = "there's no such post, though it may have been removed or h
 
 pub type Request =
   | set_group(GroupName, Description)
+  | delete_group(GroupName)
   | remove(PostName)
   | pin(PostName)
   | unpin(PostName)
@@ -27,7 +28,8 @@ pub type Request =
   | skip(SkipCount)
   | trust_clock
 
-// Only a confirmed request, which is one with --yes, may make a post due.
+// Only a confirmed request, which is one with --yes, may make a post due or delete a group that has
+// posts.
 pub type Order = change(request: Request, is_confirmed: Bool) | list(Listing)
 
 pub type GroupDays = show | own(Days) | follow_school
@@ -108,8 +110,7 @@ fn carry_out(request: Request, is_confirmed: Bool) -> Answer {
     apply_or_refuse(edit state, request, is_confirmed, timekeeping.clock(tx))
   }) catch e {
     match e {
-      WouldExpire(loss) =>
-        :failed("{posts(loss.count)} would expire, so nothing was changed. To go ahead, add --yes")
+      WouldExpire(loss) => needs_yes("{posts(loss.count)} would expire")
       error.Error(failure) => {
         outcome = if failure.had_no_effect() { "wasn't" } else { "may not have been" }
         :failed("the change {outcome} saved: {failure}")
@@ -133,9 +134,9 @@ fn apply_or_refuse(edit state: State, request: Request, is_confirmed: Bool, cloc
   }
 
   earlier = copy state
-  answer = apply(edit state, request, clock)
+  answer = apply(edit state, request, is_confirmed, clock)
   count = match request {
-    :keep(some(_)) | :keep_group(_, :own(_) | :follow_school) | :trust_clock =>
+    :keep(some(_)) | :keep_group(_, :own(_) | :follow_school) | :delete_group(_) | :trust_clock =>
       state.count_made_due(earlier, clock)
     :unpin(name) => if id_of(state, name) is some(id) and state.has_made_due(earlier, id, clock) {
       1
@@ -153,11 +154,23 @@ fn apply_or_refuse(edit state: State, request: Request, is_confirmed: Bool, cloc
 
 fn posts(count: Int) -> Text { count.with_noun("post", "posts") }
 
-fn apply(edit state: State, request: Request, clock: Moment) -> Answer {
+fn needs_yes(reason: Str) -> Answer {
+  :failed("{reason}, so nothing was changed. To go ahead, add --yes")
+}
+
+fn no_such_group(name: Str) -> Answer { :failed("there's no group named {name}") }
+
+fn apply(edit state: State, request: Request, is_confirmed: Bool, clock: Moment) -> Answer {
   match request {
     :set_group(name, description) => {
       is_new = state.set_group(name, description, clock)
       :done(if is_new { "added {name}" } else { "changed the description of {name}" })
+    }
+    :delete_group(name) => {
+      count = state.numbers.count_under(name)
+      if count > 0 and not is_confirmed { return needs_yes("{name} has {posts(count)}") }
+      if not state.delete_group(name, state.time_at(clock)) { return no_such_group(name) }
+      :done("deleted {name}")
     }
     :remove(name) => {
       if id_of(state, name) is some(id) and state.remove(id, state.time_at(clock)) {
@@ -185,7 +198,7 @@ fn apply(edit state: State, request: Request, clock: Moment) -> Answer {
       :done("posts are kept for {state.keep_days.with_noun("day", "days")}")
     }
     :keep_group(name, days) => {
-      if not state.groups.has(name) { return :failed("there's no group named {name}") }
+      if not state.groups.has(name) { return no_such_group(name) }
       match days {
         :show => {}
         :own(new_days) => state.set_own_days(name, new_days)

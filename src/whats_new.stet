@@ -61,9 +61,11 @@ pub fn articles(edit connection: Connection, state: State, pattern: Wildmat, sin
     prove state.articles.row(row.key()) is some(article) and identical(article, row.value())
 
     wire.let_others_run()
-    if row.read(article => article.places.any(place => wanted.has(place.group))) {
-      list_id(edit block, edit connection, row.key())
-    }
+    is_wanted = row.read(article => {
+      article.places.any(place => wanted.has(place.group) and state.still_has(place))
+    })
+
+    if is_wanted { list_id(edit block, edit connection, row.key()) }
   }
 
   block.finish(edit connection)
@@ -86,6 +88,8 @@ spec fn is_news(state: State, pattern: Wildmat, since: Moment, id: Text) -> Bool
   state.articles.row(id) is some(article)
     and article.arrived >= since
     and any place in article.places {
-      state.groups.row(place.group) is not none and pattern.matches(place.group)
+      state.groups.row(place.group) is not none
+        and state.still_has(place)
+        and pattern.matches(place.group)
     }
 }

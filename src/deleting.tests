@@ -1,0 +1,179 @@
+// Scenes in which a teacher deletes a group.
+import server/scenarios { day, power_loss, run_command, start, wait }
+import ./school {
+  article, ask, block, code, connect, pass, post, post_text, server_time, status, teach, with_posts,
+}
+
+with scenarios
+
+fn lose_power() {
+  power_loss()
+  start([])
+  connect("ann")
+}
+
+fn expect_refusal(name: Str, posts: Str) {
+  result = run_command("delete-group {name}")
+  expect (result.exit_code, result.stdout) == (1, "")
+  expect result.stderr
+    == "classnews: {name} has {posts}, so nothing was changed. To go ahead, add --yes\n"
+}
+
+test "a deleted group is in no list, and is unknown, even after the power fails" {
+  with_posts(0, () => {
+    _ = teach("group frnech Conversation")
+    expect teach("delete-group frnech {each("", "--yes")}") == "deleted frnech"
+    lose_power()
+
+    for list in ["LIST", "LIST ACTIVE", "LIST NEWSGROUPS", "LIST ACTIVE.TIMES"] {
+      expect first_words(block("ann", list, "215")) == ["art", "french"]
+    }
+
+    expect first_words(block("ann", "NEWGROUPS 20200101 000000", "231")) == ["art", "french"]
+    expect teach("courses") == "art\t0\t0\t180\tdefault\nfrench\t0\t0\t180\tdefault"
+    for command in ["GROUP", "LISTGROUP"] { expect code("ann", "{command} frnech") == "411" }
+    expect post_text("ann", article("<1@x>", "art,frnech")).starts_with("441 ")
+    for command in ["keep --group frnech", "delete-group frnech"] {
+      result = run_command(command)
+      expect (result.exit_code, result.stderr) == (1, "classnews: there's no group named frnech\n")
+    }
+  })
+}
+
+fn first_words(lines: [Text]) -> List<Text> { lines.map(line => copy line.words().list()[0]) }
+
+test "a group that has posts needs --yes, and then they're gone for good, pinned or not" {
+  with_posts(0, () => {
+    for number in 1..=3 { post("ann", "<{number}@x>", "art") }
+    _ = teach("pin art:1")
+    expect_refusal("art", "3 posts")
+    expect status("ann", "GROUP art") == "211 3 1 3 art"
+
+    expect teach("delete-group art --yes") == "deleted art"
+    connect("bo")
+    expect code("bo", "STAT <1@x>") == "430"
+    expect block("bo", "NEWNEWS * 20200101 000000", "230").is_empty()
+    expect teach("pins") == ""
+    expect post_text("bo", article("<1@x>", "french")).starts_with("441 ")
+  })
+}
+
+test "a cross-post stays in its other group, and isn't in a new one of the same name" {
+  with_posts(0, () => {
+    post("ann", "<f@x>", "french")
+    _ = post_text("ann", article("<both@x>", "art,french").replace("Homework", "Term dates"))
+    before = block("ann", "ARTICLE <both@x>", "220")
+    _ = teach("pin art:1")
+    expect teach("delete-group art --yes") == "deleted art"
+    expect teach("courses") == "french\t2\t1\t180\tdefault"
+    if each(false, true) {
+      _ = teach("group art Painting")
+      lose_power()
+      expect teach("courses") == "art\t0\t0\t180\tdefault\nfrench\t2\t1\t180\tdefault"
+    }
+
+    expect status("ann", "GROUP french") == "211 2 1 2 french"
+    expect block("ann", "ARTICLE 2", "220") == before
+    expect block("ann", "NEWNEWS art 20200101 000000", "230").is_empty()
+    expect block("ann", "NEWNEWS * 20200101 000000", "230").sorted() == ["<both@x>", "<f@x>"]
+    expect teach("pins") == "<both@x>\tfrench:2\tTerm dates"
+    expect run_command("remove art:1").exit_code == 1
+    expect teach("remove french:2") == "removed <both@x>"
+  })
+}
+
+test "a cross-post goes with the last of its groups, even if the first one's name is in use again" {
+  with_posts(0, () => {
+    post("ann", "<both@x>", "art,french")
+    expect_refusal("art", "1 post")
+    _ = teach("delete-group art --yes")
+    expect code("ann", "STAT <both@x>") == "223"
+
+    is_added_again = each(false, true)
+    if is_added_again { _ = teach("group art Painting") }
+    _ = teach("delete-group french --yes")
+    expect code("ann", "STAT <both@x>") == "430"
+    if is_added_again { expect teach("delete-group art") == "deleted art" }
+    expect block("ann", "LIST", "215").is_empty()
+    expect teach("courses") == ""
+  })
+}
+
+test "a cross-post is then kept for the days of the groups that it's still in" {
+  with_posts(0, () => {
+    _ = teach("keep 10")
+    _ = teach("keep 365 --group art")
+    post("ann", "<both@x>", "art,french")
+    pass(day * 20)
+    expect teach("delete-group art --yes") == "deleted art\n1 post will expire"
+    wait(2m)
+    expect status("ann", "GROUP french") == "211 0 2 1 french"
+  })
+}
+
+test "the school's days don't keep a cross-post for a group that's gone" {
+  with_posts(0, () => {
+    _ = teach("keep 10 --group french")
+    for number in 1..=3 { post("ann", "<{number}@x>", "art,french") }
+    _ = teach("pin art:2")
+    pass(day * 20)
+    expect_refusal("art", "3 posts")
+    expect teach("delete-group art --yes") == "deleted art\n2 posts will expire"
+    wait(2m)
+    expect status("ann", "GROUP french") == "211 1 2 2 french"
+  })
+}
+
+test "a deleted group's name can be added as a new group" {
+  with_posts(0, () => {
+    for command in ["group maths Sums", "keep 365 --group maths", "delete-group maths"] {
+      expect run_command(command).exit_code == 0
+    }
+
+    pass(1h)
+    since = server_time("ann")
+    expect teach("group maths Algebra") == "added maths"
+    expect block("ann", "NEWGROUPS {since}", "231") == ["maths 0 1 y"]
+    expect teach("keep --group maths") == "posts in maths are kept for 180 days (default)"
+  })
+}
+
+test "a name that's used again never gives out a number twice" {
+  with_posts(3, () => {
+    for next in 4..=5 {
+      _ = teach("delete-group art --yes")
+      lose_power()
+      _ = teach("group art Painting")
+      expect status("ann", "GROUP art") == "211 0 {next} {next - 1} art"
+      post("ann", "<{next}@art>", "art")
+      expect ask("ann", "LISTGROUP art") == ["211 1 {next} {next} art", "{next}", "."]
+    }
+  })
+}
+
+test "a reader in a deleted group finds nothing there, and keeps their place" {
+  with_posts(0, () => {
+    for number in 1..=3 { post("ann", "<{number}@x>", "art,french") }
+    for line in ["GROUP art", "NEXT"] { _ = ask("ann", line) }
+    _ = teach("delete-group art --yes")
+    requests = ["ARTICLE", "NEXT", "LAST", "STAT 1", "OVER 1-", "XOVER 1-", "LISTGROUP"]
+    expect requests.map(line => code("ann", line))
+      == ["420", "421", "422", "423", "423", "420", "411"]
+
+    _ = teach("group art Painting")
+    for number in 4..=5 { post("ann", "<{number}@x>", "art") }
+    expect code("ann", "STAT") == "420"
+    expect status("ann", "NEXT") == "223 4 <4@x>"
+  })
+}
+
+test "a missing, malformed or unknown name deletes nothing" {
+  with_posts(0, () => {
+    for bad in ["", "'a b'", "--yes", "art french"] {
+      expect run_command("delete-group {bad}").exit_code == 2
+    }
+
+    expect run_command("delete-group Art --yes").exit_code == 1
+    expect teach("courses") == "art\t0\t0\t180\tdefault\nfrench\t0\t0\t180\tdefault"
+  })
+}
