@@ -107,12 +107,14 @@ pub fn Cursor.fetch(edit self, state: State, target: Target) -> Found fails Refu
 // The article that a command names, if it's there (RFC 3977, section 6.2.1.2).
 pub spec fn Cursor.meant_by(self, state: State, target: Target) -> Found? {
   number = match target {
-    :id(id) => return state.articles.row(id).map(_ => Found { number: 0, id })
+    :id(id) => return if state.has_article(id) { Found { number: 0, id } } else { none }
     :number(wanted) => wanted
     :current => try @number
   }
 
-  state.numbers.row((try @group, number)).map(id => Found { number, id })
+  group = try @group
+  if not state.has_number(group, number) { return none }
+  state.numbers.row((group, number)).map(id => Found { number, id })
 }
 
 // Finds an article without moving to it.
@@ -126,17 +128,17 @@ pub fn Cursor.find(self, state: State, target: Target) -> Found fails Refusal {
 
   match target {
     :id(id) => {
-      if not state.articles.has(id) { fail Refusal.no_such_id }
+      if not state.has_article(id) { fail Refusal.no_such_id }
       Found { number: 0, id }
     }
     :number(number) => {
-      id = state.numbers.get((@current_group(), number)) else fail Refusal.no_such_number
+      id = state.id_in(@current_group(), number) else fail Refusal.no_such_number
       Found { number, id }
     }
     :current => {
       group = @current_group()
       number = @number else fail Refusal.no_current_article
-      id = state.numbers.get((group, number)) else fail Refusal.no_current_article
+      id = state.id_in(group, number) else fail Refusal.no_current_article
       Found { number, id }
     }
   }

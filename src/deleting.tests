@@ -1,7 +1,8 @@
 // Scenes in which a teacher deletes a group.
-import server/scenarios { day, power_loss, run_command, start, wait }
+import server/scenarios { day, checkpoint, power_loss, run_command, set_disk_fault, start, wait }
 import ./school {
-  article, ask, block, code, connect, pass, post, post_text, server_time, status, teach, with_posts,
+  article, ask, block, code, connect, pass, post, post_many, post_text, server_time, status, teach,
+  with_posts,
 }
 
 with scenarios
@@ -176,4 +177,50 @@ test "a missing, malformed or unknown name deletes nothing" {
     expect run_command("delete-group Art --yes").exit_code == 1
     expect teach("courses") == "art\t0\t0\t180\tdefault\nfrench\t0\t0\t180\tdefault"
   })
+}
+
+// ## Large groups
+
+test "no command shows what's still left over from a large group, and a sweep clears it" {
+  with_posts(0, () => {
+    _ = post_many(200, "art")  // A slow disk only gives the command time for this one batch.
+    post("ann", "<gone@x>", "art")
+    post("ann", "<both@x>", "art,french")
+    for number in [201, 202] { _ = teach("pin art:{number}") }
+    set_disk_fault(:slow(10s))
+    expect teach("delete-group art --yes") == "deleted art"
+    set_disk_fault(:ok)
+    _ = teach("group art Painting")
+    expect status("ann", "GROUP art") == "211 0 203 202 art"
+    post("ann", "<new@x>", "art")
+
+    // A full disk keeps the sweep from clearing the rest, and its log line shows that there's some.
+    set_disk_fault(:full)
+    expect complains_of_leftovers()
+    expect ask("ann", "LISTGROUP art") == ["211 1 203 203 art", "203", "."]
+    requests = ["LAST", "STAT 201", "STAT 202", "OVER 1-202", "STAT <gone@x>", "STAT <both@x>"]
+    expect requests.map(line => code("ann", line)) == ["422", "423", "423", "423", "430", "223"]
+    expect block("ann", "NEWNEWS art 20200101 000000", "230") == ["<new@x>"]
+    expect teach("pins") == "<both@x>\tfrench:1\tHomework"
+    expect teach("courses") == "art\t1\t0\t180\tdefault\nfrench\t1\t1\t180\tdefault"
+    expect_refusal("art", "1 post")
+    for command in ["remove", "pin", "unpin"] {
+      for name in ["<gone@x>", "art:201", "art:202"] {
+        expect teach("{command} {name}").starts_with("classnews: there's no such post")
+      }
+    }
+
+    set_disk_fault(:ok)
+    lose_power()
+    wait(1s)
+    set_disk_fault(:full)
+    expect not complains_of_leftovers()
+    expect block("ann", "LIST", "215") == ["art 203 203 y", "french 1 1 y"]
+  })
+}
+
+fn complains_of_leftovers() -> Bool {
+  since = checkpoint()
+  wait(61s)
+  since.was_logged("can't free a deleted group's room")
 }

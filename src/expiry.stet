@@ -1,4 +1,5 @@
-// Keeps the server's time, and removes old articles, in the background.
+// Keeps the server's time, and removes old articles and what deleted groups left, in the
+// background.
 import tasks
 import server/rules
 import ./state { database, State }
@@ -13,6 +14,9 @@ const batch_size = 200
 // IDs still fit in the memory that posting leaves spare.
 const search_size = 50 * batch_size
 
+// Neither a teacher's answer nor the next sweep waits longer than this for leftovers to be cleared.
+const clearing_time = 10s
+
 // Sweeps at startup and then at each interval, until it's canceled.
 pub fn run() {
   loop {
@@ -22,8 +26,29 @@ pub fn run() {
       }
     }
 
+    clear_leftovers()
     if tasks.sleep(sweep_interval) is not :woke { return }
     timekeeping.tick()
+  }
+}
+
+// Frees the room that deleted groups took. No command can see this, and the next call goes on with
+// whatever it leaves.
+pub fn clear_leftovers() {
+  end = Clock.monotonic() + clearing_time
+  while Clock.monotonic() < end {
+    found = database.state().find_leftovers(batch_size)
+    if found.is_empty() { return }
+    database.change(rules.no_caller(), (state, tx) => {
+      tx.allow_when_full()
+      state.clear_leftovers(found, state.time_at(timekeeping.clock(tx)))
+    }) catch e {
+      if not tasks.is_canceled() {
+        Log.line("can't free a deleted group's room, but will try again: {e}")
+      }
+
+      return
+    }
   }
 }
 

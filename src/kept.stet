@@ -29,7 +29,7 @@ fn add_courses(edit block: Block, edit connection: Connection, state: State) {
   for row in state.groups.all() {
     wire.let_others_run()
     name = row.key()
-    counts = "{state.numbers.count_under(name)}\t{pinned.get(name) else 0}"
+    counts = "{state.count_in(name)}\t{pinned.get(name) else 0}"
     whose = if state.own_days.has(name) { "own" } else { "default" }
     block.add(edit connection, "{name}\t{counts}\t{state.days_in(name)}\t{whose}")
   }
@@ -39,7 +39,7 @@ fn add_pins(edit block: Block, edit connection: Connection, state: State) {
   for row in state.articles.all_by(it => it.arrived) {
     wire.let_others_run()
     id = row.key()
-    if state.pins.has(id) {
+    if state.pins.has(id) and state.has_article(id) {
       block.add(edit connection, row.read(article => pin_line(state, id, article)))
     }
   }

@@ -53,8 +53,8 @@ data Confirm {
   yes: Bool,  // go ahead even if posts will expire
 }
 
-// An article only goes at a command on the teacher's socket, or by expiring.
-claim never uses State.remove except [serve_teachers, State.expire]
+// An article only goes at a command on the teacher's socket, by expiring, or after its last group.
+claim never uses State.remove except [serve_teachers, State.expire, State.clear_leftovers]
 claim never uses State.expire except [expiry.sweep]
 
 // Only a command on that socket can delete a group, change a pin or a group's days, or overrule the

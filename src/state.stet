@@ -51,7 +51,8 @@ pub type State {
   // The log has said that the clock and that time differ, and they haven't agreed since.
   pub is_drift_logged: Bool = false,
   pub readonly groups: store.Table<Text, Group> = store.Table(),
-  // A row stays when its name is used again.
+  // A row stays when its name is used again. The next four tables may have rows left over from a
+  // deleted group, so ask `id_in`, `has_article` or `still_has` whether something is there.
   deletions: store.Table<Text, Deletion> = store.Table(),
   // The message ID of the article that has each number in each group.
   pub readonly numbers: store.Table<(Text, Int), Text> = store.Table(),
@@ -107,7 +108,6 @@ pub State is saved_state.Stored {
       not after.groups.has(name)
         and not after.own_days.has(name)
         and after.last_deleted(name) == before.numbers_used(name)
-        and after.number_after(name, 0) is none
     })
 
     kept_deletions = tx.keeps_rule("a group is deleted whole", deletions_are_whole)
@@ -175,7 +175,7 @@ pub State is saved_state.Stored {
         (none, some(id)) =>
           after.articles.read(id, article => article.is_at(group, number)) == some(true)
         (some(id), none) => not after.articles.has(id)
-          or (number <= after.last_deleted(group) and after.is_outside(group, id))
+          or (number <= after.last_deleted(group) and after.has_article(id))
         else => false
       }
     })
@@ -208,7 +208,10 @@ spec fn State.places_have_numbers(self) -> Bool {
   every id: Text {
     if @articles.row(id) is some(article) {
       every place in article.places {
-        if @still_has(place) { @numbers.row((place.group, place.number)) == some(id) }
+        match @numbers.row((place.group, place.number)) {
+          some(holder) => holder == id
+          none => not @still_has(place)
+        }
       }
     }
   }
@@ -318,6 +321,10 @@ pub fn State.skip(edit self, count: SkipCount) -> Bool {
   true
 }
 
+pub fn State.count_in(self, group: Str) -> Int {
+  @numbers_between(group, 1, max_article_number).count()
+}
+
 // How many articles a group has, and its water marks.
 pub data Extent { count: Int, low: Int, high: Int }
 
@@ -325,14 +332,14 @@ pub data Extent { count: Int, low: Int, high: Int }
 pub fn State.extent(self, group: Str) -> Extent {
   used = @numbers_used(group)
   Extent {
-    count: @numbers.count_under(group),
+    count: @count_in(group),
     low: @number_after(group, 0) else used + 1,
     high: @number_before(group, used + 1) else used,
   }
 }
 
 pub spec fn State.has_number(self, group: Str, number: Int) -> Bool {
-  @numbers.row((group, number)) is not none
+  number > @last_deleted(group) and @numbers.row((group, number)) is not none
 }
 
 // The lowest number above this one that has an article.
@@ -342,7 +349,8 @@ pub fn State.number_after(self, group: Str, number: Int) -> Int? {
     if other > number and @has_number(group, other) { result is some(next) and next <= other }
   }
 
-  @numbers.all().under(group).after((group, number)).limit(1).keys().first().map(key => key.1)
+  start = max(number, @last_deleted(group))
+  @numbers.all().under(group).after((group, start)).limit(1).keys().first().map(key => key.1)
 }
 
 // The highest number below this one that has an article.
@@ -354,8 +362,8 @@ pub fn State.number_before(self, group: Str, number: Int) -> Int? {
     }
   }
 
-  earlier = @numbers.all().under(group).before((group, number)).reversed()
-  earlier.limit(1).keys().first().map(key => key.1)
+  earlier = @numbers.all().under(group).after((group, @last_deleted(group))).before((group, number))
+  earlier.reversed().limit(1).keys().first().map(key => key.1)
 }
 
 // Both ends are included.
@@ -370,14 +378,15 @@ pub fn State.numbers_between(
       == (name == group and low <= number <= high and @has_number(group, number))
   }
 
-  @numbers.all().under(group).from((group, low)).through((group, high))
+  start = max(low, @last_deleted(group) + 1)
+  @numbers.all().under(group).from((group, start)).through((group, high))
 }
 
 // ## Articles
 
-// The article and its body are stored, and it has never been removed.
+// The article is in a group, its body is stored, and it has never been removed.
 pub spec fn State.is_live(self, id: Str) -> Bool {
-  @articles.row(id) is not none and @bodies.row(id) is not none and @removed.row(id) is none
+  @has_article(id) and @bodies.row(id) is not none and @removed.row(id) is none
 }
 
 // These two lend what's stored. A copy can take a megabyte, and once memory is full, a connection
@@ -396,11 +405,16 @@ pub fn State.places_of(self, article: Article) -> List<Place> {
   article.places.filter(place => @still_has(place))
 }
 
-// The article is stored, and is in some group other than this one.
-fn State.is_outside(self, group: Str, id: Str) -> Bool {
-  @articles.read(id, article => {
-    article.places.any(place => place.group != group and @still_has(place))
-  }) == some(true)
+// The article is stored, and is still in some group.
+pub fn State.has_article(self, id: Str) -> Bool {
+  @articles.read(id, article => article.places.any(place => @still_has(place))) == some(true)
+}
+
+// The message ID of the article that has this number in this group.
+pub fn State.id_in(self, group: Str, number: Int) -> Text? {
+  claim result == if @has_number(group, number) { @numbers.row((group, number)) } else { none }
+
+  if number > @last_deleted(group) { @numbers.get((group, number)) } else { none }
 }
 
 fn Article.is_at(self, group: Str, number: Int) -> Bool {
@@ -600,21 +614,37 @@ pub proof fn what_was_removed_stays_gone(state: State, id: Text) {
   claim state.is_gone(id)
 }
 
-// Deletes a group, and removes the articles that are in no other. Returns false if there's no such
-// group. The articles that stay aren't rewritten, so their size costs this change nothing.
-pub fn State.delete_group(edit self, name: GroupName, now: Moment) -> Bool {
-  group = @groups.get(name) else return false
-  numbers = copy @numbers
-  for row in numbers.all().under(name) {
-    id = row.value()
-    if not @is_outside(name, id) { _ = @remove(id, now) }
-    @numbers.remove(row.key())
-  }
+// ## Deleting a group
 
+// Returns false if there's no such group. A large group's rows wouldn't fit in one change, so this
+// only saves the mark that hides them from every command. They're then *left over*, until
+// `clear_leftovers` takes them.
+pub fn State.delete_group(edit self, name: GroupName) -> Bool {
+  group = @groups.get(name) else return false
   @groups.remove(name)
   @own_days.remove(name)
   @deletions.put(name, Deletion { last_number: group.numbers_used })
   true
+}
+
+// Returns some of the numbers that are left over, if any are.
+pub fn State.find_leftovers(self, limit: Size) -> List<(Text, Int)> {
+  for row in @deletions.all() {
+    name = row.key()
+    found = @numbers.all().under(name).through((name, @last_deleted(name))).limit(limit).keys()
+    if not found.is_empty() { return found }
+  }
+
+  []
+}
+
+// Removes those of these numbers that are left over, with each article that's in no group.
+pub fn State.clear_leftovers(edit self, found: [(Text, Int)], now: Moment) {
+  for (group, number) in found {
+    if number > @last_deleted(group) { continue }
+    id = @numbers.get((group, number)) else continue
+    if @has_article(id) { @numbers.remove((group, number)) } else { _ = @remove(id, now) }
+  }
 }
 
 // ## Expiry

@@ -146,8 +146,9 @@ test "a cross-post outlasts all but the last of its groups, and then only its ID
   for done, name in cross_posted {
     expect state.places_of(state.article("<1@ann>")).map(place => "{place.group}")
       == cross_posted[done..]
-    expect rule_broken(state, after => { _ = after.delete_group(name, Moment.epoch()) }) == ""
-    expect state.delete_group(name, Moment.epoch())
+    expect rule_broken(state, after => { _ = after.delete_group(name) }) == ""
+    expect state.delete_group(name)
+    state.clear_leftovers(state.find_leftovers(9), Moment.epoch())
   }
 
   expect [state.articles.size(), state.bodies.size(), state.numbers.size(), state.pins.size()]
@@ -158,10 +159,10 @@ test "a cross-post outlasts all but the last of its groups, and then only its ID
 test "the rules refuse a deletion that leaves part of a group, or forgets its numbers" {
   before = with_cross_post()
   expect rule_broken(before, state => {
-    _ = state.delete_group("art", Moment.epoch())
-    match each("days", "number", "count") {
+    _ = state.delete_group("art")
+    match each("days", "group", "count") {
       "days" => state.set_own_days("art", 7)
-      "number" => state.numbers.put(("art", 1), "<1@ann>")
+      "group" => _ = state.set_group("art", "Drawing", Moment.epoch())
       else => {
         _ = state.set_group("art", "Drawing", Moment.epoch())
         _ = state.deletions.update("art", deletion => { deletion.last_number = 0 })
@@ -170,24 +171,39 @@ test "the rules refuse a deletion that leaves part of a group, or forgets its nu
   }) == "a group is deleted whole"
 
   var deleted = with_cross_post()
-  expect deleted.delete_group("art", Moment.epoch())
+  expect deleted.delete_group("art")
   expect rule_broken(deleted, state => state.deletions.remove("art")) == "a group is deleted whole"
 }
 
-test "the rules refuse a deletion that leaves a post in no group" {
-  var deleted = sample()
-  expect deleted.delete_group("art", Moment.epoch())
-  expect rule_broken(sample(), state => {
-    state.groups.remove("art")
-    state.numbers.remove(("art", 3))
-    state.deletions.put("art", deleted.deletions.get("art") else panic("it was deleted"))
-  }) == "a number only comes or goes with its article or group"
+test "the rules refuse to clear a post's last number and leave the post" {
+  var before = sample()
+  expect before.delete_group("art")
+  expect rule_broken(before, state => state.clear_leftovers([("art", 3)], Moment.epoch())) == ""
+  expect rule_broken(before, state => state.numbers.remove(("art", 3)))
+    == "a number only comes or goes with its article or group"
+}
+
+test "clearing takes all that deleted groups left, and nothing of a new group" {
+  var state = with_cross_post()
+  for number in 2..=5 {
+    post_to(edit state, "<{number}@ann>", groups: cross_posted[number % 4])
+  }
+
+  for name in cross_posted { expect state.delete_group(name) }
+  _ = state.set_group("art", "Painting", Moment.epoch())
+  post_to(edit state, "<new@ann>")
+  for _ in 0..5 {
+    state.clear_leftovers(state.find_leftovers(1) + [("art", 3)], Moment.epoch())
+  }
+
+  expect state.numbers.all().keys() == [("art", 3)]
+  expect state.articles.all().keys() == ["<new@ann>"]
 }
 
 test "a new group's days don't keep a post of the deleted one that had its name" {
   var state = with_cross_post()
   state.keep_days = 7
-  expect state.delete_group("art", Moment.epoch())
+  expect state.delete_group("art")
   expect state.set_group("art", "Painting", Moment.epoch())
   state.set_own_days("art", 365)
   expect state.extent("art") == Extent { count: 0, low: 2, high: 1 }

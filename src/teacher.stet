@@ -7,6 +7,7 @@ import net
 import system
 import server/listener
 import server/rules
+import ./expiry
 import ./kept { Listing }
 import ./names { ArticleNumber, Days, Description, GroupName, MessageId, SkipCount }
 import ./state { database, State }
@@ -92,6 +93,9 @@ pub fn handle_connection(edit connection: listener.Connection) {
     none => :failed("the server didn't understand the request")
   }
 
+  // A teacher who deletes a group to make room needn't wait for the next sweep.
+  if order is some(:change(:delete_group(_), _)) and answer is :done(_) { expiry.clear_leftovers() }
+
   // This is a change of its own, so that a command which saves nothing works on a full disk.
   timekeeping.tick()
   reply = Reply { answer, drift: timekeeping.drift_at(database.state(), Clock.now()) }
@@ -167,9 +171,9 @@ fn apply(edit state: State, request: Request, is_confirmed: Bool, clock: Moment)
       :done(if is_new { "added {name}" } else { "changed the description of {name}" })
     }
     :delete_group(name) => {
-      count = state.numbers.count_under(name)
+      count = state.count_in(name)
       if count > 0 and not is_confirmed { return needs_yes("{name} has {posts(count)}") }
-      if not state.delete_group(name, state.time_at(clock)) { return no_such_group(name) }
+      if not state.delete_group(name) { return no_such_group(name) }
       :done("deleted {name}")
     }
     :remove(name) => {
@@ -224,7 +228,7 @@ fn apply(edit state: State, request: Request, is_confirmed: Bool, clock: Moment)
 
 fn id_of(state: State, name: PostName) -> Text? {
   match name {
-    :by_id(id) => id
-    :by_number(group, number) => state.numbers.get((group, number))
+    :by_id(id) => if state.has_article(id) { id } else { none }
+    :by_number(group, number) => state.id_in(group, number)
   }
 }

@@ -1,9 +1,9 @@
 // Checks that every request is answered once posts have filled the built server's memory, and that
-// removing them makes room.
+// removing them, or deleting their group, makes room.
 import tasks
 import ./school {
-  as_student, ask, fill_memory, max_article_size, output_of, post, read_block, required_headers,
-  teach,
+  accepts_filler, as_student, ask, fill_memory, max_article_size, output_of, post, read_block,
+  required_headers, teach,
 }
 
 fn main() {
@@ -29,6 +29,12 @@ fn main() {
       for number in 1..=articles.size { teach(["remove", "art:{number}"]) }
       as_student(connection => post(edit connection, articles[0], "240"))
     })
+
+    teach(["delete-group", "filler", "--yes"])
+    for text in articles { as_student(connection => post(edit connection, text, "240")) }
+    fill_memory()
+    teach(["delete-group", "art", "--yes"])
+    as_student(connection => if not accepts_filler(edit connection) { panic("it made no room") })
   })
 }
 

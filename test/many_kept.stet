@@ -7,7 +7,7 @@ import server/rules
 import server/saved_state
 import /src/posting
 import /src/state { database }
-import ./school { as_student, ask, output_of, required_headers }
+import ./school { as_student, ask, output_of, required_headers, teach }
 
 const kept = 100_000
 const due = 25_000  // This takes several searches.
@@ -27,6 +27,9 @@ fn main() {
         .ends_with("\n50,000 posts will expire\n") {
       panic("keep miscounted")
     }
+
+    teach(["delete-group", "french", "--yes"])
+    if output_of(["pins"]) != "" { panic("a pinned post outlasted its group") }
   })
 }
 

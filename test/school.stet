@@ -65,11 +65,11 @@ pub fn fill_memory() {
   })
 }
 
-// Posts 30 KB, and returns false if there's no room for it.
-pub fn accepts_filler(edit connection: Connection) -> Bool {
+// Posts a body of this size, and returns false if there's no room for it.
+pub fn accepts_filler(edit connection: Connection, size: Size = 30_000) -> Bool {
   _ = ask(edit connection, "POST", "340")
   head = required_headers.replace("art", "filler")
-  response = ask(edit connection, "{head}\r\n{"x".repeat(30_000)}\r\n.", "")
+  response = ask(edit connection, "{head}\r\n{"x".repeat(size)}\r\n.", "")
   if response.starts_with("441 The article can't be saved now") { return false }
   if not response.starts_with("240 ") { panic("a post got {response}") }
   true
