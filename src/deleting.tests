@@ -152,6 +152,18 @@ test "a name that's used again never gives out a number twice" {
   })
 }
 
+test "a skip raises a deleted name's numbers too, and hides no post of one that's in use again" {
+  with_posts(3, () => {
+    _ = teach("delete-group art --yes")
+    expect teach("skip 1000") == "skipped ahead in 1 group"
+    _ = teach("group art Painting")
+    post("ann", "<4@art>", "art")
+    expect teach("skip 10") == "skipped ahead in 2 groups"
+    post("ann", "<5@art>", "art")
+    expect block("ann", "LISTGROUP art", "211") == ["1004", "1015"]
+  })
+}
+
 test "a reader in a deleted group finds nothing there, and keeps their place" {
   with_posts(0, () => {
     for number in 1..=3 { post("ann", "<{number}@x>", "art,french") }

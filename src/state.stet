@@ -20,6 +20,8 @@ type NumberCount = Int where 0 <= it <= max_article_number
 data Deletion {
   // No article is still in a place with this number or a lower one.
   last_number: NumberCount,
+  // What a new group of this name starts from. It's higher if numbers have been skipped since.
+  numbers_used: NumberCount,
 }
 
 pub data Place { group: GroupName, number: ArticleNumber }
@@ -100,15 +102,19 @@ pub State is saved_state.Stored {
     counts_only_rise = after.groups.all_changes(before.groups, (name, _, _) => {
       after.numbers_used(name) >= before.numbers_used(name)
     })
+      and after.deletions.all_changes(before.deletions, (name, _, _) => {
+        after.numbers_used(name) >= before.numbers_used(name)
+      })
 
     kept_counts = tx.keeps_rule("a group never forgets a number that it has used", counts_only_rise)
     proved require kept_counts
 
     deletions_are_whole = after.deletions.all_changes(before.deletions, (name, _, _) => {
-      not after.groups.has(name)
-        and not after.own_days.has(name)
-        and after.last_deleted(name) == before.numbers_used(name)
+      after.last_deleted(name) == before.last_deleted(name) or after.has_deleted(before, name)
     })
+      and after.groups.all_changes(before.groups, (name, _, group) => {
+        group is not none or after.has_deleted(before, name)
+      })
 
     kept_deletions = tx.keeps_rule("a group is deleted whole", deletions_are_whole)
     proved require kept_deletions
@@ -290,7 +296,7 @@ pub fn State.set_group(
 
 // Newsreaders remember numbers by a group's name, so the count outlasts the group.
 fn State.numbers_used(self, group: Str) -> NumberCount {
-  @groups.get(group)?.numbers_used else @last_deleted(group)
+  @groups.get(group)?.numbers_used else @deletions.get(group)?.numbers_used else 0
 }
 
 fn State.last_deleted(self, group: Str) -> NumberCount { @deletions.get(group)?.last_number else 0 }
@@ -305,7 +311,8 @@ pub fn State.skip(edit self, count: SkipCount) -> Bool {
   }
 
   claim if not result { identical(self, old self) }
-  claim identical(self, State { ..old self, groups: @groups })
+  claim identical(self, State { ..old self, groups: @groups, deletions: @deletions })
+  claim every name: Text { @last_deleted(name) == (old self).last_deleted(name) }
   claim every name: Text {
     if result and (old @groups).row(name) is some(group) {
       @numbers_used(name) == group.numbers_used + count
@@ -316,6 +323,15 @@ pub fn State.skip(edit self, count: SkipCount) -> Bool {
   if names.any(name => @numbers_used(name) + count >= max_article_number) { return false }
   for name in names {
     _ = @groups.update(name, group => { group.numbers_used += count })
+  }
+
+  // A name that's deleted in a backup may have been used again since. A teacher can't see it, so it
+  // runs out of numbers rather than stop the skip.
+  for name in @deletions.all().keys() {
+    if @groups.has(name) { continue }
+    _ = @deletions.update(name, deletion => {
+      deletion.numbers_used = min(deletion.numbers_used + count, max_article_number)
+    })
   }
 
   true
@@ -620,11 +636,18 @@ pub proof fn what_was_removed_stays_gone(state: State, id: Text) {
 // only saves the mark that hides them from every command. They're then *left over*, until
 // `clear_leftovers` takes them.
 pub fn State.delete_group(edit self, name: GroupName) -> Bool {
-  group = @groups.get(name) else return false
+  numbers_used = @groups.get(name)?.numbers_used else return false
   @groups.remove(name)
   @own_days.remove(name)
-  @deletions.put(name, Deletion { last_number: group.numbers_used })
+  @deletions.put(name, Deletion { last_number: numbers_used, numbers_used })
   true
+}
+
+// The group has gone, with its days and every number that it had in the earlier State.
+fn State.has_deleted(self, earlier: State, name: Str) -> Bool {
+  not @groups.has(name)
+    and not @own_days.has(name)
+    and @last_deleted(name) == earlier.numbers_used(name)
 }
 
 // Returns some of the numbers that are left over, if any are.

@@ -160,19 +160,26 @@ test "the rules refuse a deletion that leaves part of a group, or forgets its nu
   before = with_cross_post()
   expect rule_broken(before, state => {
     _ = state.delete_group("art")
-    match each("days", "group", "count") {
+    match each("days", "group", "number") {
       "days" => state.set_own_days("art", 7)
       "group" => _ = state.set_group("art", "Drawing", Moment.epoch())
-      else => {
-        _ = state.set_group("art", "Drawing", Moment.epoch())
-        _ = state.deletions.update("art", deletion => { deletion.last_number = 0 })
-      }
+      else => _ = state.deletions.update("art", deletion => { deletion.last_number = 0 })
     }
   }) == "a group is deleted whole"
 
   var deleted = with_cross_post()
   expect deleted.delete_group("art")
-  expect rule_broken(deleted, state => state.deletions.remove("art")) == "a group is deleted whole"
+  expect rule_broken(deleted, state => state.deletions.remove("art"))
+    == "a group never forgets a number that it has used"
+}
+
+test "a deleted name that has no numbers left doesn't stop a skip, and takes no more posts" {
+  var state = sample()
+  _ = state.groups.update("art", group => { group.numbers_used = max_article_number - 1 })
+  expect state.delete_group("art")
+  expect state.skip(5)
+  _ = state.set_group("art", "Painting", Moment.epoch())
+  expect post_to(edit state, "<more@ann>") fails :out_of_numbers
 }
 
 test "the rules refuse to clear a post's last number and leave the post" {
