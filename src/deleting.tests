@@ -1,5 +1,8 @@
 // Scenes in which a teacher deletes a group.
-import server/scenarios { day, checkpoint, power_loss, run_command, set_disk_fault, start, wait }
+import tasks
+import server/scenarios {
+  day, checkpoint, current_failure, power_loss, run_command, set_disk_fault, start, wait,
+}
 import ./school {
   article, ask, block, code, connect, pass, post, post_many, post_text, server_time, status, teach,
   with_posts,
@@ -188,6 +191,60 @@ test "a missing, malformed or unknown name deletes nothing" {
 
     expect run_command("delete-group Art --yes").exit_code == 1
     expect teach("courses") == "art\t0\t0\t180\tdefault\nfrench\t0\t0\t180\tdefault"
+  })
+}
+
+// ## Races and failures
+
+test "a newsreader can't delete a group" {
+  with_posts(0, () => {
+    expect code("ann", "delete-group french --yes") == "500"
+    expect post_text("ann", "Control: rmgroup french\r\n{article("<1@x>", "french")}")
+      .starts_with("441 ")
+    expect status("ann", "GROUP french") == "211 0 1 0 french"
+  })
+}
+
+test "without --yes, either a racing post is accepted or its group is deleted" {
+  with_posts(0, () => {
+    expect code("ann", "POST") == "340"
+    (exit_code, response) = simulate(
+      only: [],
+      () => tasks.all(
+        () => run_command("delete-group art").exit_code,
+        () => code("ann", "{article("<1@x>", "art")}."),
+      ),
+    )
+    expect "{exit_code} {response} {code("ann", "STAT <1@x>")}" is "0 441 430" | "1 240 223"
+  })
+}
+
+test "when two teachers delete a cross-post's two groups at once, it goes" {
+  with_posts(0, () => {
+    post("ann", "<both@x>", "art,french")
+    commands: List<Text> = ["delete-group art --yes", "delete-group french --yes"]
+    printed = simulate(only: [], () => tasks.map(commands, command => teach(command)))
+    expect printed == ["deleted art", "deleted french"]
+    expect code("ann", "STAT <both@x>") == "430"
+  })
+}
+
+test "whatever fails, a deletion is whole or not at all, and one that was reported is kept" {
+  with_posts(1, () => {
+    post("ann", "<both@x>", "art,french")
+    for command in ["pin art:1", "keep 365 --group art"] { _ = teach(command) }
+    was_reported = simulate(() => run_command("delete-group art --yes").exit_code == 0)
+
+    // `simulate` follows a process crash with a power cut, and then doesn't run the server again.
+    if current_failure() is not some(:process_crash(_)) { power_loss() }
+    start([])
+    connect("ann")
+    was_deleted = teach("group art Painting") == "added art"
+    expect was_deleted or not was_reported
+    art = if was_deleted { "0\t0\t180\tdefault" } else { "2\t1\t365\town" }
+    expect teach("courses") == "art\t{art}\nfrench\t1\t0\t180\tdefault"
+    expect code("ann", "STAT <1@art>") == if was_deleted { "430" } else { "223" }
+    expect status("ann", "GROUP art") == if was_deleted { "211 0 3 2 art" } else { "211 2 1 2 art" }
   })
 }
 

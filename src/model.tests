@@ -1,6 +1,6 @@
 // Compares the whole server with a plain model that's written from SPEC.md and RFC 3977, while two
-// students read, post and make mistakes, a teacher removes posts, skips numbers and chooses what's
-// kept, days pass and the power fails.
+// students read, post and make mistakes, a teacher removes posts, skips numbers, deletes groups and
+// chooses what's kept, days pass and the power fails.
 import random
 import server/scenarios { close, day, move_clock, power_loss, start, wait }
 import ./school { ask, block, connect, status, teach, with_school }
@@ -60,10 +60,12 @@ fn Argument.written(self) -> Text {
 type Refused { code: Text }
 
 // A group's list has an entry for every post that it ever had and every number that it skipped, and
-// number n is at n - 1.
+// number n is at n - 1. Deleting the group leaves them all as if they had been skipped.
 type Model {
   posts: Map<Text, List<Text>> = Map.of(groups, group => (group, List<Text>())),
   alive: Map<Text, Posted> = Map(),
+  deleted: Set<Text> = Set(),
+  used_ids: Set<Text> = Set(),
   today: Int = 0,
   school_days: Int = keep_days,
   own_days: Map<Text, Int> = Map(),
@@ -72,6 +74,8 @@ type Model {
   current_number: Map<Text, Int> = Map(),
   last_visit: Map<Text, (Int, Text)> = Map(),  // The turn, and what DATE said then.
 }
+
+fn Model.names(self) -> List<Text> { groups.filter(name => not @deleted.has(name)) }
 
 fn Model.numbers(self, group: Str) -> List<Int> {
   all = List.filled_by(@posts[group].size, i => i + 1)
@@ -89,7 +93,7 @@ fn Model.group_of(self, student: Str) -> Text {
 }
 
 fn Model.select(edit self, student: Str, group: Str) -> Text {
-  if not @posts.has(group) { fail Refused { code: "411" } }
+  if not @names().has(group) { fail Refused { code: "411" } }
   @current_group[student] = group
   @current_number.swap_remove(student)
   if @numbers(group).min() is some(first) { @current_number[student] = first }
@@ -179,7 +183,7 @@ fn Model.due_ids(self) -> List<Text> {
 }
 
 fn Model.courses(self) -> List<Text> {
-  groups.map(name => {
+  @names().map(name => {
     ids = @posts[name].filter(id => @alive.has(id))
     whose = if @own_days.has(name) { "own" } else { "default" }
     "{name}\t{ids.size}\t{ids.count(id => @pinned.has(id))}\t{@days_of(name)}\t{whose}"
@@ -188,7 +192,8 @@ fn Model.courses(self) -> List<Text> {
 
 fn Model.pins(self) -> List<Text> {
   @alive.keys().filter(id => @pinned.has(id)).sorted_by(id => @alive[id].turn).map(id => {
-    places = @alive[id].header("Xref").replace("classnews.invalid ", "")
+    xref = @alive[id].header("Xref").replace("classnews.invalid ", "")
+    places = xref.words().filter(place => @posts[place.cut(':').0].has(id)).join(" ")
     "{id}\t{places}\t{@alive[id].header("Subject")}"
   })
 }
@@ -219,13 +224,13 @@ fn send_post(edit model: Model, student: Str, id: Str, named: [Text], turn: Int)
     "References: <before-{turn}@x>",
   ]
   body = List.filled_by(turn % 3 + 1, i => "{".".repeat(i)}Answer {turn}")
-  is_valid =
-    named.all(name => model.posts.has(name)) and not model.posts.any((_, ids) => ids.has(id))
+  is_valid = named.all(name => model.names().has(name)) and not model.used_ids.has(id)
   check(student, "POST", () => ["340"])
   sent = as_block(head + [""] + body).join("\r\n")
   check(student, sent, () => [if is_valid { "240" } else { "441" }])
   if not is_valid { return }
 
+  model.used_ids.add(id)
   for name in named { model.posts[name].push(id) }
   places = named.map(name => "{name}:{model.posts[name].size}").join(" ")
   xref: Text = "Xref: classnews.invalid {places}"
@@ -274,6 +279,9 @@ fn choose_what_is_kept(edit model: Model, edit rng: random.Rng, group: Str, numb
       changed.school_days = days
       "posts are kept for {days.with_noun("day")}"
     })
+    1..=2 if model.deleted.has(group) => {
+      expect teach("keep {days} --group {group}") == "classnews: there's no group named {group}"
+    }
     1 => try_command(edit model, "keep {days} --group {group}", says_yes, changed => {
       changed.own_days[group] = days
       "posts in {group} are kept for {days.with_noun("day")}"
@@ -299,6 +307,24 @@ fn choose_what_is_kept(edit model: Model, edit rng: random.Rng, group: Str, numb
   expect teach("pins") == model.pins().join("\n")
 }
 
+fn delete_group(edit model: Model, group: Str, says_yes: Bool) {
+  count = model.numbers(group).size
+  if model.deleted.has(group) {
+    expect teach("delete-group {group} --yes") == "classnews: there's no group named {group}"
+  } else if count > 0 and not says_yes {
+    expect teach("delete-group {group}").starts_with("classnews: {group} has {count} post")
+  } else {
+    try_command(edit model, "delete-group {group}", says_yes, changed => {
+      changed.deleted.add(group)
+      changed.own_days.swap_remove(group)
+      for edit id in changed.posts[group] { id = skipped }
+      elsewhere = groups.flat_map(name => copy changed.posts[name])
+      changed.alive.retain((id, _) => elsewhere.has(id))
+      "deleted {group}"
+    })
+  }
+}
+
 fn pick(edit rng: random.Rng, choices: [Text]) -> Text { choices[rng.below(choices.size)] }
 
 fn take_a_step(edit model: Model, edit rng: random.Rng, turn: Int) {
@@ -317,7 +343,7 @@ fn take_a_step(edit model: Model, edit rng: random.Rng, turn: Int) {
   one = arguments[rng.below(3)]
   many = arguments[rng.below(5)]
 
-  match rng.below(49) {
+  match rng.below(54) {
     0..=7 => {
       others = groups.filter(name => name != group and rng.below(2) == 0)
       send_post(edit model, student, "<{turn}@x>", [group] + others, turn)
@@ -377,10 +403,15 @@ fn take_a_step(edit model: Model, edit rng: random.Rng, turn: Int) {
     }
     39 => {
       count = rng.below(3) + 1
-      expect teach("skip {count}") == "skipped ahead in {groups.size} groups"
+      expect teach("skip {count}") == "skipped ahead in {model.names().size.with_noun("group")}"
       for name in groups { model.posts[name].grow_by(count, skipped) }
     }
     40..=47 => choose_what_is_kept(edit model, edit rng, group, number)
+    48 => delete_group(edit model, group, rng.below(3) > 0)
+    49..=52 => if model.deleted.keys().first() is some(name) {
+      expect teach("group {name} Course") == "added {name}"
+      model.deleted.swap_remove(name)
+    }
     else => {
       power_loss()
       start([])
@@ -398,13 +429,13 @@ test "the server agrees with a plain model" {
     for name in groups { _ = teach("group {name} Course") }
     _ = teach("keep {keep_days}")
     for student in students { connect(student) }
-    for turn in 0..360 {
+    for turn in 0..420 {
       take_a_step(edit model, edit rng, turn)
       for student in students {
         check(student, "STAT", () => model.fetch(student, "STAT", :nothing))
       }
 
-      active = groups.map(name => "{name} {model.marks(name).1} {model.marks(name).0} y")
+      active = model.names().map(name => "{name} {model.marks(name).1} {model.marks(name).0} y")
       expect block("ann", "LIST", "215") == active
     }
 
