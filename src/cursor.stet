@@ -51,6 +51,7 @@ pub fn Cursor.step(edit self, state: State, direction: Direction) -> Found fails
     @group is some(name)
       and old @number is some(start)
       and is_beyond(direction, start, result.number)
+      and state.has_number(name, result.number)
       and state.numbers.row((name, result.number)) == some(result.id)
       and @number == some(result.number)
   }

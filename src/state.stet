@@ -226,7 +226,7 @@ spec fn State.places_have_numbers(self) -> Bool {
 spec fn State.numbers_have_places(self) -> Bool {
   every group: Text, number: Int {
     if @numbers.row((group, number)) is some(id) {
-      @last_deleted(group) < number <= @numbers_used(group)
+      1 <= number <= @numbers_used(group)
         and @articles.row(id) is some(article)
         and article.is_at(group, number)
     }
@@ -313,6 +313,7 @@ pub fn State.skip(edit self, count: SkipCount) -> Bool {
   claim if not result { identical(self, old self) }
   claim identical(self, State { ..old self, groups: @groups, deletions: @deletions })
   claim every name: Text { @last_deleted(name) == (old self).last_deleted(name) }
+  claim every name: Text { @numbers_used(name) >= (old self).numbers_used(name) }
   claim every name: Text {
     if result and (old @groups).row(name) is some(group) {
       @numbers_used(name) == group.numbers_used + count
@@ -325,19 +326,32 @@ pub fn State.skip(edit self, count: SkipCount) -> Bool {
     _ = @groups.update(name, group => { group.numbers_used += count })
   }
 
-  // A name that's deleted in a backup may have been used again since. A teacher can't see it, so it
-  // runs out of numbers rather than stop the skip.
+  @skip_deleted_names(count)
+  true
+}
+
+// A name that's deleted in a backup may have been used again since. A teacher can't see it, so it
+// runs out of numbers rather than stop the skip.
+fn State.skip_deleted_names(edit self, count: SkipCount) {
+  claim identical(self, State { ..old self, deletions: @deletions })
+  claim every name: Text {
+    @last_deleted(name) == (old self).last_deleted(name)
+      and @numbers_used(name) >= (old self).numbers_used(name)
+  }
+
   for name in @deletions.all().keys() {
     if @groups.has(name) { continue }
     _ = @deletions.update(name, deletion => {
       deletion.numbers_used = min(deletion.numbers_used + count, max_article_number)
     })
   }
-
-  true
 }
 
 pub fn State.count_in(self, group: Str) -> Int {
+  claim every number: ArticleNumber {
+    if @has_number(group, number) { result > 0 }
+  }
+
   @numbers_between(group, 1, max_article_number).count()
 }
 
@@ -472,6 +486,13 @@ pub fn State.add(edit self, take post: Post, clock: Moment) fails Rejection {
     }
   }
 
+  // It can be read in each of them, even if the name was once deleted.
+  claim every group: GroupName {
+    if succeeds and (old self).is_valid() and (old post).groups.has(group) {
+      @has_number(group, (old self).numbers_used(group) + 1)
+    }
+  }
+
   // It costs nobody else their post.
   claim if succeeds { @keeps_all_of(old self) }
 
@@ -547,6 +568,7 @@ pub spec fn State.keeps_all_of(self, earlier: State) -> Bool {
 spec fn State.keeps_settings_of(self, earlier: State) -> Bool {
   @keep_days == earlier.keep_days
     and every name: Text { @own_days.row(name) == earlier.own_days.row(name) }
+    and every name: Text { @groups.has(name) == earlier.groups.has(name) }
     and every id: Text { @pins.row(id) == earlier.pins.row(id) }
 }
 
@@ -557,6 +579,7 @@ spec fn State.keeps(self, earlier: State, id: Str) -> Bool {
     and every group: Text, number: Int {
       if earlier.numbers.row((group, number)) == some(id) {
         @numbers.row((group, number)) == some(id)
+          and @last_deleted(group) == earlier.last_deleted(group)
       }
     }
 }
@@ -636,6 +659,36 @@ pub proof fn what_was_removed_stays_gone(state: State, id: Text) {
 // only saves the mark that hides them from every command. They're then *left over*, until
 // `clear_leftovers` takes them.
 pub fn State.delete_group(edit self, name: GroupName) -> Bool {
+  claim result == (old @groups).has(name)
+  claim if result { @has_deleted(old self, name) } else { identical(self, old self) }
+  claim if (old self).is_valid() { @is_valid() }
+
+  // Its numbers all go, and no other group's do.
+  claim every group: Text, number: Int {
+    if result and (old self).is_valid() {
+      @has_number(group, number) == (group != name and (old self).has_number(group, number))
+    }
+  }
+
+  // A post stays exactly if it's also in another group.
+  claim every id: Text {
+    if result and (old self).is_valid() and (old @articles).row(id) is some(article) {
+      @has_article(id)
+        == any place in article.places { place.group != name and (old self).still_has(place) }
+    }
+  }
+
+  // No text or pin changes, and no other group.
+  claim identical(self, State {
+    ..old self,
+    groups: @groups,
+    own_days: @own_days,
+    deletions: @deletions,
+  })
+
+  claim @groups.differs_only_at(old @groups, name)
+    and @own_days.differs_only_at(old @own_days, name)
+
   numbers_used = @groups.get(name)?.numbers_used else return false
   @groups.remove(name)
   @own_days.remove(name)
@@ -663,11 +716,42 @@ pub fn State.find_leftovers(self, limit: Size) -> List<(Text, Int)> {
 
 // Removes those of these numbers that are left over, with each article that's in no group.
 pub fn State.clear_leftovers(edit self, found: [(Text, Int)], now: Moment) {
+  // It takes nothing that a command could show.
+  claim if (old self).is_valid() { @is_valid() and @shows_all_of(old self) }
+
   for (group, number) in found {
+    invariant if (old self).is_valid() { @is_valid() and @shows_all_of(old self) }
+    invariant every other: Text {
+      @articles.row(other) is none or identical(@articles.row(other), (old @articles).row(other))
+    }
+
+    invariant every other: Text {
+      if (old @articles).row(other) is some(article) and @articles.row(other) is none {
+        @bodies.row(other) is none and every place in article.places { @id_at(place) is none }
+      }
+    }
+
     if number > @last_deleted(group) { continue }
     id = @numbers.get((group, number)) else continue
     if @has_article(id) { @numbers.remove((group, number)) } else { _ = @remove(id, now) }
   }
+}
+
+// Every post that was in a group in the earlier State still is, with its text and any pin.
+spec fn State.shows_all_of(self, earlier: State) -> Bool {
+  (every group: Text, number: Int {
+    if earlier.has_number(group, number) {
+      @has_number(group, number)
+        and @numbers.row((group, number)) == earlier.numbers.row((group, number))
+    }
+  })
+    and every id: Text {
+      if earlier.has_article(id) {
+        @articles.row(id) == earlier.articles.row(id)
+          and @bodies.row(id) == earlier.bodies.row(id)
+          and @pins.row(id) == earlier.pins.row(id)
+      }
+    }
 }
 
 // ## Expiry

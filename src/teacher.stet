@@ -137,6 +137,13 @@ fn apply_or_refuse(edit state: State, request: Request, is_confirmed: Bool, cloc
     not is_confirmed and any id: Text { state.is_newly_due(old state, id, clock) }
   }
 
+  // Without --yes, deleting a group takes no post out of any group.
+  claim every group: Text, number: Int {
+    if request is :delete_group(_) and not is_confirmed and (old state).is_valid() {
+      state.id_in(group, number) == (old state).id_in(group, number)
+    }
+  }
+
   earlier = copy state
   answer = apply(edit state, request, is_confirmed, clock)
   count = match request {
