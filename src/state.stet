@@ -437,6 +437,13 @@ pub fn State.places_of(self, article: Article) -> List<Place> {
 
 // The article is stored, and is still in some group.
 pub fn State.has_article(self, id: Str) -> Bool {
+  // A post can be found by its ID exactly when it can by some number.
+  claim if @is_valid() {
+    result == any group: Text, number: Int {
+      @has_number(group, number) and @numbers.row((group, number)) == some(id)
+    }
+  }
+
   @articles.read(id, article => article.places.any(place => @still_has(place))) == some(true)
 }
 
