@@ -25,6 +25,6 @@ A command that's named here gets 500, unless another code is given.
 - **The syntax of headers** such as From, Date and References isn't checked. Only that of Message-ID and Newsgroups is.
 
 ## For the teacher
-- Renaming or deleting a group.
+- Renaming a group, or undoing its deletion.
 - Commands while the server is stopped.
 - Quotas or bans for a student, since the server can't tell who is posting.

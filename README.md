@@ -1,6 +1,6 @@
 # classnews
 
-An NNTP server (RFC 3977) for an evening school, with one newsgroup for each course. Students download the discussions with any newsreader, and post their replies when they reconnect. A teacher can remove posts, and old ones expire unless they're pinned.
+An NNTP server (RFC 3977) for an evening school, with one newsgroup for each course. Students download the discussions with any newsreader, and post their replies when they reconnect. A teacher can remove posts and delete groups, and old posts expire unless they're pinned.
 
 There's no sign-in, so anyone who can reach the port can read, and can post under any name. [OMITTED.md](OMITTED.md) lists all that's left out, and [NOTES.md](NOTES.md) has the finer rules.
 
@@ -12,6 +12,7 @@ There's no sign-in, so anyone who can reach the port can read, and can post unde
 Once it has printed `listening on`, a teacher gives commands from the same folder, as the same user:
 
     tmp/main group evening.french "French for beginners"   # add a course, or describe it anew
+    tmp/main delete-group evening.frnech                   # delete a course
     tmp/main remove evening.french:1                       # remove a post, as its Xref header names it
     tmp/main remove '<1@example.org>'                      # or by its Message-ID
     tmp/main keep 90                                       # keep posts for 90 days (180 at first)
@@ -26,7 +27,7 @@ Once it has printed `listening on`, a teacher gives commands from the same folde
     tmp/main skip 1000                                     # raise every group's next number by 1,000
     tmp/main trust-clock                                   # set the server's time to the clock's
 
-Removal can't be undone. An unknown group or post exits with 1, and a malformed command with 2, and neither changes anything. The commands go through the socket `teacher.sock`, or the one that `--socket` names.
+Removal and deletion can't be undone. An unknown group or post exits with 1, and a malformed command with 2, and neither changes anything. The commands go through the socket `teacher.sock`, or the one that `--socket` names.
 
 Everything is saved in the folder `data`, or the one that `serve --data` names. **That folder is what remembers the article numbers.** An empty one starts again from 1, and an old backup from where it was taken (see below). After the first run, set `DATA_THERE=1`, so that the server won't start without it.
 
@@ -47,25 +48,40 @@ The posts are also held in memory, where 100,000 of 2 KB take about 270 MB. When
 
 **The lists** have tabs between fields, no heading, and no limit on their length.
 - `courses` has a line for each group, in byte order of name: its name, how many posts it has, how many of those are pinned, its days, and `own` or `default`.
-- `pins` has a line for each pinned post, oldest arrival first and then in byte order of ID: its ID, its places as Xref gives them, and its Subject. Each control character there, and each byte that isn't valid UTF-8, is shown as `?`.
+- `pins` has a line for each pinned post, oldest arrival first and then in byte order of ID: its ID, the places that it still has, written as in Xref, and its Subject. Each control character there, and each byte that isn't valid UTF-8, is shown as `?`.
 
 Days and pins are saved with the posts. Data from a build that didn't have them opens with no pins and every group on the default. Back it up first, since that build won't start on it once they've been used, and restart the server, which only understands commands from its own build.
 
 Each minute, expiry searches the posts that are older than the shortest days, taking turns with students. With 100,000 kept, no reader waited over 15 ms for that or for the removal of 100,000 more. Changing `keep` or running `trust-clock` goes through them too, and a new post can wait about 0.2 s for it.
+
+## Deleting a group
+`delete-group NAME` takes a group out of every list, and it's then unknown to newsreaders and teachers alike. **It can't be undone.** If the group has any posts, it needs `--yes`, and otherwise changes nothing and exits with 1:
+
+    $ tmp/main delete-group art
+    classnews: art has 3 posts, so nothing was changed. To go ahead, add --yes
+    $ tmp/main delete-group art --yes
+    deleted art
+    1 post will expire
+
+**Its posts go with it,** pinned or not, unless they're also in another group. Such a post stays there with its number, its pin and its text, so its Xref still names the deleted group. It's kept for the longest days of the groups that it's still in, and the second line counts any posts that this makes due.
+
+**The name is free again.** `group` adds it as a new, empty group on the school's days. Its numbers go on from the old group's, or newsreaders would take its first posts as already read.
+
+A deletion takes effect all at once, however large the group is, and works when memory is full. Before it answers, the command spends up to 10 seconds freeing the posts' memory, taking turns with students. That's about 4 s for 100,000 posts, and the server frees any more over the next minutes. A build from before this command won't start on the data once a group has been deleted.
 
 ## Restoring a backup
 To take a backup, stop the server and copy the data folder. Take one after you pin posts or lengthen days, since a backup only has the pins and days of its time. A backup also doesn't know the numbers that were given out after it, and a newsreader takes a new post with one of those as read. So skip past them before any student can post:
 
 1. If the server still runs, save what `courses` and `pins` print. Stop it, and put a copy of the backup in place of the data folder.
 2. Start it where no newsreader looks, with `tmp/main serve --listen 127.0.0.1:0`, which takes a spare port on this machine alone. **Posts that are due by the backup's days and pins expire at once,** even if you've pinned them since, unless the backup is over 14 days old. To prevent that, first set the machine's clock to before the backup was taken, and ignore the warnings about it until step 5.
-3. Add again each group that was added since the backup. Do this before you skip, or it will start at 1.
+3. Add again each group that was added since the backup, even one that you've since deleted. Do this before you skip, or it may start at 1.
 4. Run `tmp/main skip COUNT`, with more than the numbers that any one group can have used or skipped since the backup. COUNT is from 1 to 1,000,000, and you can run it again for more.
 5. Redo the pins and the longer days that were set since the backup, for the school and for each group. Only then put the clock right, if you set it back.
-6. Redo the removals, as those posts are back, and any unpinning, shorter days or new description. Check the result with `courses` and `pins`.
+6. Redo the removals and deletions, as those posts and groups are back, and any unpinning, shorter days or new description. If you had set a deleted course up afresh, add it again, with its days. Check the result with `courses` and `pins`.
 7. If the backup is over 14 days old, check the clock and run `trust-clock`. It says how many posts would expire, if any, and then needs `--yes`.
 8. Stop the server, take a new backup, and start it at its usual address.
 
-`skip` prints how many groups it raised, and can't be undone. Articles and readers' places stay as they are. If any group would have no number left, it exits with 1 and changes nothing.
+`skip` prints how many groups it raised, and can't be undone. It also raises the names of deleted groups, but doesn't count them. Articles and readers' places stay as they are. If any group would have no number left, it exits with 1 and changes nothing.
 
 ## A wrong clock
 The server keeps its own time in the data folder, and a folder without one starts from the machine's clock. (A build from before it did so won't start on that folder again.) That time follows the clock, but stands still while the clock is behind it, or more than 14 days ahead of it. DATE and expiry go by the server's time. A post arrives, and a group is added, at the later of that time and the clock.
@@ -91,19 +107,21 @@ When the two come to differ by more than an hour, the server logs that once. Whi
 These take the store's own code on trust, and are about calls that don't panic.
 
 **Every change to the saved data** keeps these rules, which are also checked as the server runs:
-- No article gets a number that its group has used or skipped, and no group forgets those numbers.
+- No article gets a number that its group has used or skipped, and no group forgets those numbers, even if it's deleted and added again.
 - No stored article is edited, and none is stored under the message ID of one that was removed or has expired.
-- An article comes and goes together with its body and its number in each of its groups, and only a stored article has a pin.
+- An article comes and goes together with its body and its number in each of its groups, and only a stored article has a pin. A number only goes sooner if its group has been deleted, and the article is in another.
+- A group only goes together with its days, and with the mark that hides all of its numbers.
 - The server's time goes back, or more than 14 days ahead at once, only in a change that's marked as a `trust-clock`. It never moves to a time that the store's clock hasn't reached.
 - No post arrives, and no group is added, before the server's time.
 
-So the tables always agree, and they keep nothing of a removed post but its ID and when it went. That's proved of a new data folder and of each change to it, but a folder isn't checked when it's opened. What's proved below of a removal, and that a fetch never finds a removed post, starts from tables that agree.
+So the tables always agree, and they keep nothing of a removed post but its ID and when it went (a deleted group's posts stay, hidden, until they're cleared). That's proved of a new data folder and of each change to it, but a folder isn't checked when it's opened. What's proved below of a removal or a deletion, and that a fetch never finds a removed post, starts from tables that agree.
 
 **Each job:**
 - **Posting.** If there's room, a parsed post is filed exactly when its ID is new, and each group that it names exists and has a number left. It gets the next number in each, with its headers and body as they were parsed, and every other post stays as it was. Parsing it, and the store's saving it, are only tested.
-- **Removing.** A removal takes that post out of all its groups, and touches no other. Only the teacher's socket and the expiry sweep can reach the code that removes. Who can open that socket, and which post a teacher's command names, are only tested.
-- **Skipping.** It raises every group's next number by the count and touches no article, or, exactly when a group would have no number left, changes nothing. That the command passes the right count, and its exit code, are only tested.
-- **Expiry.** A sweep keeps every article that's pinned, or that has days left in any of its groups by the server's time, and changes no pin or days. Unless it fails, it goes on until it finds none that's due. That sweeps run, and come to an end in time, is only tested.
+- **Removing.** A removal takes that post out of all its groups, and touches no other. Only the teacher's socket, the expiry sweep and the clearing of deleted groups can reach the code that removes. Who can open that socket, and which post a teacher's command names, are only tested.
+- **Deleting a group.** It takes all of that group's numbers and no others, and a post stays, with its text and pin, exactly if it's in another group. A request that isn't confirmed takes no post out of any group, and nor does the clearing afterward. Only the teacher's socket can reach the code that deletes. That the teacher's other commands and a group's count ignore what's hidden, that it's all cleared in the end, and the messages, are only tested.
+- **Skipping.** It raises every group's next number by the count and touches no article, or, exactly when a group would have no number left, changes nothing. That the command passes the right count, that deleted names rise by it too, and its exit code, are only tested.
+- **Expiry.** A sweep keeps every article that's pinned, or that has days left in any group that it's still in, by the server's time, and changes no pin or days. Unless it fails, it goes on until it finds none that's due. That sweeps run, and come to an end in time, is only tested.
 - **Days and pins.** Only the teacher's socket can reach the code that sets a pin or a group's days, and neither of the changes that a newsreader can cause alters them, or the school's days. That a command sets just what it names is only tested.
 - **No loss by accident.** A teacher's request that isn't confirmed makes no post due, and it's only refused for that if it would have. That only `--yes` confirms one, that the store discards a refused change, and the number of posts in the message are only tested.
 - **The server's time.** Only the teacher's socket can reach the code that trusts the clock, and DATE writes out no time but the saved one. That this time keeps up with a right clock, and the warnings, are only tested.
@@ -113,17 +131,17 @@ So the tables always agree, and they keep nothing of a removed post but its ID a
 
 ## What's only tested
 Everything else, including these:
-- Accepted posts, removals, pins, days, used numbers and the time that DATE gave survive crashes, power failures and a full disk, in a simulation.
+- Accepted posts, removals, deletions, pins, days, used numbers and the time that DATE gave survive crashes, power failures and a full disk, in a simulation.
 - An article comes back byte for byte as it was posted, and overviews, NEWGROUPS, and a group's count and marks are right.
 - No post falls between two visits, even if it's being saved as DATE is answered. That, DATE and expiry agree with a model (src/clock_model.tests) while the clock jumps either way.
 - A backup that's restored and skipped past gives out no number again.
-- The whole server agrees with a plain model (src/model.tests) on posts, removals, skips, days, pins, refusals, `courses`, `pins`, expiry, fetches, steps, overviews, NEWNEWS and malformed commands.
-- Students can read, and a teacher can make room, when memory is full. A long search doesn't hold up other students.
+- The whole server agrees with a plain model (src/model.tests) on posts, removals, deletions, skips, days, pins, refusals, `courses`, `pins`, expiry, fetches, steps, overviews, NEWNEWS and malformed commands.
+- Students can read, and a teacher can make room by removing posts or deleting a group, when memory is full. A long search doesn't hold up other students.
 - Due posts expire from behind 100,000 that are kept, while a student is answered. No Subject can send a control character through `pins`.
 - It works with Python's nntplib, the largest articles and 100 students at once (test/).
 
 ## The code
 - **main.stet** reads the command line, and **teacher.stet** is both ends of the teacher's commands, with their lists in **kept.stet**.
-- **state.stet** has the saved data and its rules, **expiry.stet** sweeps it, and **timekeeping.stet** keeps its time.
+- **state.stet** has the saved data and its rules, **expiry.stet** sweeps it of due posts and of what deleted groups left, and **timekeeping.stet** keeps its time.
 - **talk.stet** handles a connection, whose place is in **cursor.stet**. **commands.stet** parses each line, with **wildmat.stet** and **dates.stet**.
 - **reading.stet**, **lists.stet**, **overview.stet**, **whats_new.stet** and **receiving.stet** respond, through **wire.stet**. **posting.stet** parses a posted article.
