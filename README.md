@@ -104,29 +104,33 @@ When the two come to differ by more than an hour, the server logs that once. Whi
 | What's new | DATE, NEWGROUPS, NEWNEWS |
 
 ## What's proved
-These take the store's own code on trust, and are about calls that don't panic.
+The proofs have these limits:
+- They take the store's own code on trust, and are about work that doesn't panic or run out of memory.
+- They start from sound data. A new data folder is sound and every change keeps it so, but a folder isn't checked when it's opened.
+- They cover each job, and not the way to it or back. It's only tested that a command is read rightly, that it asks for the right job on the right post or group, and that the right response, message or exit code is sent.
+- Where they say "only a teacher", they mean a command on the teacher's socket. Who can open that socket is only tested, and so is that only `--yes` confirms a command.
 
 **Every change to the saved data** keeps these rules, which are also checked as the server runs:
-- No article gets a number that its group has used or skipped, and no group forgets those numbers, even if it's deleted and added again.
+- No article gets a number that its group has used or skipped, even if the group is deleted and added again.
 - No stored article is edited, and none is stored under the message ID of one that was removed or has expired.
-- An article comes and goes together with its body and its number in each of its groups, and only a stored article has a pin. A number only goes sooner if its group has been deleted, and the article is in another.
-- A group only goes together with its days, and with the mark that hides all of its numbers.
-- The server's time goes back, or more than 14 days ahead at once, only in a change that's marked as a `trust-clock`. It never moves to a time that the store's clock hasn't reached.
+- An article, its body and its numbers are stored together and go together, with any pin. Only its ID and when it went are then kept. The exception is a deleted group: a cross-post loses just its number there, and the group's other posts stay, hidden, until they're cleared.
+- A group is deleted whole, with its days and all of its numbers.
+- Only `trust-clock` moves the server's time back, or more than 14 days ahead at once. That time is never moved past the clock, as the store reads it.
 - No post arrives, and no group is added, before the server's time.
 
-So the tables always agree, and they keep nothing of a removed post but its ID and when it went (a deleted group's posts stay, hidden, until they're cleared). That's proved of a new data folder and of each change to it, but a folder isn't checked when it's opened. What's proved below of a removal or a deletion, and that a fetch never finds a removed post, starts from tables that agree.
-
 **Each job:**
-- **Posting.** If there's room, a parsed post is filed exactly when its ID is new, and each group that it names exists and has a number left. It gets the next number in each, with its headers and body as they were parsed, and every other post stays as it was. Parsing it, and the store's saving it, are only tested.
-- **Removing.** A removal takes that post out of all its groups, and touches no other. Only the teacher's socket, the expiry sweep and the clearing of deleted groups can reach the code that removes. Who can open that socket, and which post a teacher's command names, are only tested.
-- **Deleting a group.** It takes all of that group's numbers and no others, and a post stays, with its text and pin, exactly if it's in another group. A request that isn't confirmed takes no post out of any group, and nor does the clearing afterward. Only the teacher's socket can reach the code that deletes. That the teacher's other commands and a group's count ignore what's hidden, that it's all cleared in the end, and the messages, are only tested.
-- **Skipping.** It raises every group's next number by the count and touches no article, or, exactly when a group would have no number left, changes nothing. That the command passes the right count, that deleted names rise by it too, and its exit code, are only tested.
-- **Expiry.** A sweep keeps every article that's pinned, or that has days left in any group that it's still in, by the server's time, and changes no pin or days. Unless it fails, it goes on until it finds none that's due. That sweeps run, and come to an end in time, is only tested.
-- **Days and pins.** Only the teacher's socket can reach the code that sets a pin or a group's days, and neither of the changes that a newsreader can cause alters them, or the school's days. That a command sets just what it names is only tested.
-- **No loss by accident.** A teacher's request that isn't confirmed makes no post due, and it's only refused for that if it would have. That only `--yes` confirms one, that the store discards a refused change, and the number of posts in the message are only tested.
-- **The server's time.** Only the teacher's socket can reach the code that trusts the clock, and DATE writes out no time but the saved one. That this time keeps up with a right clock, and the warnings, are only tested.
-- **A reader's place.** Selecting a group goes to its first article. A step from a current article goes to the nearest number in that direction that still has an article, and succeeds whenever there is one. A fetch finds exactly the article that's named by its number, by its message ID or as the current one, whenever it's there, and never a removed one. Only GROUP, LISTGROUP, NEXT, LAST and a fetch by number move a reader, and not if they're refused. That a line is read as the right command, that a malformed one moves nothing, that each command asks for just the right selection, step or fetch, and that its response is worded rightly, are only tested.
-- **Lists.** If it finishes, NEWNEWS has listed just the articles that arrived at or after its time in any group that its pattern matches, and LISTGROUP just the group's numbers in its range. Matching a pattern, reading a time or a range, the order of the lines, that none is repeated, and their way onto the wire are only tested.
+- **Posting.** If there's room, a post that has been parsed is filed exactly when its ID is new, and each group that it names exists and has a number left. It gets the next number in each, its headers and body are stored as they were parsed, and no other post changes. Parsing it, what its Xref says, and its reaching the disk are only tested.
+- **Removing.** A removal takes that post out of all its groups, and touches no other. Only a teacher, expiry and the clearing of deleted groups can remove one.
+- **Deleting a group.** Only a teacher can. It takes all of that group's numbers and no others, and a post stays, with its text and pin, exactly if it's in another group. Without `--yes`, it takes no post out of any group, and the clearing afterward never does. It's only tested that the teacher's other commands and a group's count ignore the hidden posts, and that they're all cleared in the end.
+- **Skipping.** It raises every group's next number by the count, and touches no article. It's refused, and changes nothing, exactly when a group would have no number left. That deleted names rise too is only tested.
+- **Expiry takes nothing early.** A sweep keeps every post that's pinned, or that has days left by the server's time in any group that it's still in. It changes no pin or days.
+- **A sweep that succeeds has seen that no post is still due.** That sweeps run, succeed and end in time is only tested. [REVIEWS.md](REVIEWS.md) has a case in which they keep failing, and nothing expires.
+- **Days and pins.** Only a teacher can set a pin or a group's days, and nothing that a newsreader sends changes them or the school's days. That a teacher's command sets just what it names is only tested.
+- **No loss by accident.** Without `--yes`, a command that would make a post due is refused, and no other is refused for that reason. That the store then discards its change, and the number of posts in the message, are only tested.
+- **The server's time.** Only a teacher can run `trust-clock`, and DATE gives no time but the saved one. That this time keeps up with a right clock, and the warnings, are only tested.
+- **A reader's place.** Only GROUP, LISTGROUP, NEXT, LAST and a fetch by number move a reader, and not if they're refused. Selecting a group goes to its first article. A step goes from the current article to the nearest one in that direction, whenever there is one. That a malformed command moves nothing is only tested.
+- **Fetching.** A fetch finds just the article that's asked for, whenever it's there, and never a removed one. That its text is what's then sent is only tested.
+- **Lists.** A NEWNEWS that finishes has picked just the articles that arrived at or after its time, and are still in a group that its pattern matches. A LISTGROUP that finishes has picked just the group's numbers in its range. Matching a pattern, and that each is sent once and in order, are only tested.
 - **Dot-stuffing** a line never makes it look like the end of an article, and unstuffing gives the same line back. That every line is sent that way is only tested.
 
 ## What's only tested
