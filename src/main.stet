@@ -37,6 +37,7 @@ type Action =
 data Serve {
   listen: net.Address,  // where newsreaders connect
   data: cli.File?,      // the folder that holds the posts (data by default)
+  no_expiry: Bool,      // let no post expire during this run, as when restoring a backup
 }
 
 data Delete {
@@ -75,7 +76,7 @@ fn main() -> u8 {
   socket = net.socket_at(options.socket?.path() else "teacher.sock")
   order: teacher.Order = match options.action {
     :serve(serving) => {
-      serve(serving.listen, socket, serving.data?.path() else "data")
+      serve(serving, socket)
       return 0
     }
     :group(name, description) => :change(:set_group(name, description), false)
@@ -137,12 +138,16 @@ fn Progress.admit_teachers(edit self) {
 
 fn Progress.admits_teachers(self) -> Bool { @is_socket_open }
 
-fn serve(address: net.Address, socket: net.Host, data: Path) {
+fn serve(serving: Serve, socket: net.Host) {
+  // No post expires during a run with --no-expiry.
+  claim if serving.no_expiry { State.expire never called }
+
+  data: Path = serving.data?.path() else "data"
   with saved_state.Store = database.open_in(data, saved_state.Options {}) {
     database.upkeep().run(() => {
       timekeeping.tick()
       with Startup = Progress {} {
-        _ = tasks.all(() => serve_teachers(socket), () => serve_newsreaders(address))
+        _ = tasks.all(() => serve_teachers(socket), () => serve_newsreaders(serving.listen))
       }
 
       timekeeping.tick()  // The next start goes on from the time of this stop.

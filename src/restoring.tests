@@ -1,6 +1,6 @@
 // Scenes in which a backup is restored, or the server runs with --no-expiry.
 import server/scenarios {
-  day, main_host, move_clock, run_command, send_sigterm, start, wait, write_file,
+  checkpoint, day, main_host, move_clock, run_command, send_sigterm, start, wait, write_file,
 }
 import ./school { block, connect, pass, post, server_time, status, teach, with_posts }
 
@@ -64,5 +64,31 @@ test "with --no-expiry, posts still come due and can be removed, and the next ru
 
     restart([])
     expect status("ann", "GROUP art") == "211 0 3 2 art"
+  })
+}
+
+test "however a post comes to be due, it outlasts a run with --no-expiry, and no other" {
+  with_posts(0, () => {
+    post("ann", "<1@x>", "art,french")
+    for command in ["keep 5", "keep 10 --group french"] { _ = teach(command) }
+    pass(day * 7)
+    restart(["--no-expiry"])
+    match each("time", "unpin", "keep 6 --group french", "delete-group french") {
+      "time" => pass(day * 30)
+      "unpin" => {
+        _ = teach("pin art:1")
+        pass(day * 5)
+        expect teach("unpin art:1 --yes").ends_with("\n1 post will expire")
+      }
+      command => {
+        expect teach(command).ends_with("To go ahead, add --yes")
+        expect teach("{command} --yes").ends_with("\n1 post will expire")
+      }
+    }
+
+    wait(2m)
+    expect status("ann", "GROUP art") == "211 1 1 1 art"
+    restart([])
+    expect status("ann", "GROUP art") == "211 0 2 1 art"
   })
 }
