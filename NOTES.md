@@ -11,7 +11,7 @@ None.
 5. **A removed post stays gone.** No command shows it, and sending it again with the same message ID doesn't bring it back.
 6. **Only a teacher on the server's machine can remove a post or delete a group,** or change a pin or a group's days. Nothing that a newsreader sends can.
 7. **Asking what's new misses nothing** that was accepted since DATE answered me, whatever the clock does, unless a teacher moves the server's time back.
-8. **A post that's due expires within a minute or so,** however many are due at once, and however many older posts are being kept.
+8. **A post that's due expires within a minute or so,** however many are due at once, and however many older posts are being kept. The one exception is that **no post expires during a run with `--no-expiry`.**
 9. **No post expires while it's pinned, or before the longest days of its groups are up** by the server's time, and only a teacher can move that time back, or more than 14 days ahead at once.
 10. **No teacher's command makes a post due without `--yes`.**
 11. **Deleting a group loses no post without `--yes`.**

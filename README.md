@@ -38,7 +38,7 @@ The posts are also held in memory, where 100,000 of 2 KB take about 270 MB. When
 
 **Pins.** `pin` and `unpin` name a post as `remove` does. Any post that can still be read can be pinned, and then it never expires, in any of its groups. Newsreaders see no change in it. Once it's unpinned, its days count from its arrival, as before. `remove` still removes a pinned post, and its pin.
 
-**No loss by accident.** A post is *due* when it isn't pinned and its days are up by the server's time, and it then expires within a minute or so. If `keep`, `unpin` or `trust-clock` would make a post due that isn't already, it changes nothing and exits with 1. With `--yes`, it goes ahead:
+**No loss by accident.** A post is *due* when it isn't pinned and its days are up by the server's time, and it then expires within a minute or so, unless the server was started with `--no-expiry`. If `keep`, `unpin` or `trust-clock` would make a post due that isn't already, it changes nothing and exits with 1. With `--yes`, it goes ahead:
 
     $ tmp/main keep 9
     classnews: 3 posts would expire, so nothing was changed. To go ahead, add --yes
@@ -73,13 +73,15 @@ A deletion takes effect all at once, however large the group is, and works when 
 To take a backup, stop the server and copy the data folder. Take one after you pin posts or lengthen days, since a backup only has the pins and days of its time. A backup also doesn't know the numbers that were given out after it, and a newsreader takes a new post with one of those as read. So skip past them before any student can post:
 
 1. If the server still runs, save what `courses` and `pins` print. Stop it, and put a copy of the backup in place of the data folder.
-2. Start it where no newsreader looks, with `tmp/main serve --listen 127.0.0.1:0`, which takes a spare port on this machine alone. **Posts that are due by the backup's days and pins expire at once,** even if you've pinned them since, unless the backup is over 14 days old. To prevent that, first set the machine's clock to before the backup was taken, and ignore the warnings about it until step 5.
+2. With the machine's clock right, start it where no newsreader looks: `tmp/main serve --listen 127.0.0.1:0 --no-expiry` takes a spare port on this machine alone. **Without `--no-expiry`, posts that are due by the backup's days and pins expire at once,** even if you've pinned them since.
 3. Add again each group that was added since the backup, even one that you've since deleted. Do this before you skip, or it may start at 1.
 4. Run `tmp/main skip COUNT`, with more than the numbers that any one group can have used or skipped since the backup. COUNT is from 1 to 1,000,000, and you can run it again for more.
-5. Redo the pins and the longer days that were set since the backup, for the school and for each group. Only then put the clock right, if you set it back.
+5. Redo the pins and the longer days that were set since the backup, for the school and for each group.
 6. Redo the removals and deletions, as those posts and groups are back, and any unpinning, shorter days or new description. If you had set a deleted course up afresh, add it again, with its days. Check the result with `courses` and `pins`.
 7. If the backup is over 14 days old, check the clock and run `trust-clock`. It says how many posts would expire, if any, and then needs `--yes`.
-8. Stop the server, take a new backup, and start it at its usual address.
+8. Stop the server, take a new backup, and start it at its usual address, without `--no-expiry`. Whatever is due then expires.
+
+With `--no-expiry`, no post expires during that run, and the log says so at startup. It isn't saved. All else works as usual, including what's due and what needs `--yes`.
 
 `skip` prints how many groups it raised, and can't be undone. It also raises the names of deleted groups, but doesn't count them. Articles and readers' places stay as they are. If any group would have no number left, it exits with 1 and changes nothing.
 

@@ -18,11 +18,13 @@ const search_size = 50 * batch_size
 const clearing_time = 10s
 
 // Sweeps at startup and then at each interval, until it's canceled.
-pub fn run() {
+pub fn run(expires_posts: Bool) {
   loop {
-    sweep() catch e {
-      if not tasks.is_canceled() {
-        Log.line("can't remove expired posts, but will try again: {e}")
+    if expires_posts {
+      sweep() catch e {
+        if not tasks.is_canceled() {
+          Log.line("can't remove expired posts, but will try again: {e}")
+        }
       }
     }
 

@@ -198,7 +198,6 @@ test "a pin that races with a sweep either saves its post or fails" {
   })
 }
 
-// README.md gives this as a step of a restore, where the data lacks the latest pins and days.
 test "a server that's started with the clock set back lets a teacher save posts first" {
   with_posts(2, () => {
     _ = teach("keep 7")

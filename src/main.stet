@@ -142,12 +142,13 @@ fn serve(serving: Serve, socket: net.Host) {
   // No post expires during a run with --no-expiry.
   claim if serving.no_expiry { State.expire never called }
 
+  if serving.no_expiry { Log.line("--no-expiry: no post will expire during this run") }
   data: Path = serving.data?.path() else "data"
   with saved_state.Store = database.open_in(data, saved_state.Options {}) {
     database.upkeep().run(() => {
       timekeeping.tick()
       with Startup = Progress {} {
-        _ = tasks.all(() => serve_teachers(socket), () => serve_newsreaders(serving.listen))
+        _ = tasks.all(() => serve_teachers(socket), () => serve_newsreaders(serving))
       }
 
       timekeeping.tick()  // The next start goes on from the time of this stop.
@@ -169,7 +170,8 @@ fn serve_teachers(socket: net.Host) {
   if not has_listened { tasks.quit(1) }
 }
 
-fn serve_newsreaders(address: net.Address) {
+fn serve_newsreaders(serving: Serve) {
+  address = serving.listen
   if not progressed.wait_until(forever, () => Startup.admits_teachers()) { return }
   has_listened = listener.serve(
     address.host,
@@ -178,7 +180,7 @@ fn serve_newsreaders(address: net.Address) {
     port => Console.line("listening on {address.line_with_port(port)}"),
     connection => talk.handle_connection(edit connection),
     talk.send_goodbye,
-    background: expiry.run,
+    background: () => expiry.run(expires_posts: not serving.no_expiry),
   )
   if not has_listened { tasks.quit(1) }
 }

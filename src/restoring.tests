@@ -92,3 +92,14 @@ test "however a post comes to be due, it outlasts a run with --no-expiry, and no
     expect status("ann", "GROUP art") == "211 0 2 1 art"
   })
 }
+
+test "the log says at startup that nothing will expire, and only in that run" {
+  with_posts(0, () => {
+    paused = checkpoint()
+    restart(["--no-expiry"])
+    expect paused.was_logged("--no-expiry: no post will expire during this run")
+    usual = checkpoint()
+    restart([])
+    expect not usual.was_logged("no post will expire")
+  })
+}

@@ -19,8 +19,8 @@ except ImportError:
 PROGRAM, PORT = os.environ["PROGRAM"], int(os.environ["PORT"])
 
 
-def start_server(port=PORT):
-    command = [PROGRAM, "serve", "--listen", f"127.0.0.1:{port}"]
+def start_server(*flags, port=PORT):
+    command = [PROGRAM, "serve", "--listen", f"127.0.0.1:{port}", *flags]
     started = subprocess.Popen(command, stdout=subprocess.PIPE, umask=0)
     assert started.stdout.readline().startswith(b"listening on")
     return started
@@ -91,7 +91,7 @@ try:
     stop(server)
     shutil.rmtree("data")
     shutil.copytree("backup", "data")
-    server = start_server(port=0)
+    server = start_server("--no-expiry", port=0)
     teach("skip", "1000")
     stop(server)
     server = start_server()
