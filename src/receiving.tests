@@ -1,8 +1,13 @@
 import tasks
 import server/scenarios { close, set_disk_fault, write_bytes }
-import ./school { article, ask, block, code, connect, post_text, status, with_school }
+import ./school { article, ask, block, code, connect, post_text, status, with_posts, with_school }
 
 with scenarios
+
+const too_large: Text = "441 The article is over 1 MiB"
+
+// The headers of a post in `art`, and the blank line after them.
+fn head(id: Str) -> Text { article(id, "art").trim_suffix("Hi\r\n") }
 
 fn groups() -> List<Text> {
   connect("observer")
@@ -43,8 +48,37 @@ test "an article that's too large is read to its end, and none of it runs as a c
     connect("ann")
     expect code("ann", "POST") == "340"
     text = article("<1@ann>", "art") + "x".repeat(posting.max_article_size + 2)
-    expect ask("ann", "{text}\r\nQUIT\r\n..\r\n.") == ["441 The article is over 1 MiB"]
+    expect ask("ann", "{text}\r\nQUIT\r\n..\r\n.") == [too_large]
     expect status("ann", "QUIT") == "205 Goodbye"
+  })
+}
+
+test "a dot between bare LFs doesn't end an article whose lines end with CRLF" {
+  with_posts(1, () => {
+    _ = ask("ann", "GROUP art")
+    body = "one\n.\nGROUP french\n.two\r\n."
+    expect code("ann", "POST") == "340"
+    expect ask("ann", head("<2@x>") + body) == ["240 <2@x> Article received"]
+    expect status("ann", "STAT") == "223 1 <1@art>"
+    expect block("ann", "BODY <2@x>", "222") == ["one", "..", "GROUP french", "..two"]
+    expect block("ann", "HDR :lines <2@x>", "225") == ["0 4"]
+
+    expect code("ann", "POST") == "340"
+    expect ask("ann", "{head("<3@x>")}{"x".repeat(2 << 20)}\r\n{body}") == [too_large]
+    expect status("ann", "STAT") == "223 1 <1@art>"
+  })
+}
+
+test "an article that's empty, or whose first line ends with LF alone, ends at any lone dot" {
+  with_posts(0, () => {
+    expect code("ann", "POST") == "340"
+    text = head("<1@x>").replace("\r", "") + "one\n..\ntwo\n.\n"
+    expect write_bytes("ann", text, 10s).bytes() == "240 <1@x> Article received\r\n"
+    expect block("ann", "BODY <1@x>", "222") == ["one", "..", "two"]
+    for ending in ["\r\n", "\n"] {
+      expect code("ann", "POST") == "340"
+      expect write_bytes("ann", ".{ending}", 1s).bytes().starts_with("441 ")
+    }
   })
 }
 
