@@ -118,3 +118,46 @@ test "whatever fails, a cross-post is saved whole or not at all, and the respons
     expect (was_saved and response != "441") or (was_dropped and response != "240")
   })
 }
+
+// ## Where an article ends
+
+// Sends these lines as RFC 3977 has it, where only CRLF ends one and a bare LF is part of it.
+fn expect_kept_whole(id: Str, lines: [Text]) {
+  sent = lines.map(line => "{stuffed(line)}\r\n").join("")
+  expect ask("ann", "POST\r\n{head(id)}{sent}.")[1..] == ["240 {id} Article received"]
+  stored = lines.join("\n").split('\n').map(line => stuffed(line))
+  expect block("ann", "BODY {id}", "222") == stored
+}
+
+fn stuffed(line: Str) -> Text {
+  if line.starts_with(".") { ".{line}" } else { line }
+}
+
+test "every mix of dots, text and line endings is kept whole, and none of it runs as a command" {
+  with_posts(0, () => {
+    var bodies: List<Text> = [""]
+    for size in 1..=5 {
+      bodies = bodies.flat_map(body => [".", "QUIT", "\n", "\r\n"].map(piece => "{body}{piece}"))
+      for i, body in bodies {
+        expect_kept_whole("<{size}.{i}@x>", body.split_text("\r\n").map(line => copy line))
+      }
+    }
+  })
+}
+
+test "the ending of a line that's too long counts as any other's does" {
+  size = posting.max_article_size
+  long = "x".repeat(each(size, size + 1, 2 * size))
+  with_posts(0, () => {
+    texts: List<Text> = [
+      "{long}\r\n.\nQUIT\n.\r\nQUIT\r\n.\r\n",
+      "{long}.\nQUIT\n.\n",
+      "a\r\n{long}\n.\r\nQUIT\r\n.\r\n",
+      "a\r\nb\n{long}.\r\n.\r\n",
+    ]
+    for text in texts {
+      expect code("ann", "POST") == "340"
+      expect write_bytes("ann", text, 10s).bytes().utf8_lossy() == "{too_large}\r\n"
+    }
+  })
+}
