@@ -7,7 +7,7 @@ None.
 1. **A number that I've seen never means another post.** A group's numbers only go up, through removal, expiry, an empty group, a restart and a crash, and when a group is deleted and its name is used again. A number that was used or skipped is never given out. After a restore, that takes a teacher's `skip`.
 2. **I don't lose my place.** My current group and article move only as RFC 3977 says. A failed request, a fetch by message ID and other people's connections leave them alone.
 3. **Stepping shows me every post that's still there,** in order, and none that's gone.
-4. **A post that was accepted is kept as I wrote it,** in every group that it names, until a teacher removes it or deletes that group, or it's due. A post is *due* when it isn't pinned, and the longest days of the groups that it's still in are up by the server's time.
+4. **A post that was accepted is kept as I wrote it,** in every group that it names, until a teacher removes it or deletes that group, or it's due. It's kept whole, and none of its text is run as a command. A post is *due* when it isn't pinned, and the longest days of the groups that it's still in are up by the server's time.
 5. **A removed post stays gone.** No command shows it, and sending it again with the same message ID doesn't bring it back.
 6. **Only a teacher on the server's machine can remove a post or delete a group,** or change a pin or a group's days. Nothing that a newsreader sends can.
 7. **Asking what's new misses nothing** that was accepted since DATE answered me, whatever the clock does, unless a teacher moves the server's time back.
@@ -26,7 +26,7 @@ None.
 - A post is rejected whole if any group that it names doesn't exist, if it's over 1 MiB or its headers are over 64 KiB, if it has a NUL or a stray CR, or if it repeats From, Subject, Newsgroups, Message-ID, Date or References.
 - A message ID is accepted only once, ever. So it's safe to send a post again after a lost response, if the newsreader gave it an ID.
 - If a disk failure leaves it unknown whether a post was saved, the connection is reset with no response.
-- A line may end with LF alone. It's stored and sent with CRLF.
+- A command may end with LF alone. In a post, a bare LF counts as two bytes toward the limits, since it's stored as CRLF.
 - A header's colon is always followed by a space on the same line. That's added if it had none, and takes the place of a tab or a fold there.
 - Expiry and NEWNEWS go by when a post arrived, and not by its Date, which may be from days offline. Expiry runs at startup and every minute, and a post can be read until then.
 - Until a due post has expired, `courses` counts it, and a pin or longer days still save it.

@@ -105,6 +105,8 @@ When the two come to differ by more than an hour, the server logs that once. Whi
 | Overviews | OVER, HDR, LIST OVERVIEW.FMT, LIST HEADERS, and the older XOVER and XHDR |
 | What's new | DATE, NEWGROUPS, NEWNEWS |
 
+**An article's first line decides where it ends.** If that line ends with CRLF, only CRLF, dot, CRLF ends the article. Any other lone dot is text, and so is any dot just after a bare LF. If it ends with LF alone, the first lone dot ends the article, so such a client has to double every dot that starts a line, or its post is cut short there and the rest is read as commands. Either way, a bare LF is stored as CRLF.
+
 ## What's proved
 The proofs have these limits:
 - They take the store's own code on trust, and are about work that doesn't panic or run out of memory.

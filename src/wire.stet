@@ -53,21 +53,46 @@ fn stuffing(line: [u8]) -> List<u8> {
 
 // Reads a block up to its final dot, and returns its lines, each ending with CRLF. Returns none if
 // that's over `max_size` bytes, but still reads to the end, so that the rest isn't run as commands.
+//
+// If the first line ends with CRLF, a bare LF is only text to the sender, who won't have doubled a
+// dot after it. Then only CRLF, dot, CRLF ends the block.
 pub fn read_block(edit connection: Connection, max_size: Size) -> List<u8>? {
-  var text = List<u8>(), fits = true
+  var text = List<u8>(), fits = true, needs_crlf: Bool? = none, ends_line = true
   loop {
-    sent = connection.read_line(max_size) catch :too_long {
-      connection.skip_line()
+    starts_line = ends_line
+    received = read_or_skip_line(edit connection, max_size)
+    if needs_crlf is none { needs_crlf = connection.had_crlf }
+    ends_line = connection.had_crlf or needs_crlf == some(false)
+    sent = received else {
       fits = false
       continue
     }
 
-    line = unstuffed(sent) else return if fits { text } else { none }
+    line = match unstuffed(sent) {
+      none if starts_line and ends_line => return if fits { text } else { none }
+      some(meant) if starts_line => meant
+      else => sent[..]
+    }
+
     if text.size + line.size + 2 > max_size { fits = false }
     if fits {
       text.extend(line)
       text.extend("\r\n")
     }
+  }
+}
+
+// Returns none for a line that's too long. Unlike `skip_line`, this still sets `had_crlf`.
+fn read_or_skip_line(edit connection: Connection, max_size: Size) -> List<u8>? {
+  var fits = true
+  loop {
+    line = connection.read_line(max_size) catch :too_long {
+      connection.skip(max_size)
+      fits = false
+      continue
+    }
+
+    return if fits { line } else { none }
   }
 }
 
