@@ -76,3 +76,19 @@ test "XOVER of a range with no articles gets 420, as in RFC 2980" {
     expect code("ann", "XOVER 2-") == "420"
   })
 }
+
+test "a padded Message-ID is shown alone in overviews, and as it was sent in HEAD" {
+  with_posts(0, () => {
+    _ = post_text("ann", "From: bo\r\nSubject:  Hi \r\nNewsgroups: art\r\nMessage-ID:  <f@x> \r\n")
+    _ = ask("ann", "GROUP art")
+    expect block("ann", "HEAD 1", "221").has("Message-ID:  <f@x> ")
+    size = block("ann", "ARTICLE 1", "220").sum(line => line.size + 2)
+    for command in ["OVER 1", "XOVER 1"] {
+      fields = block("ann", command, "224")[0].split('\t').map(field => copy field)
+      expect [fields[1], fields[4], fields[6]] == [" Hi ", "<f@x>", "{size}"]
+    }
+
+    expect block("ann", "HDR Message-ID 1", "225") == ["1 <f@x>"]
+    expect block("ann", "XHDR message-id 1", "221") == ["1 <f@x>"]
+  })
+}
