@@ -92,3 +92,23 @@ test "a padded Message-ID is shown alone in overviews, and as it was sent in HEA
     expect block("ann", "XHDR message-id 1", "221") == ["1 <f@x>"]
   })
 }
+
+test "however its header is padded or folded, every overview gives the ID that STAT does" {
+  blanks = ["", " ", "  ", "\t", " \t ", "\r\n ", " \r\n\t "]
+  with_posts(0, () => {
+    for i, left in blanks {
+      for j, right in blanks {
+        id = "<{i}.{j}@x>"
+        head = "From: bo\r\nSubject: Hi\r\nNewsgroups: art\r\nMessage-Id:{left}{id}{right}\r\n"
+        _ = post_text("ann", head)
+        expect status("ann", "STAT {id}") == "223 0 {id}"
+        for command in ["OVER", "XOVER"] {
+          expect block("ann", "{command} {id}", "224")[0].split('\t').get(4) == some(id[..])
+        }
+
+        expect block("ann", "HDR MESSAGE-ID {id}", "225") == ["0 {id}"]
+        expect block("ann", "XHDR Message-ID {id}", "221") == ["{id} {id}"]
+      }
+    }
+  })
+}
