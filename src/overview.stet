@@ -20,7 +20,7 @@ pub fn over(edit connection: Connection, cursor: Cursor, state: State, selection
   send_each(edit connection, cursor, state, selection, "224 Overview follows", (found, article) => {
     var line = copy "{found.number}".bytes
     for name in ["Subject", "From", "Date", "Message-ID", "References"] {
-      line.extend(concat(["\t", posting.content_of(article.headers, name)]))
+      line.extend(concat(["\t", header_of(found.id, article, name)]))
     }
 
     xref = posting.content_of(article.headers, "Xref")
@@ -43,7 +43,7 @@ pub fn hdr(
   selection: Selection,
 ) {
   send_each(edit connection, cursor, state, selection, "225 Headers follow", (found, article) => {
-    concat(["{found.number} ", value_of(article, field)])
+    concat(["{found.number} ", value_of(found.id, article, field)])
   })
 }
 
@@ -57,18 +57,24 @@ pub fn xhdr(
 ) {
   send_each(edit connection, cursor, state, selection, "221 Headers follow", (found, article) => {
     label = if selection is :one(:id(_)) { found.id } else { "{found.number}" }
-    concat(["{label} ", value_of(article, field)])
+    concat(["{label} ", value_of(found.id, article, field)])
   }) catch Refusal.empty_range {
     fail Refusal.nothing_selected
   }
 }
 
-fn value_of(article: Article, field: Field) -> List<u8> {
+fn value_of(id: Str, article: Article, field: Field) -> List<u8> {
   match field {
-    :header(name) => posting.content_of(article.headers, name)
+    :header(name) => header_of(id, article, name)
     :bytes => "{article.size()}".bytes
     :lines => "{article.body_lines}".bytes
   }
+}
+
+// A newsreader matches the ID with its replies' References, so it's given without any padding.
+fn header_of(id: Str, article: Article, name: Str) -> List<u8> {
+  if name.equals_no_case_ascii("Message-ID") { return id.bytes }
+  posting.content_of(article.headers, name)
 }
 
 // Sends a line for each article that's selected, or refuses if there are none.
