@@ -57,6 +57,20 @@ pub fn read_block(edit connection: Connection) -> Text {
   }
 }
 
+// A student asks about a group again and again until they get this response. DATE waits its turn
+// among changes, as a post does.
+pub fn read_until(group: Str, expected: Str, time_limit: Duration) {
+  start = Clock.monotonic()
+  as_student(connection => loop {
+    asked = Clock.monotonic()
+    _ = ask(edit connection, "DATE", "111")
+    response = ask(edit connection, "GROUP {group}", "211")
+    if Clock.monotonic() - asked > 5s { panic("expiry held up a student") }
+    if response == expected { return }
+    if Clock.monotonic() - start > time_limit { panic("the due posts didn't expire in time") }
+  })
+}
+
 // Adds the group `filler`, and posts to it until there's no room.
 pub fn fill_memory() {
   teach(["group", "filler", "Padding"])
