@@ -1,12 +1,33 @@
-// Checks that posts which are each in very many groups expire from the built server, while a
-// student is answered.
+// Checks that the built server can expire and clear posts that are each in very many groups, while
+// a student is answered.
+import io
+import server/rules
 import server/saved_state
 import /src/names { GroupName }
 import /src/state { database }
 import ./old_posts { add_groups, write_posts }
-import ./school { as_student, ask, output_of, read_until, with_school }
+import ./school { as_student, ask, fill_memory, output_of, read_until, teach, with_school }
+
+// The posts of each shape take most of the room that there is. With long names or the most groups,
+// they have nearly 64 KiB of headers.
+table Shape   | groups: Size | name_size: Size | host_size: Size | posts: Size {
+  some_groups | 900          | 3               | 1               | 200
+  long_ids    | 200          | 3               | 244             | 200
+  long_names  | 250          | 255             | 1               | 70
+  many_groups | 3_000        | 3               | 1               | 60
+  most_groups | 16_000       | 3               | 1               | 10
+}
+
+type Cause = expiry | deletion
 
 fn main() {
+  check_ordinary_post_behind()
+  for shape in Shape.all {
+    for cause in Cause.all { check_with_memory_full(shape, cause) }
+  }
+}
+
+fn check_ordinary_post_behind() {
   start = Clock.now() - 24h * 10
   courses = List.filled_by(599, i => GroupName("evening.course-{i}"))
   with saved_state.Store = database.open_in("data", saved_state.Options {}) {
@@ -28,4 +49,40 @@ fn main() {
     read_until("french", "211 0 2 1 french", 30s)
     as_student(connection => { _ = ask(edit connection, "GROUP art", "211 0 201 200 art") })
   })
+}
+
+fn check_with_memory_full(shape: Shape, cause: Cause) {
+  Log.line("trying {cause.name} with {shape.name}")
+  io.remove_tree("data")
+  start = Clock.now() - 24h * 10
+  names = List.filled_by(shape.groups, i => GroupName((i + 20_000).to_radix(36, shape.name_size)))
+  with saved_state.Store = database.open_in("data", saved_state.Options {}) {
+    database.upkeep().run(() => {
+      add_groups(names, start)
+      write_posts("x".repeat(shape.host_size), shape.posts, names.join(","), start)
+    })
+  }
+
+  with_school(memory: "48M", () => fill_memory())
+
+  // The server then starts with all of the work to do.
+  with saved_state.Store = database.open_in("data", saved_state.Options {}) {
+    database.upkeep().run(() => database.change(rules.no_caller(), (state, _) => match cause {
+      :expiry => state.keep_days = 5
+      :deletion => for name in names { _ = state.delete_group(name) }
+    }))
+  }
+
+  with_school(memory: "48M", () => match cause {
+    :expiry => read_until(names[0], "211 0 {shape.posts + 1} {shape.posts} {names[0]}", 30s)
+    :deletion => teach(["delete-group", "art"])  // This answers once nothing is left to clear.
+  })
+
+  with saved_state.Store = database.open_in("data", saved_state.Options {}) {
+    state = database.state()
+    fillers = state.count_in("filler")
+    if state.numbers.size() != fillers or state.articles.size() != fillers {
+      panic("something was left of the wide posts")
+    }
+  }
 }
