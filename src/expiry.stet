@@ -7,7 +7,8 @@ import ./timekeeping
 
 const sweep_interval = 1m
 
-// Posts wait while a batch is removed, so a large backlog is taken a little at a time.
+// Posts wait while a batch is removed, so a large backlog is taken a little at a time. A batch has
+// fewer posts than this if they're in many groups.
 const batch_size = 200
 
 // Each search goes past the old posts that are being kept, so it finds many batches at once. Their
@@ -64,11 +65,15 @@ fn sweep() {
   loop {
     found = find_due(database.state(), Clock.now(), search_size)
     if found.is_empty() { return }
-    for batch in found.chunks(batch_size) {
+    var rest = found[..]
+    while not rest.is_empty() {
+      batch = rest.first_items(database.state().count_batch(rest.first_items(batch_size)))
       database.change(rules.no_caller(), (state, tx) => {
         tx.allow_when_full()
         state.expire(timekeeping.clock(tx), batch)
       })
+
+      rest = rest[batch.size..]
     }
   }
 }

@@ -644,6 +644,30 @@ pub fn State.remove(edit self, id: Str, now: Moment) -> Bool {
   true
 }
 
+// Until it's saved, a change takes memory for each number that it removes, and a post can have
+// thousands. So one that removes many posts stops at the post that brings it to this many.
+const max_batch_numbers = 1_000
+
+// How many numbers `remove` would take out.
+fn State.count_numbers_of(self, id: Str) -> Size {
+  @articles.read(id, article => article.places.size) else 0
+}
+
+// How many of these articles, from the first on, can be removed in one change.
+pub fn State.count_batch(self, ids: [Text]) -> Size {
+  claim min(1, ids.size) <= result <= ids.size
+
+  var numbers = 0
+  for count, id in ids {
+    invariant count > 0 or numbers == 0
+
+    if numbers >= max_batch_numbers { return count }
+    numbers += @count_numbers_of(id)
+  }
+
+  ids.size
+}
+
 // Nothing is left of the article but its ID, which can't be used again.
 spec fn State.is_gone(self, id: Str) -> Bool {
   @articles.row(id) is none
@@ -721,11 +745,13 @@ pub fn State.find_leftovers(self, limit: Size) -> List<(Text, Int)> {
   []
 }
 
-// Removes those of these numbers that are left over, with each article that's in no group.
+// Removes those of these numbers that are left over, with each article that's in no group. It
+// leaves those that don't fit in one change.
 pub fn State.clear_leftovers(edit self, found: [(Text, Int)], now: Moment) {
   // It takes nothing that a command could show.
   claim if (old self).is_valid() { @is_valid() and @shows_all_of(old self) }
 
+  var numbers = 0
   for (group, number) in found {
     invariant if (old self).is_valid() { @is_valid() and @shows_all_of(old self) }
     invariant every other: Text {
@@ -738,9 +764,16 @@ pub fn State.clear_leftovers(edit self, found: [(Text, Int)], now: Moment) {
       }
     }
 
+    if numbers >= max_batch_numbers { break }
     if number > @last_deleted(group) { continue }
     id = @numbers.get((group, number)) else continue
-    if @has_article(id) { @numbers.remove((group, number)) } else { _ = @remove(id, now) }
+    if @has_article(id) {
+      numbers += 1
+      @numbers.remove((group, number))
+    } else {
+      numbers += @count_numbers_of(id)
+      _ = @remove(id, now)
+    }
   }
 }
 

@@ -207,6 +207,20 @@ test "clearing takes all that deleted groups left, and nothing of a new group" {
   expect state.articles.all().keys() == ["<new@ann>"]
 }
 
+test "a batch ends at the post that fills it, and a post that's too wide for any goes alone" {
+  (width, fit) = each((1, 3), (max_batch_numbers / 2, 2), (max_batch_numbers + 1, 1))
+  names = List.filled_by(width, i => GroupName("g{i}"))
+  ids: List<Text> = ["<1@ann>", "<2@ann>", "<3@ann>"]
+  var state = State {}
+  for name in names { _ = state.set_group(name, "A course", Moment.epoch()) }
+  for id in ids { post_to(edit state, id, groups: names.join(",")) }
+  expect state.count_batch(ids) == fit
+
+  for name in names { expect state.delete_group(name) }
+  state.clear_leftovers(state.find_leftovers(9), Moment.epoch())
+  expect state.articles.all().keys() == ids[fit..]
+}
+
 test "a new group's days don't keep a post of the deleted one that had its name" {
   var state = with_cross_post()
   state.keep_days = 7

@@ -61,14 +61,16 @@ pub fn read_block(edit connection: Connection) -> Text {
 // among changes, as a post does.
 pub fn read_until(group: Str, expected: Str, time_limit: Duration) {
   start = Clock.monotonic()
-  as_student(connection => loop {
-    asked = Clock.monotonic()
-    _ = ask(edit connection, "DATE", "111")
-    response = ask(edit connection, "GROUP {group}", "211")
-    if Clock.monotonic() - asked > 5s { panic("expiry held up a student") }
-    if response == expected { return }
-    if Clock.monotonic() - start > time_limit { panic("the due posts didn't expire in time") }
-  })
+  as_student(
+    connection => loop {
+      asked = Clock.monotonic()
+      _ = ask(edit connection, "DATE", "111")
+      response = ask(edit connection, "GROUP {group}", "211")
+      if Clock.monotonic() - asked > 5s { panic("expiry held up a student") }
+      if response == expected { return }
+      if Clock.monotonic() - start > time_limit { panic("the due posts didn't expire in time") }
+    }
+  )
 }
 
 // Adds the group `filler`, and posts to it until there's no room.

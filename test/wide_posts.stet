@@ -23,7 +23,12 @@ type Cause = expiry | deletion
 fn main() {
   check_ordinary_post_behind()
   for shape in Shape.all {
-    for cause in Cause.all { check_with_memory_full(shape, cause) }
+    names = fill_with(shape)
+    copy_folder("data", "full")
+    for cause in Cause.all {
+      copy_folder("full", "data")
+      check_all_go(shape, names, cause)
+    }
   }
 }
 
@@ -51,8 +56,8 @@ fn check_ordinary_post_behind() {
   })
 }
 
-fn check_with_memory_full(shape: Shape, cause: Cause) {
-  Log.line("trying {cause.name} with {shape.name}")
+// Leaves data that fills memory with these posts, and then with others. Returns their groups.
+fn fill_with(shape: Shape) -> List<GroupName> {
   io.remove_tree("data")
   start = Clock.now() - 24h * 10
   names = List.filled_by(shape.groups, i => GroupName((i + 20_000).to_radix(36, shape.name_size)))
@@ -64,6 +69,17 @@ fn check_with_memory_full(shape: Shape, cause: Cause) {
   }
 
   with_school(memory: "48M", () => fill_memory())
+  names
+}
+
+fn copy_folder(from: Path, to: Path) {
+  io.remove_tree(to)
+  io.make_folders(to)
+  for name in io.list_names(from) { io.copy_file("{from}/{name}", "{to}/{name}") }
+}
+
+fn check_all_go(shape: Shape, names: [GroupName], cause: Cause) {
+  Log.line("trying {cause.name} with {shape.name}")
 
   // The server then starts with all of the work to do.
   with saved_state.Store = database.open_in("data", saved_state.Options {}) {
