@@ -1,7 +1,9 @@
 // Helpers for the scripts, which run the built server.
+import codec
 import exec
 import net
 import settings
+import tasks
 import server/listener { Connection }
 
 pub const max_article_size = 1 << 20
@@ -81,10 +83,22 @@ pub fn fill_memory() {
   })
 }
 
-// Posts a body of this size, and returns false if there's no room for it.
+// Fills `art` with short posts whose IDs are about 200 bytes, and aren't in the order of arrival.
+pub fn fill_with_long_ids() {
+  _ = tasks.map_index(32, _ => as_student(connection => loop {
+    id = "<{codec.hex(Random.bytes(98))}@x>"
+    if not accepts(edit connection, "art", headers: "Message-ID: {id}\r\n") { return }
+  }))
+}
+
 pub fn accepts_filler(edit connection: Connection, size: Size = 30_000) -> Bool {
+  accepts(edit connection, "filler", size)
+}
+
+// Posts a body of this size, and returns false if there's no room for it.
+pub fn accepts(edit connection: Connection, group: Str, size: Size = 2, headers: Str = "") -> Bool {
   _ = ask(edit connection, "POST", "340")
-  head = required_headers.replace("art", "filler")
+  head = required_headers.replace("art", group) + headers
   response = ask(edit connection, "{head}\r\n{"x".repeat(size)}\r\n.", "")
   if response.starts_with("441 The article can't be saved now") { return false }
   if not response.starts_with("240 ") { panic("a post got {response}") }
