@@ -1,0 +1,97 @@
+// Checks that each way of making room in the built server's full memory leaves everyone answered,
+// while students have stopped reading each kind of long response. It takes about three minutes.
+import io
+import tasks
+import server/listener { Connection }
+import server/saved_state
+import /src/state { database }
+import /test/old_posts { add_groups, write_posts }
+import /test/school { accepts, as_student, ask, fill_memory, read_until, teach, with_school }
+
+const posts = 6_000
+
+const downloads: List<Text> = [
+  "OVER 1-",
+  "XOVER 1-",
+  "HDR Message-ID 1-",
+  "XHDR Message-ID 1-",
+  "LISTGROUP",
+  "LIST",
+  "NEWNEWS * 20000101 000000",
+  "NEWGROUPS 20000101 000000",
+  "ARTICLE {posts}",
+  "STAT",
+]
+
+type Cause = deletion | expiry | removal
+
+fn main() {
+  for cause in Cause.all {
+    Log.line("trying {cause.name}")
+    write_old_posts()
+    with_school(memory: "48M", () => {
+      next_sweep = Clock.monotonic() + 1m
+      fill_memory()
+
+      // Any sooner, and the downloads would be disconnected for their silence.
+      if cause is :expiry { _ = tasks.sleep(next_sweep - 10s - Clock.monotonic()) }
+      tasks.cancel_when(
+        () => make_room(cause),
+        () => {
+          _ = tasks.all(
+            () => tasks.map(downloads, download => stall(download)),
+            keep_posting,
+          ) catch _ {
+            if not tasks.is_canceled() { panic("a student lost their connection") }
+            return
+          }
+        },
+      )
+    })
+  }
+}
+
+// The two groups' IDs are long, and alternate in the tables.
+fn write_old_posts() {
+  io.remove_tree("data")
+  start = Clock.now() - 24h * 10
+  with saved_state.Store = database.open_in("data", saved_state.Options {}) {
+    database.upkeep().run(() => {
+      add_groups(["art", "french"], start)
+      for group in ["art", "french"] { write_posts(group.pad_end(240, 'x'), posts, group, start) }
+    })
+  }
+}
+
+fn make_room(cause: Cause) {
+  _ = tasks.sleep(3s)
+  match cause {
+    :deletion => teach(["delete-group", "art", "--yes"])
+    :expiry => {
+      teach(["keep", "5", "--group", "art", "--yes"])
+      read_until("art", "211 0 {posts + 1} {posts} art", 1m)
+    }
+    :removal => for number in 1..posts by 2 { teach(["remove", "art:{number}"]) }
+  }
+}
+
+// Asks for more than a socket holds, and reads none of it.
+fn stall(download: Str) {
+  as_student(connection => {
+    _ = ask(edit connection, "GROUP art", "211")
+    request_for_ever(edit connection, download) catch _ {}  // The server may end it.
+  })
+}
+
+fn request_for_ever(edit connection: Connection, download: Str) {
+  loop { connection.send("{download}\r\n".repeat(1_000)) }
+}
+
+fn keep_posting() {
+  as_student(
+    connection => while tasks.sleep(50ms) is :woke {
+      for size in [2, 1_000_000] { _ = accepts(edit connection, "french", size) }
+      _ = ask(edit connection, "GROUP french", "211")
+    }
+  )
+}
