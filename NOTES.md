@@ -1,7 +1,7 @@
 # Notes
 
 ## Open questions
-None.
+- **Should a post be limited to a few hundred groups?** The ticket sets no limit, so there's none, and that leaves one gap in rule 13. A post leaves all its groups in one change, which takes up to 5 KB for each. With memory full and a post in thousands of groups, that can briefly pass the memory limit, and reset a student who is sending a large post just then. It was seen with 3,000 groups and the longest IDs at 48M, and not with 1,500.
 
 ## Rules that must always hold
 1. **A number that I've seen never means another post.** A group's numbers only go up, through removal, expiry, an empty group, a restart and a crash, and when a group is deleted and its name is used again. A number that was used or skipped is never given out. After a restore, that takes a teacher's `skip`.
@@ -11,11 +11,12 @@ None.
 5. **A removed post stays gone.** No command shows it, and sending it again with the same message ID doesn't bring it back.
 6. **Only a teacher on the server's machine can remove a post or delete a group,** or change a pin or a group's days. Nothing that a newsreader sends can.
 7. **Asking what's new misses nothing** that was accepted since DATE answered me, whatever the clock does, unless a teacher moves the server's time back.
-8. **A post that's due expires within a minute or so,** however many are due at once, and however many older posts are being kept. The one exception is that **no post expires during a run with `--no-expiry`.**
+8. **A post that's due expires within a minute or so,** however many are due at once, however many groups they're in, and however many older posts are being kept, even with memory full. The one exception is that **no post expires during a run with `--no-expiry`.**
 9. **No post expires while it's pinned, or before the longest days of its groups are up** by the server's time, and only a teacher can move that time back, or more than 14 days ahead at once.
 10. **No teacher's command makes a post due without `--yes`.**
 11. **Deleting a group loses no post without `--yes`.**
-12. **A deletion happens whole or not at all,** and once it's reported, it survives a crash.
+12. **A deletion happens whole or not at all,** and once it's reported, it survives a crash. Whatever it leaves is cleared, even with memory full.
+13. **Making room never costs the teacher an answer, or another student their connection.** Only a response that holds it up can be ended, without its final dot.
 
 ## Other rules
 - An empty group reports its next number as its low mark, and one less as its high mark. Otherwise the marks are its first and last articles, so removing the latest post lowers the high mark.
@@ -39,11 +40,12 @@ None.
 - That the clock and the server's time differ is logged within a minute, unless the disk is full. It isn't logged again, even after a restart, until they have agreed.
 - In NEWNEWS and NEWGROUPS, a year of two digits is the latest such year by the server's time. A Date header that the server adds is from the clock.
 - Removing a cross-posted article removes it from all its groups. A response that had already begun can still show it, and keeps it in memory until it ends. Its text can stay in the store's files for a day.
+- When memory is too short to remove posts beside the responses that are under way, the removal waits for them. Expiry and `remove` end any that has taken over 25 seconds, even if it's still being read. Once they have waited that long, new multi-line responses wait for them in turn. The clearing of a deleted group ends none.
 - A group that's added under a deleted one's name goes on from that one's numbers, by rule 1. So after three posts, a new `art` gives `211 0 4 3 art`. It has none of the old one's posts, even those whose Xref names it.
 - `skip` raises a deleted name's next number too, but doesn't count it as a group, and never fails because of it.
 - A reader whose current group is deleted keeps their place, and is answered as if its posts had been removed, except that a bare LISTGROUP gets 411. If the name is used again, they're in the new group.
 - A post that goes with its group is removed as by `remove`, so its message ID isn't accepted again.
 - A group's name is up to 255 bytes of ASCII letters, digits, `+`, `-` and `_`, in words joined by dots, and its case matters.
 - A group takes no more posts once it has used number 2,147,483,647, and every `skip` fails until it's deleted.
-- A connection is closed after ten idle minutes, or if one post takes ten minutes to arrive.
+- A connection is closed after ten idle minutes, if one post takes ten minutes to arrive, or if it reads none of a response for a minute.
 - There's no limit on the posts or connections from one address, since a class may share one.

@@ -33,6 +33,8 @@ Everything is saved in the folder `data`, or the one that `serve --data` names. 
 
 The posts are also held in memory, where 100,000 of 2 KB take about 270 MB. When the disk is full, or posts take about 70% of memory, new ones are refused and reading goes on. To limit memory to less than the machine's, set `STET_MEMORY`, as in `STET_MEMORY=1G`.
 
+**A download keeps the posts in memory as they were when it began,** so removing them frees nothing until it ends. If memory is short, new posts can be refused until then, and removals wait for it. Expiry and `remove` end a download that holds them up once it has taken 25 seconds, without its final dot. `remove` can then take up to 50 seconds to answer, and other downloads can wait for it.
+
 ## Choosing what's kept
 **Days.** A group follows the school's `keep`, now and whenever it changes, unless it has its own days. Those are from 1 to 36,500, may be longer or shorter than the school's, and stay when the group is described anew. Days count from a post's arrival, and apply to existing posts too. A cross-posted article is kept for the longest days of its groups, and then leaves them all at once.
 
@@ -67,7 +69,7 @@ Each minute, expiry searches the posts that are older than the shortest days, ta
 
 **The name is free again.** `group` adds it as a new, empty group on the school's days. Its numbers go on from the old group's, or newsreaders would take its first posts as already read.
 
-A deletion takes effect all at once, however large the group is, and works when memory is full. Before it answers, the command spends up to 10 seconds freeing the posts' memory, taking turns with students. That's about 4 s for 100,000 posts, and the server frees any more over the next minutes. A build from before this command won't start on the data once a group has been deleted.
+A deletion takes effect all at once, however large the group is, and works when memory is full. Before it answers, the command spends up to 10 seconds freeing the posts' memory, taking turns with students. That's about 4 s for 100,000 posts, and the server frees any more over the next minutes, or after a download that's in the way has ended. A build from before this command won't start on the data once a group has been deleted.
 
 ## Restoring a backup
 To take a backup, stop the server and copy the data folder. Take one after you pin posts or lengthen days, since a backup only has the pins and days of its time. A backup also doesn't know the numbers that were given out after it, and a newsreader takes a new post with one of those as read. So skip past them before any student can post:
@@ -146,11 +148,12 @@ Everything else, including these:
 - The whole server agrees with a plain model (src/model.tests) on posts, removals, deletions, skips, days, pins, refusals, `courses`, `pins`, expiry, fetches, steps, overviews, NEWNEWS and malformed commands.
 - Students can read, and a teacher can make room by removing posts or deleting a group, when memory is full. A long search doesn't hold up other students.
 - Posts in up to 16,000 groups each expire, and are cleared after a deletion, when memory is full.
+- With memory full and downloads stalled, the teacher and other students are answered through a deletion, expiry and removals. It's proved that no code takes a snapshot except through src/room.stet, but when a removal waits, and which downloads it ends, are only tested.
 - Due posts expire from behind 100,000 that are kept, while a student is answered. No Subject can send a control character through `pins`.
 - It works with Python's nntplib, the largest articles and 100 students at once (test/).
 
 ## The code
 - **main.stet** reads the command line, and **teacher.stet** is both ends of the teacher's commands, with their lists in **kept.stet**.
-- **state.stet** has the saved data and its rules, **expiry.stet** sweeps it of due posts and of what deleted groups left, and **timekeeping.stet** keeps its time.
+- **state.stet** has the saved data and its rules, **expiry.stet** sweeps it of due posts and of what deleted groups left, and **timekeeping.stet** keeps its time. **room.stet** lends out snapshots of it, and says when a removal may go ahead.
 - **talk.stet** handles a connection, whose place is in **cursor.stet**. **commands.stet** parses each line, with **wildmat.stet** and **dates.stet**.
 - **reading.stet**, **lists.stet**, **overview.stet**, **whats_new.stet** and **receiving.stet** respond, through **wire.stet**. **posting.stet** parses a posted article.

@@ -4,11 +4,13 @@ import io
 import tasks
 import server/listener { Connection }
 import server/saved_state
+import /src/names { GroupName }
 import /src/state { database }
 import /test/old_posts { add_groups, write_posts }
 import /test/school { accepts, as_student, ask, fill_memory, read_until, teach, with_school }
 
 const posts = 6_000
+const wide_posts = 40
 
 const downloads: List<Text> = [
   "OVER 1-",
@@ -19,16 +21,16 @@ const downloads: List<Text> = [
   "LIST",
   "NEWNEWS * 20000101 000000",
   "NEWGROUPS 20000101 000000",
-  "ARTICLE {posts}",
+  "ARTICLE 2",
   "STAT",
 ]
 
-type Cause = deletion | expiry | removal
+type Cause = deletion | expiry | removal | wide_removal
 
 fn main() {
   for cause in Cause.all {
     Log.line("trying {cause.name}")
-    write_old_posts()
+    write_old_posts(cause)
     with_school(memory: "48M", () => {
       next_sweep = Clock.monotonic() + 1m
       fill_memory()
@@ -51,14 +53,20 @@ fn main() {
   }
 }
 
-// The two groups' IDs are long, and alternate in the tables.
-fn write_old_posts() {
+// The IDs are long, and those that go alternate in the tables with those that stay.
+fn write_old_posts(cause: Cause) {
   io.remove_tree("data")
   start = Clock.now() - 24h * 10
   with saved_state.Store = database.open_in("data", saved_state.Options {}) {
     database.upkeep().run(() => {
       add_groups(["art", "french"], start)
-      for group in ["art", "french"] { write_posts(group.pad_end(240, 'x'), posts, group, start) }
+      if cause is :wide_removal {
+        names = List.filled_by(1_500, i => GroupName("g{i}"))
+        add_groups(names, start)
+        write_posts("x".repeat(240), wide_posts, "art,{names.join(",")}", start)
+      } else {
+        for group in ["art", "french"] { write_posts(group.pad_end(240, 'x'), posts, group, start) }
+      }
     })
   }
 }
@@ -72,6 +80,7 @@ fn make_room(cause: Cause) {
       read_until("art", "211 0 {posts + 1} {posts} art", 1m)
     }
     :removal => for number in 1..posts by 2 { teach(["remove", "art:{number}"]) }
+    :wide_removal => for number in 1..wide_posts by 2 { teach(["remove", "art:{number}"]) }
   }
 }
 

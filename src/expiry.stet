@@ -2,13 +2,14 @@
 // background.
 import tasks
 import server/rules
+import ./room
 import ./state { database, State }
 import ./timekeeping
 
 const sweep_interval = 1m
 
-// Posts wait while a batch is removed, so a large backlog is taken a little at a time. A batch has
-// fewer posts than this if they're in many groups.
+// Posts wait while a batch is removed, so a large backlog is taken a little at a time. This many
+// posts fill a batch if they're each in one group.
 const batch_size = 200
 
 // Each search goes past the old posts that are being kept, so it finds many batches at once. Their
@@ -40,8 +41,10 @@ pub fn run(expires_posts: Bool) {
 pub fn clear_leftovers() {
   end = Clock.monotonic() + clearing_time
   while Clock.monotonic() < end {
-    found = database.state().find_leftovers(batch_size)
+    found = room.glance(state => state.find_leftovers(batch_size))
     if found.is_empty() { return }
+    rows = room.glance(state => state.most_rows_of(found.filter_map(key => state.numbers.get(key))))
+    _turn = room.wait_for_turn(rows, end - Clock.monotonic()) else return
     database.change(rules.no_caller(), (state, tx) => {
       tx.allow_when_full()
       state.clear_leftovers(found, state.time_at(timekeeping.clock(tx)))
@@ -62,12 +65,14 @@ fn sweep() {
       and every id: Text { not seen.is_due(id, seen.time_at(clock)) }
   }
 
+  start = Clock.monotonic()
   loop {
-    found = find_due(database.state(), Clock.now(), search_size)
+    found = room.with_snapshot(state => find_due(state, Clock.now(), search_size))
     if found.is_empty() { return }
-    var rest = found[..]
+    var rest = found[..], urgency = room.Urgency(start)
     while not rest.is_empty() {
-      batch = rest.first_items(database.state().count_batch(rest.first_items(batch_size)))
+      batch = rest.first_items(room.glance(state => state.count_batch(rest)))
+      _turn = urgency.wait_for_turn(room.glance(state => state.most_rows_of(batch)))
       database.change(rules.no_caller(), (state, tx) => {
         tx.allow_when_full()
         state.expire(timekeeping.clock(tx), batch)

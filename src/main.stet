@@ -8,6 +8,7 @@ import server/listener
 import server/saved_state
 import ./expiry
 import ./names { Days, Description, GroupName, SkipCount }
+import ./room
 import ./state { database, State }
 import ./talk
 import ./teacher
@@ -64,6 +65,9 @@ claim never uses State.delete_group except [serve_teachers]
 claim never uses State.set_pinned except [serve_teachers]
 claim never uses State.set_own_days except [serve_teachers]
 claim never uses State.trust_clock except [serve_teachers]
+
+// No snapshot outlasts its command, or is held across a wait unless removals know of it.
+claim never uses saved_state.Database.state except [room.glance, room.with_snapshot]
 
 // No command can get past the test for posts that it would make due.
 claim never uses teacher.apply except [teacher.apply_or_refuse]

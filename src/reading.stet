@@ -2,13 +2,13 @@
 // sections 6.1 and 6.2).
 import server/listener { Connection }
 import ./commands { Part, Range }
-import ./cursor { Cursor, Direction, Target }
+import ./cursor { Cursor, Direction, Found, Target }
 import ./state { State }
-import ./wire { Block, send_line }
+import ./wire { Block }
 
-pub fn group(edit connection: Connection, edit cursor: Cursor, state: State, name: Str) {
+pub fn group(edit cursor: Cursor, state: State, name: Str) -> Text {
   cursor.select(state, name)
-  send_line(edit connection, group_status(state, name))
+  group_status(state, name)
 }
 
 pub fn list_group(
@@ -59,10 +59,15 @@ fn group_status(state: State, name: Str) -> Text {
   "211 {extent.count} {extent.low} {extent.high} {name}"
 }
 
-pub fn step(edit connection: Connection, edit cursor: Cursor, state: State, direction: Direction) {
-  found = cursor.step(state, direction)
-  send_line(edit connection, "223 {found.number} {found.id}")
+pub fn step(edit cursor: Cursor, state: State, direction: Direction) -> Text {
+  article_status(:stat, cursor.step(state, direction))
 }
+
+pub fn stat(edit cursor: Cursor, state: State, target: Target) -> Text {
+  article_status(:stat, cursor.fetch(state, target))
+}
+
+fn article_status(part: Part, found: Found) -> Text { "{part.code} {found.number} {found.id}" }
 
 pub fn fetch(
   edit connection: Connection,
@@ -71,11 +76,10 @@ pub fn fetch(
   part: Part,
   target: Target,
 ) {
-  found = cursor.fetch(state, target)
-  status = "{part.code} {found.number} {found.id}"
-  if part is :stat { return send_line(edit connection, status) }
+  require part is not :stat
 
-  var block = Block(status)
+  found = cursor.fetch(state, target)
+  var block = Block(article_status(part, found))
   if part is :head | :article {
     block.add_lines(edit connection, state.read_article(found.id, article => article.head()))
   }

@@ -644,25 +644,31 @@ pub fn State.remove(edit self, id: Str, now: Moment) -> Bool {
   true
 }
 
-// Until it's saved, a change takes memory for each number that it removes, and a post can have
-// thousands. So one that removes many posts stops at the post that brings it to this many.
-const max_batch_numbers = 1_000
+// A change takes memory for each row that it removes, and a post can have thousands. So one that
+// removes many posts stops at the post that brings it to this many.
+const max_batch_rows = 1_000
 
-// How many numbers `remove` would take out.
-fn State.count_numbers_of(self, id: Str) -> Size {
-  @articles.read(id, article => article.places.size) else 0
+// How many rows `remove` would edit: the article's numbers, and four more.
+pub fn State.count_rows_of(self, id: Str) -> Int {
+  @articles.read(id, article => article.places.size + 4) else 0
+}
+
+// The most rows that one change can edit, as it goes through these articles.
+pub fn State.most_rows_of(self, ids: [Text]) -> Int {
+  counts = ids.map(id => @count_rows_of(id))
+  min(counts.sum(), max_batch_rows + (counts.max() else 0))
 }
 
 // How many of these articles, from the first on, can be removed in one change.
 pub fn State.count_batch(self, ids: [Text]) -> Size {
   claim min(1, ids.size) <= result <= ids.size
 
-  var numbers = 0
+  var rows = 0
   for count, id in ids {
-    invariant count > 0 or numbers == 0
+    invariant count > 0 or rows == 0
 
-    if numbers >= max_batch_numbers { return count }
-    numbers += @count_numbers_of(id)
+    if rows >= max_batch_rows { return count }
+    rows += @count_rows_of(id)
   }
 
   ids.size
@@ -751,7 +757,7 @@ pub fn State.clear_leftovers(edit self, found: [(Text, Int)], now: Moment) {
   // It takes nothing that a command could show.
   claim if (old self).is_valid() { @is_valid() and @shows_all_of(old self) }
 
-  var numbers = 0
+  var rows = 0
   for (group, number) in found {
     invariant if (old self).is_valid() { @is_valid() and @shows_all_of(old self) }
     invariant every other: Text {
@@ -764,14 +770,14 @@ pub fn State.clear_leftovers(edit self, found: [(Text, Int)], now: Moment) {
       }
     }
 
-    if numbers >= max_batch_numbers { break }
+    if rows >= max_batch_rows { break }
     if number > @last_deleted(group) { continue }
     id = @numbers.get((group, number)) else continue
     if @has_article(id) {
-      numbers += 1
+      rows += 1
       @numbers.remove((group, number))
     } else {
-      numbers += @count_numbers_of(id)
+      rows += @count_rows_of(id)
       _ = @remove(id, now)
     }
   }

@@ -208,7 +208,7 @@ test "clearing takes all that deleted groups left, and nothing of a new group" {
 }
 
 test "a batch ends at the post that fills it, and a post that's too wide for any goes alone" {
-  (width, fit) = each((1, 3), (max_batch_numbers / 2, 2), (max_batch_numbers + 1, 1))
+  (width, fit) = each((1, 3), (max_batch_rows / 2, 2), (max_batch_rows + 1, 1))
   names = List.filled_by(width, i => GroupName("g{i}"))
   ids: List<Text> = ["<1@ann>", "<2@ann>", "<3@ann>"]
   var state = State {}

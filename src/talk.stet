@@ -9,7 +9,7 @@ import ./overview
 import ./reading
 import ./receiving
 import ./refusal { Refusal }
-import ./state { database }
+import ./room { glance, with_snapshot }
 import ./timekeeping
 import ./whats_new
 import ./wire { send_block, send_line }
@@ -42,9 +42,6 @@ type Outcome = stay_open | close
 pub fn handle_connection(edit connection: Connection) {
   // A newsreader can only make these two changes, and each claims that it keeps every article.
   claim never uses saved_state.Database.change except [receiving.save, timekeeping.tick]
-
-  // No snapshot outlasts its command.
-  claim never uses saved_state.Database.state except [respond, timekeeping.now]
 
   send_line(edit connection, greeting)
   var cursor = Cursor()
@@ -85,25 +82,32 @@ fn respond(edit connection: Connection, edit cursor: Cursor, command: Command) -
     :capabilities => send_block(edit connection, "101 Capabilities follow", capabilities)
     :mode_reader => send_line(edit connection, greeting)
     :help => send_block(edit connection, "100 Help follows", commands.usages)
-    :group(name) => reading.group(edit connection, edit cursor, database.state(), name)
+    :group(name) =>
+      send_line(edit connection, glance(state => reading.group(edit cursor, state, name)))
     :list_group(name, range) =>
-      reading.list_group(edit connection, edit cursor, database.state(), name, range)
-    :step(direction) => reading.step(edit connection, edit cursor, database.state(), direction)
+      with_snapshot(state => reading.list_group(edit connection, edit cursor, state, name, range))
+    :step(direction) =>
+      send_line(edit connection, glance(state => reading.step(edit cursor, state, direction)))
+    :fetch(:stat, target) =>
+      send_line(edit connection, glance(state => reading.stat(edit cursor, state, target)))
     :fetch(part, target) =>
-      reading.fetch(edit connection, edit cursor, database.state(), part, target)
-    :list_groups(kind, pattern) => lists.groups(edit connection, database.state(), kind, pattern)
+      with_snapshot(state => reading.fetch(edit connection, edit cursor, state, part, target))
+    :list_groups(kind, pattern) =>
+      with_snapshot(state => lists.groups(edit connection, state, kind, pattern))
     :list_overview_format => send_block(edit connection, "215 Fields follow", overview.format)
     :list_hdr_fields => send_block(edit connection, "215 Fields follow", overview.hdr_fields)
-    :over(selection) => overview.over(edit connection, cursor, database.state(), selection)
-    :xover(selection) => overview.xover(edit connection, cursor, database.state(), selection)
+    :over(selection) =>
+      with_snapshot(state => overview.over(edit connection, cursor, state, selection))
+    :xover(selection) =>
+      with_snapshot(state => overview.xover(edit connection, cursor, state, selection))
     :hdr(field, selection) =>
-      overview.hdr(edit connection, cursor, database.state(), field, selection)
+      with_snapshot(state => overview.hdr(edit connection, cursor, state, field, selection))
     :xhdr(field, selection) =>
-      overview.xhdr(edit connection, cursor, database.state(), field, selection)
+      with_snapshot(state => overview.xhdr(edit connection, cursor, state, field, selection))
     :date => whats_new.date(edit connection)
-    :new_groups(since) => whats_new.groups(edit connection, database.state(), since)
+    :new_groups(since) => with_snapshot(state => whats_new.groups(edit connection, state, since))
     :new_articles(pattern, since) =>
-      whats_new.articles(edit connection, database.state(), pattern, since)
+      with_snapshot(state => whats_new.articles(edit connection, state, pattern, since))
     :post => receiving.post(edit connection)
     :quit => {
       send_line(edit connection, "205 Goodbye")

@@ -10,6 +10,7 @@ import server/rules
 import ./expiry
 import ./kept { Listing }
 import ./names { ArticleNumber, Days, Description, GroupName, MessageId, SkipCount }
+import ./room
 import ./state { database, State }
 import ./timekeeping { Drift }
 import ./wire
@@ -98,9 +99,9 @@ pub fn handle_connection(edit connection: listener.Connection) {
 
   // This is a change of its own, so that a command which saves nothing works on a full disk.
   timekeeping.tick()
-  reply = Reply { answer, drift: timekeeping.drift_at(database.state(), Clock.now()) }
+  reply = Reply { answer, drift: room.glance(state => timekeeping.drift_at(state, Clock.now())) }
   if order is some(:list(listing)) {
-    kept.send(edit connection, database.state(), listing, json.encode(reply))
+    room.with_snapshot(state => kept.send(edit connection, state, listing, json.encode(reply)))
   } else {
     connection.send("{json.encode(reply)}\n")
   }
@@ -109,6 +110,14 @@ pub fn handle_connection(edit connection: listener.Connection) {
 type WouldExpire { count: Int }
 
 fn carry_out(request: Request, is_confirmed: Bool) -> Answer {
+  :remove(name) = request else return save(request, is_confirmed)
+  rows = room.glance(state => id_of(state, name).map(id => state.count_rows_of(id)) else 0)
+  var urgency = room.Urgency(Clock.monotonic())
+  _turn = urgency.wait_for_turn(rows)
+  save(request, is_confirmed)
+}
+
+fn save(request: Request, is_confirmed: Bool) -> Answer {
   database.change(rules.no_caller(), (state, tx) => {
     tx.allow_when_full()  // A teacher has to be able to make room.
     apply_or_refuse(edit state, request, is_confirmed, timekeeping.clock(tx))

@@ -4,12 +4,13 @@ import tasks
 import time
 import server/rules
 import server/saved_state { Tx }
+import ./room
 import ./state { database, State }
 
 const max_quiet_drift = 1h
 
 // The server's time. It may not be on disk yet.
-pub fn now() -> Moment { database.state().time_at(Clock.now()) }
+pub fn now() -> Moment { room.glance(state => state.time_at(Clock.now())) }
 
 // What the clock shows as a change gets its turn. `tx.now` alone hides a step back of up to a
 // minute.

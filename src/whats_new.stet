@@ -5,7 +5,8 @@ import server/saved_state
 import ./dates
 import ./lists
 import ./refusal { Refusal }
-import ./state { database, State }
+import ./room
+import ./state { State }
 import ./timekeeping
 import ./wildmat { Wildmat }
 import ./wire { Block, send_line }
@@ -18,7 +19,7 @@ pub fn date(edit connection: Connection) {
   }
 
   timekeeping.tick()
-  now = database.state().time else fail Refusal.store_down
+  now = room.glance(state => state.time) else fail Refusal.store_down
   send_line(edit connection, "111 {dates.format(now)}")
 }
 

@@ -85,10 +85,15 @@ pub fn fill_memory() {
 
 // Fills `art` with short posts whose IDs are about 200 bytes, and aren't in the order of arrival.
 pub fn fill_with_long_ids() {
-  _ = tasks.map_index(32, _ => as_student(connection => loop {
-    id = "<{codec.hex(Random.bytes(98))}@x>"
-    if not accepts(edit connection, "art", headers: "Message-ID: {id}\r\n") { return }
-  }))
+  _ = tasks.map_index(
+    32,
+    _ => as_student(
+      connection => loop {
+        id = "<{codec.hex(Random.bytes(98))}@x>"
+        if not accepts(edit connection, "art", headers: "Message-ID: {id}\r\n") { return }
+      }
+    ),
+  )
 }
 
 pub fn accepts_filler(edit connection: Connection, size: Size = 30_000) -> Bool {
