@@ -39,7 +39,7 @@
 - The server's time is saved at startup, every minute, at a clean stop, and with each DATE, post and teacher's command. While it can't be saved, DATE gives the last time that was, or 403 if there's none. If that lasts over 14 days, it takes `trust-clock`.
 - That the clock and the server's time differ is logged within a minute, unless the disk is full. It isn't logged again, even after a restart, until they have agreed.
 - In NEWNEWS and NEWGROUPS, a year of two digits is the latest such year by the server's time. A Date header that the server adds is from the clock.
-- Removing a cross-posted article removes it from all its groups. A response that had already begun can still show it, and keeps it in memory until it ends. Its text can stay in the store's files for a day.
+- Removing a cross-posted article removes it from all its groups. A response that had already begun can still show it, and keeps it in memory until it ends. Its text can stay in the store's files for a day, or for longer if the disk has no room for a copy of them.
 - When memory is too short to remove posts beside the responses that are under way, the removal waits for them. Expiry and `remove` end any that has taken over 25 seconds, even if it's still being read. Once they have waited that long, new multi-line responses wait for them in turn. The clearing of a deleted group ends none.
 - A group that's added under a deleted one's name goes on from that one's numbers, by rule 1. So after three posts, a new `art` gives `211 0 4 3 art`. It has none of the old one's posts, even those whose Xref names it.
 - `skip` raises a deleted name's next number too, but doesn't count it as a group, and never fails because of it.
@@ -47,5 +47,5 @@
 - A post that goes with its group is removed as by `remove`, so its message ID isn't accepted again.
 - A group's name is up to 255 bytes of ASCII letters, digits, `+`, `-` and `_`, in words joined by dots, and its case matters.
 - A group takes no more posts once it has used number 2,147,483,647, and every `skip` fails until it's deleted.
-- A connection is closed after ten idle minutes, if one post takes ten minutes to arrive, or if it reads none of a response for a minute.
+- A connection is closed if one post takes ten minutes to arrive.
 - There's no limit on the posts or connections from one address, since a class may share one.

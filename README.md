@@ -35,6 +35,22 @@ The posts are also held in memory, where 100,000 of 2 KB take about 270 MB. When
 
 **A download keeps the posts in memory as they were when it began,** so removing them frees nothing until it ends. If memory is short, new posts can be refused until then, and removals wait for it. Expiry and `remove` end a download that holds them up once it has taken 25 seconds, without its final dot. `remove` can then take up to 50 seconds to answer, and other downloads can wait for it.
 
+## Limits
+**Keep plenty of disk spare.** The server rewrites its data from time to time, so it always needs free room for a second copy of the data folder. Five times the size of the posts is a safe size for the disk. Without that room:
+- **Removed text can outlast a day** in the data folder, and so in backups, though no command shows it. Only the log says so.
+- **A crash can leave the server read-only.** Posts get 441 and `remove` fails until you free some disk, and the log says how much.
+- **Deletion may free nothing,** and nor may expiry. Deleting a large group on a full disk can also make `remove` fail, so free some disk elsewhere first.
+
+**The data folder**
+- Never move or replace it while the server runs. Posts that are accepted after that are lost without warning, and their numbers are given out again.
+- If the log says after a crash that it dropped the end of the data, and the disk may be damaged, run `skip` as after a restore.
+- The IDs of posts that have gone stay in memory for ever, so over the years there's less room for posts.
+
+**Students**
+- **A newsreader that stops reading a response for a minute is disconnected,** and so is one that reads only a few KB a second. An idle one has ten minutes.
+- With little memory, many large posts at once can be reset in place of getting 441. So can one that's sent just as a post in thousands of groups is removed. They aren't stored, and can be sent again.
+- A removed post is accepted again as a new one if its newsreader gave it no Message-ID, or if it was both made and removed since a backup that you've restored.
+
 ## Choosing what's kept
 **Days.** A group follows the school's `keep`, now and whenever it changes, unless it has its own days. Those are from 1 to 36,500, may be longer or shorter than the school's, and stay when the group is described anew. Days count from a post's arrival, and apply to existing posts too. A cross-posted article is kept for the longest days of its groups, and then leaves them all at once.
 
@@ -93,7 +109,7 @@ The server keeps its own time in the data folder, and a folder without one start
 When the two come to differ by more than an hour, the server logs that once. While they do, each of the teacher's other commands also warns on standard error, with both times.
 
 `trust-clock` sets the server's time to the clock's, in either direction, and prints it. Check the clock before you add `--yes`, since posts that are due by it expire within a minute. The limits are:
-- **A jump of up to 14 days is believed,** counting from when the server last read the clock, which it does every minute. So a clock that's wrong by that much can expire posts that much early. Once it's put right, the server's time waits for it to catch up.
+- **A jump of up to 14 days is believed,** counting from when the server last read the clock, which it does every minute. So a clock that's wrong by that much can expire posts that much early, with no warning. Once it's put right, the server's time waits for it to catch up.
 - **A server that was off for longer needs `trust-clock`.** Until then, DATE stands still and no more posts come due.
 - **Trusting a clock that's behind can make NEWNEWS miss posts,** and NEWGROUPS groups, for a student who had already asked DATE.
 - A post that's made while the clock is ahead is kept for that much longer, and NEWNEWS lists it at each visit until that time comes.
