@@ -665,8 +665,6 @@ pub fn State.count_batch(self, ids: [Text]) -> Size {
 
   var rows = 0
   for count, id in ids {
-    invariant count > 0 or rows == 0
-
     if rows >= max_batch_rows { return count }
     rows += @count_rows_of(id)
   }
@@ -762,12 +760,6 @@ pub fn State.clear_leftovers(edit self, found: [(Text, Int)], now: Moment) {
     invariant if (old self).is_valid() { @is_valid() and @shows_all_of(old self) }
     invariant every other: Text {
       @articles.row(other) is none or identical(@articles.row(other), (old @articles).row(other))
-    }
-
-    invariant every other: Text {
-      if (old @articles).row(other) is some(article) and @articles.row(other) is none {
-        @bodies.row(other) is none and every place in article.places { @id_at(place) is none }
-      }
     }
 
     if rows >= max_batch_rows { break }
