@@ -145,7 +145,7 @@ The proofs have these limits:
 - **Removing.** A removal takes that post out of all its groups, and touches no other. Only a teacher, expiry and the clearing of deleted groups can remove one.
 - **Deleting a group.** Only a teacher can. It takes all of that group's numbers and no others, and a post stays, with its text and pin, exactly if it's in another group. Without `--yes`, it takes no post out of any group, and the clearing afterward never does. It's only tested that the teacher's other commands and a group's count ignore the hidden posts, and that they're all cleared in the end.
 - **Skipping.** It raises every group's next number by the count, and touches no article. It's refused, and changes nothing, exactly when a group would have no number left. That deleted names rise too is only tested.
-- **Expiry takes nothing early.** A sweep keeps every post that's pinned, or that has days left by the server's time in any group that it's still in. It changes no pin or days.
+- **Expiry takes nothing early.** A sweep keeps every post that's pinned, or that has days left by the server's time in any group that it's still in. It changes no pin or days. With `--no-expiry`, no post expires at all. That the flag is read rightly is only tested.
 - **A sweep that succeeds has seen that no post is still due.** That sweeps run, succeed and end in time is only tested.
 - **Days and pins.** Only a teacher can set a pin or a group's days, and nothing that a newsreader sends changes them or the school's days. That a teacher's command sets just what it names is only tested.
 - **No loss by accident.** Without `--yes`, a command that would make a post due is refused, and no other is refused for that reason. That the store then discards its change, and the number of posts in the message, are only tested.
@@ -164,7 +164,7 @@ Everything else, including these:
 - The whole server agrees with a plain model (src/model.tests) on posts, removals, deletions, skips, days, pins, refusals, `courses`, `pins`, expiry, fetches, steps, overviews, NEWNEWS and malformed commands.
 - Students can read, and a teacher can make room by removing posts or deleting a group, when memory is full. A long search doesn't hold up other students.
 - Posts in up to 16,000 groups each expire, and are cleared after a deletion, when memory is full.
-- With memory full and downloads stalled, the teacher and other students are answered through a deletion, expiry and removals. It's proved that no code takes a snapshot except through src/room.stet, but when a removal waits, and which downloads it ends, are only tested.
+- With memory full and downloads stalled, the teacher and other students are answered through a deletion, expiry and removals. A download is ended only as described above.
 - Due posts expire from behind 100,000 that are kept, while a student is answered. No Subject can send a control character through `pins`.
 - It works with Python's nntplib, the largest articles and 100 students at once (test/).
 
