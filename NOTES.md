@@ -1,22 +1,17 @@
 # Notes
 
-## Open questions
-- **Should a post be limited to a few hundred groups?** The ticket sets no limit, so there's none, and that leaves one gap in rule 13. A post leaves all its groups in one change, which takes up to 5 KB for each. With memory full and a post in thousands of groups, that can briefly pass the memory limit, and reset a student who is sending a large post just then. It was seen with 3,000 groups and the longest IDs at 48M, and not with 1,500.
-
 ## Rules that must always hold
 1. **A number that I've seen never means another post.** A group's numbers only go up, through removal, expiry, an empty group, a restart and a crash, and when a group is deleted and its name is used again. A number that was used or skipped is never given out. After a restore, that takes a teacher's `skip`.
 2. **I don't lose my place.** My current group and article move only as RFC 3977 says. A failed request, a fetch by message ID and other people's connections leave them alone.
 3. **Stepping shows me every post that's still there,** in order, and none that's gone.
-4. **A post that was accepted is kept as I wrote it,** in every group that it names, until a teacher removes it or deletes that group, or it's due. It's kept whole, and none of its text is run as a command. A post is *due* when it isn't pinned, and the longest days of the groups that it's still in are up by the server's time.
+4. **A post that was accepted is kept as I wrote it,** in every group that it names, until a teacher removes it or deletes that group, or it's due. It's kept whole, and none of its text is run as a command. A post is *due* when it isn't pinned, and the longest days of the groups that it's still in are up by the server's time. Only a teacher can move that time back, or more than 14 days ahead at once.
 5. **A removed post stays gone.** No command shows it, and sending it again with the same message ID doesn't bring it back.
 6. **Only a teacher on the server's machine can remove a post or delete a group,** or change a pin or a group's days. Nothing that a newsreader sends can.
 7. **Asking what's new misses nothing** that was accepted since DATE answered me, whatever the clock does, unless a teacher moves the server's time back.
 8. **A post that's due expires within a minute or so,** however many are due at once, however many groups they're in, and however many older posts are being kept, even with memory full. The one exception is that **no post expires during a run with `--no-expiry`.**
-9. **No post expires while it's pinned, or before the longest days of its groups are up** by the server's time, and only a teacher can move that time back, or more than 14 days ahead at once.
-10. **No teacher's command makes a post due without `--yes`.**
-11. **Deleting a group loses no post without `--yes`.**
-12. **A deletion happens whole or not at all,** and once it's reported, it survives a crash. Whatever it leaves is cleared, even with memory full.
-13. **Making room never costs the teacher an answer, or another student their connection.** Only a response that holds it up can be ended, without its final dot.
+9. **Without `--yes`, no teacher's command makes a post due, and deleting a group loses no post.**
+10. **A deletion happens whole or not at all,** and once it's reported, it survives a crash. Whatever it leaves is cleared, even with memory full.
+11. **Making room never costs the teacher an answer, or another student their connection.** Only a response that holds it up can be ended, without its final dot. The one exception is a post in thousands of groups, since a post has no limit on its groups. Removing it with memory full can reset a student who is sending a large post just then.
 
 ## Other rules
 - An empty group reports its next number as its low mark, and one less as its high mark. Otherwise the marks are its first and last articles, so removing the latest post lowers the high mark.

@@ -49,6 +49,7 @@ The posts are also held in memory, where 100,000 of 2 KB take about 270 MB. When
 **Students**
 - **A newsreader that stops reading a response for a minute is disconnected,** and so is one that reads only a few KB a second. An idle one has ten minutes.
 - With little memory, many large posts at once can be reset in place of getting 441. So can one that's sent just as a post in thousands of groups is removed. They aren't stored, and can be sent again.
+- Removing a post that's in thousands of groups can briefly take the server past its memory limit.
 - A removed post is accepted again as a new one if its newsreader gave it no Message-ID, or if it was both made and removed since a backup that you've restored.
 
 ## Choosing what's kept
