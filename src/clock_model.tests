@@ -4,7 +4,7 @@
 import random
 import server/scenarios { day, move_clock, power_loss, send_sigterm, start, wait }
 import ./dates
-import ./school { block, connect, post, server_time, teach, with_posts }
+import ./school { block, connect, post, server_time, teach, with_school }
 
 with scenarios
 
@@ -84,7 +84,7 @@ fn take_a_step(edit model: Model, edit rng: random.Rng, turn: Int) {
 
 test "whatever the clock does, a post is kept for just its days, and the next visit finds it" {
   var rng = random.new(each(0..4))
-  with_posts(0, () => {
+  with_school(() => {
     _ = teach("keep {keep_days}")
     var model = Model { time: Clock.now(), last_date: server_time("ann") }
     for turn in 0..60 {

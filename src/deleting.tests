@@ -5,7 +5,7 @@ import server/scenarios {
 }
 import ./school {
   article, ask, block, code, connect, pass, post, post_many, post_text, server_time, status, teach,
-  with_posts,
+  with_posts, with_school,
 }
 
 with scenarios
@@ -24,7 +24,7 @@ fn expect_refusal(name: Str, posts: Str) {
 }
 
 test "a deleted group is in no list, and is unknown, even after the power fails" {
-  with_posts(0, () => {
+  with_school(() => {
     _ = teach("group frnech Conversation")
     expect teach("delete-group frnech {each("", "--yes")}") == "deleted frnech"
     lose_power()
@@ -47,7 +47,7 @@ test "a deleted group is in no list, and is unknown, even after the power fails"
 fn first_words(lines: [Text]) -> List<Text> { lines.map(line => copy line.words().list()[0]) }
 
 test "a group that has posts needs --yes, and then they're gone for good, pinned or not" {
-  with_posts(0, () => {
+  with_school(() => {
     for number in 1..=3 { post("ann", "<{number}@x>", "art") }
     _ = teach("pin art:1")
     expect_refusal("art", "3 posts")
@@ -63,7 +63,7 @@ test "a group that has posts needs --yes, and then they're gone for good, pinned
 }
 
 test "a cross-post stays in its other group, and isn't in a new one of the same name" {
-  with_posts(0, () => {
+  with_school(() => {
     post("ann", "<f@x>", "french")
     _ = post_text("ann", article("<both@x>", "art,french").replace("Homework", "Term dates"))
     before = block("ann", "ARTICLE <both@x>", "220")
@@ -87,7 +87,7 @@ test "a cross-post stays in its other group, and isn't in a new one of the same 
 }
 
 test "a cross-post goes with the last of its groups, even if the first one's name is in use again" {
-  with_posts(0, () => {
+  with_school(() => {
     post("ann", "<both@x>", "art,french")
     expect_refusal("art", "1 post")
     _ = teach("delete-group art --yes")
@@ -104,7 +104,7 @@ test "a cross-post goes with the last of its groups, even if the first one's nam
 }
 
 test "a cross-post is then kept for the days of the groups that it's still in" {
-  with_posts(0, () => {
+  with_school(() => {
     _ = teach("keep 10")
     _ = teach("keep 365 --group art")
     post("ann", "<both@x>", "art,french")
@@ -116,7 +116,7 @@ test "a cross-post is then kept for the days of the groups that it's still in" {
 }
 
 test "the school's days don't keep a cross-post for a group that's gone" {
-  with_posts(0, () => {
+  with_school(() => {
     _ = teach("keep 10 --group french")
     for number in 1..=3 { post("ann", "<{number}@x>", "art,french") }
     _ = teach("pin art:2")
@@ -129,7 +129,7 @@ test "the school's days don't keep a cross-post for a group that's gone" {
 }
 
 test "a deleted group's name can be added as a new group" {
-  with_posts(0, () => {
+  with_school(() => {
     for command in ["group maths Sums", "keep 365 --group maths", "delete-group maths"] {
       expect run_command(command).exit_code == 0
     }
@@ -168,7 +168,7 @@ test "a skip raises a deleted name's numbers too, and hides no post of one that'
 }
 
 test "a reader in a deleted group finds nothing there, and keeps their place" {
-  with_posts(0, () => {
+  with_school(() => {
     for number in 1..=3 { post("ann", "<{number}@x>", "art,french") }
     for line in ["GROUP art", "NEXT"] { _ = ask("ann", line) }
     _ = teach("delete-group art --yes")
@@ -184,7 +184,7 @@ test "a reader in a deleted group finds nothing there, and keeps their place" {
 }
 
 test "a missing, malformed or unknown name deletes nothing" {
-  with_posts(0, () => {
+  with_school(() => {
     for bad in ["", "'a b'", "--yes", "art french"] {
       expect run_command("delete-group {bad}").exit_code == 2
     }
@@ -197,7 +197,7 @@ test "a missing, malformed or unknown name deletes nothing" {
 // ## Races and failures
 
 test "a newsreader can't delete a group" {
-  with_posts(0, () => {
+  with_school(() => {
     expect code("ann", "delete-group french --yes") == "500"
     expect post_text("ann", "Control: rmgroup french\r\n{article("<1@x>", "french")}")
       .starts_with("441 ")
@@ -206,7 +206,7 @@ test "a newsreader can't delete a group" {
 }
 
 test "without --yes, either a racing post is accepted or its group is deleted" {
-  with_posts(0, () => {
+  with_school(() => {
     expect code("ann", "POST") == "340"
     (exit_code, response) = simulate(
       only: [],
@@ -220,7 +220,7 @@ test "without --yes, either a racing post is accepted or its group is deleted" {
 }
 
 test "when two teachers delete a cross-post's two groups at once, it goes" {
-  with_posts(0, () => {
+  with_school(() => {
     post("ann", "<both@x>", "art,french")
     commands: List<Text> = ["delete-group art --yes", "delete-group french --yes"]
     printed = simulate(only: [], () => tasks.map(commands, command => teach(command)))
@@ -251,7 +251,7 @@ test "whatever fails, a deletion is whole or not at all, and one that was report
 // ## Large groups
 
 test "no command shows what's still left over from a large group, and a sweep clears it" {
-  with_posts(0, () => {
+  with_school(() => {
     _ = post_many(200, "art")  // A slow disk only gives the command time for this one batch.
     post("ann", "<gone@x>", "art")
     post("ann", "<both@x>", "art,french")

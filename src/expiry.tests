@@ -1,12 +1,12 @@
 import server/scenarios { day, move_clock, run_command, send_sigterm, set_disk_fault, start, wait }
 import ./school {
-  article, code, connect, pass, post, post_many, post_text, status, teach, with_posts,
+  article, code, connect, pass, post, post_many, post_text, status, teach, with_posts, with_school,
 }
 
 with scenarios
 
 test "a post expires 180 days after it arrived, whatever its Date says" {
-  with_posts(0, () => {
+  with_school(() => {
     _ = post_text("ann", "Date: 1 Jan 1999 19:00 +0000\r\n{article("<old@ann>", "art,french")}")
     pass(day * 180 - 5m)
     _ = post_text("ann", "Date: 1 Jan 1999 19:00 +0000\r\n{article("<new@ann>", "art")}")
@@ -48,7 +48,7 @@ test "a sweep that can't be saved is tried again" {
 }
 
 test "one sweep clears a backlog of several batches, and stops at the first post that isn't due" {
-  with_posts(0, () => {
+  with_school(() => {
     due = post_many(2 * batch_size + 1, "art,french").size
     pass(day)
     post("ann", "<young@ann>", "art")

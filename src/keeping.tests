@@ -5,13 +5,13 @@ import server/scenarios {
   wait,
 }
 import ./school {
-  ask, block, connect, pass, post, server_time, post_many, status, teach, with_posts,
+  ask, block, connect, pass, post, post_many, server_time, status, teach, with_posts, with_school,
 }
 
 with scenarios
 
 test "each group keeps posts for its days, and a cross-post stays in all for the longest" {
-  with_posts(0, () => {
+  with_school(() => {
     _ = teach("keep 30")
     expect teach("keep 365 --group art") == "posts in art are kept for 365 days"
     expect teach("keep --group french") == "posts in french are kept for 30 days (default)"
@@ -40,7 +40,7 @@ test "a group's days may be shorter than the school's, and apply to existing pos
 }
 
 test "a group's days outlast the school's, a new description and a crash, until --default" {
-  with_posts(0, () => {
+  with_school(() => {
     _ = teach("keep 180 --group art")
     expect teach("keep 90") == "posts are kept for 90 days"
     _ = teach("group art Painting")
@@ -58,7 +58,7 @@ test "a group's days outlast the school's, a new description and a crash, until 
 }
 
 test "due posts expire from behind many older ones that are kept" {
-  with_posts(0, () => {
+  with_school(() => {
     _ = teach("keep 1")
     _ = teach("keep 365 --group art")
     _ = post_many(1_000, "art")
@@ -72,7 +72,7 @@ test "due posts expire from behind many older ones that are kept" {
 }
 
 test "bad days, a misplaced --default and an unknown group change nothing" {
-  with_posts(0, () => {
+  with_school(() => {
     for bad in [
       "0 --group art",
       "36501 --group art",
@@ -97,7 +97,7 @@ test "bad days, a misplaced --default and an unknown group change nothing" {
 }
 
 test "a pinned post outlasts a crash and its days, but can still be removed" {
-  with_posts(0, () => {
+  with_school(() => {
     _ = teach("keep 7")
     for number in 1..=3 { post("ann", "<{number}@x>", "art") }
     for name in ["art:1", "'<1@x>'"] { expect teach("pin {name}") == "pinned <1@x>" }
@@ -121,7 +121,7 @@ test "a pinned post outlasts a crash and its days, but can still be removed" {
 }
 
 test "a pin holds a cross-post in all its groups, and newsreaders see no change in it" {
-  with_posts(0, () => {
+  with_school(() => {
     post("ann", "<both@x>", "art,french")
     wait(2s)
     since = server_time("ann")
@@ -185,7 +185,7 @@ test "whatever fails, a pin or a group's days that were confirmed go on saving a
 }
 
 test "a pin that races with a sweep either saves its post or fails" {
-  with_posts(0, () => {
+  with_school(() => {
     ids = post_many(201, "art")  // The last of these is in the sweep's second batch.
     _ = teach("keep 1")
     move_clock(day * 2)
@@ -239,7 +239,7 @@ test "a keep that would cost posts is refused until it's given --yes" {
 }
 
 test "a refusal counts a cross-post once, and no post that's pinned or already due" {
-  with_posts(0, () => {
+  with_school(() => {
     _ = teach("keep 10")
     for name in ["art", "french"] { _ = teach("keep 365 --group {name}") }
     post("ann", "<a@x>", "art")
@@ -284,7 +284,7 @@ test "trusting a clock that would cost a post takes --yes, and spares a pinned o
 
 test "when two teachers each take away one of a post's two protections, one is refused" {
   other = each("unpin art:1", "keep 5 --group french")
-  with_posts(0, () => {
+  with_school(() => {
     post("ann", "<both@x>", "art,french")
     if other == "unpin art:1" {
       _ = teach("pin art:1")

@@ -1,5 +1,5 @@
 import server/scenarios { move_clock, run_command, wait, write_bytes }
-import ./school { article, code, post, post_text, teach, with_posts }
+import ./school { article, code, post, post_text, teach, with_posts, with_school }
 
 with scenarios
 
@@ -22,7 +22,7 @@ test "no Subject can send a control character to a teacher's terminal" (subject:
 }
 
 test "courses and pins show what's kept" {
-  with_posts(0, () => {
+  with_school(() => {
     expect listed("courses") == ["art|0|0|180|default", "french|0|0|180|default"]
     _ = teach("keep 365 --group art")
     _ = teach("group art Painting")
@@ -42,7 +42,7 @@ test "courses and pins show what's kept" {
 }
 
 test "courses are in byte order of name" {
-  with_posts(0, () => {
+  with_school(() => {
     for name in ["art.1", "art-1", "Zoo", "art1", "art+"] { _ = teach("group {name} Course") }
     _ = teach("keep 36500")
     expect listed("courses") == ["Zoo", "art", "art+", "art-1", "art.1", "art1", "french"].map(
@@ -52,7 +52,7 @@ test "courses are in byte order of name" {
 }
 
 test "pins are in order of arrival, and then in byte order of ID" {
-  with_posts(0, () => {
+  with_school(() => {
     post("ann", "<z@x>", "art")
     wait(2s)
     _ = teach("keep")
@@ -69,7 +69,7 @@ test "pins are in order of arrival, and then in byte order of ID" {
 }
 
 test "a long, folded Subject is listed whole, as OVER gives it" {
-  with_posts(0, () => {
+  with_school(() => {
     long = "é".repeat(30_000)
     _ = post_text("ann", article("<1@x>", "french,art").replace("Homework", "a\tb\r\n\t{long}"))
     _ = teach("pin art:1")

@@ -1,5 +1,5 @@
 import server/scenarios
-import ./school { block, code, teach, with_posts }
+import ./school { block, code, teach, with_posts, with_school }
 
 with scenarios
 
@@ -24,7 +24,7 @@ test "a new description changes neither a group's numbers nor when it was create
 }
 
 test "a list that isn't kept is told apart from a mistake" {
-  with_posts(0, () => {
+  with_school(() => {
     expect code("ann", "LIST DISTRIB.PATS") == "503"
     for line in ["LIST PUPILS", "LIST ACTIVE a b", "LIST ACTIVE [ab]", "LIST DISTRIB.PATS x"] {
       expect code("ann", line) == "501"

@@ -8,7 +8,6 @@ with scenarios
 
 test "a session says what it can do, and ends at QUIT" {
   with_school(() => {
-    connect("ann")
     expect block("ann", "CAPABILITIES", "101") == [
       "VERSION 2",
       "IMPLEMENTATION classnews",
@@ -30,7 +29,6 @@ test "a session says what it can do, and ends at QUIT" {
 
 test "a bad command is refused, and the session goes on" {
   with_school(() => {
-    connect("ann")
     for line in ["", "DANCE", "IHAVE <a@b>", "AUTHINFO USER ann", "STARTTLS"] {
       expect code("ann", line) == "500"
     }
@@ -64,7 +62,6 @@ test "a teacher's command fails if the server isn't running" {
 
 test "an idle session is closed in silence after ten minutes" {
   with_school(() => {
-    connect("ann")
     wait(9m)
     expect not write_bytes("ann", "", 1s).is_closed()
     response = write_bytes("ann", "", 2m)
@@ -74,7 +71,6 @@ test "an idle session is closed in silence after ten minutes" {
 
 test "a shutdown tells an idle reader, and doesn't wait for them" {
   with_school(() => {
-    connect("ann")
     since = checkpoint()
     send_sigterm()
     expect since.exit_codes() == [0]

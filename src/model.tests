@@ -428,7 +428,7 @@ test "the server agrees with a plain model" {
   with_school(() => {
     for name in groups { _ = teach("group {name} Course") }
     _ = teach("keep {keep_days}")
-    for student in students { connect(student) }
+    connect("bo")
     for turn in 0..420 {
       take_a_step(edit model, edit rng, turn)
       for student in students {

@@ -1,5 +1,5 @@
 import server/scenarios
-import ./school { ask, block, code, post_text, status, teach, with_posts }
+import ./school { ask, block, code, post_text, status, teach, with_posts, with_school }
 
 with scenarios
 
@@ -62,7 +62,7 @@ test "HDR offers any header, and two kinds of metadata" {
 }
 
 test "an ID that's folded straight after its colon is shown without a blank before it" {
-  with_posts(0, () => {
+  with_school(() => {
     head = "From: bo\r\nSubject: Hi\r\nNewsgroups: art\r\nMessage-ID:\r\n <1@bo>\r\n"
     expect post_text("ann", head) == "240 <1@bo> Article received"
     expect block("ann", "OVER <1@bo>", "224")[0].split('\t').get(4) == some("<1@bo>")
@@ -78,7 +78,7 @@ test "XOVER of a range with no articles gets 420, as in RFC 2980" {
 }
 
 test "a padded Message-ID is shown alone in overviews, and as it was sent in HEAD" {
-  with_posts(0, () => {
+  with_school(() => {
     _ = post_text("ann", "From: bo\r\nSubject:  Hi \r\nNewsgroups: art\r\nMessage-ID:  <f@x> \r\n")
     _ = ask("ann", "GROUP art")
     expect block("ann", "HEAD 1", "221").has("Message-ID:  <f@x> ")
@@ -95,7 +95,7 @@ test "a padded Message-ID is shown alone in overviews, and as it was sent in HEA
 
 test "however its header is padded or folded, every overview gives the ID that STAT does" {
   blanks = ["", " ", "  ", "\t", " \t ", "\r\n ", " \r\n\t "]
-  with_posts(0, () => {
+  with_school(() => {
     for i, left in blanks {
       for j, right in blanks {
         id = "<{i}.{j}@x>"

@@ -102,7 +102,6 @@ test "an article comes back as it was posted, dots and all" {
     ]
     body: List<Text> = ["..", "", "...and so on", "QUIT", " .", ""]
     xref: Text = "Xref: classnews.invalid french:1 art:1"
-    connect("ann")
     _ = post_text("ann", "{head.join("\r\n")}\r\n\r\n{body.join("\r\n")}\r\n")
 
     expect block("ann", "ARTICLE <1@zoe>", "220") == head + [xref, ""] + body
@@ -113,7 +112,7 @@ test "an article comes back as it was posted, dots and all" {
 
 // A response is sent in pieces, and the first line shifts where in a line each piece begins.
 test "a long body of dots comes back whole" {
-  with_posts(0, () => {
+  with_school(() => {
     for letters in 0..4 {
       id = "<{letters}@dots>"
       sent: List<Text> = ["x".repeat(letters)] + List.filled_by(20_000, _ => copy "..")

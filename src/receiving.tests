@@ -16,7 +16,6 @@ fn groups() -> List<Text> {
 
 test "a post gets the next number in each of its groups" {
   with_school(() => {
-    connect("ann")
     expect post_text("ann", article("<1@ann>", "art")) == "240 <1@ann> Article received"
     expect post_text("ann", article("<2@ann>", "art,french")).starts_with("240 ")
     expect groups() == ["art 2 1 y", "french 1 1 y"]
@@ -25,7 +24,6 @@ test "a post gets the next number in each of its groups" {
 
 test "a rejected post is stored nowhere, and uses no number" {
   with_school(() => {
-    connect("ann")
     expect post_text("ann", article("<1@ann>", "art,frnech")).starts_with("441 Newsgroups")
     expect post_text("ann", "").starts_with("441 From")
     expect groups() == ["art 0 1 y", "french 0 1 y"]
@@ -35,7 +33,6 @@ test "a rejected post is stored nowhere, and uses no number" {
 
 test "a post that's cut off is dropped" {
   with_school(() => {
-    connect("ann")
     expect code("ann", "POST") == "340"
     expect write_bytes("ann", article("<1@ann>", "art"), 1s).bytes().is_empty()
     close("ann")
@@ -45,7 +42,6 @@ test "a post that's cut off is dropped" {
 
 test "an article that's too large is read to its end, and none of it runs as a command" {
   with_school(() => {
-    connect("ann")
     expect code("ann", "POST") == "340"
     text = article("<1@ann>", "art") + "x".repeat(posting.max_article_size + 2)
     expect ask("ann", "{text}\r\nQUIT\r\n..\r\n.") == [too_large]
@@ -70,7 +66,7 @@ test "a dot between bare LFs doesn't end an article whose lines end with CRLF" {
 }
 
 test "an article that's empty, or whose first line ends with LF alone, ends at any lone dot" {
-  with_posts(0, () => {
+  with_school(() => {
     expect code("ann", "POST") == "340"
     text = head("<1@x>").replace("\r", "") + "one\n..\ntwo\n.\n"
     expect write_bytes("ann", text, 10s).bytes() == "240 <1@x> Article received\r\n"
@@ -97,7 +93,6 @@ test "posts that arrive at once get different numbers, and a repeated ID is acce
 
 test "a post is refused while the disk is full, and can be sent again" {
   with_school(() => {
-    connect("ann")
     set_disk_fault(:full)
     expect post_text("ann", article("<1@ann>", "art")).starts_with("441 The article can't be saved")
     expect groups()[0] == "art 0 1 y"
@@ -108,7 +103,6 @@ test "a post is refused while the disk is full, and can be sent again" {
 
 test "whatever fails, a cross-post is saved whole or not at all, and the response is true" {
   with_school(() => {
-    connect("ann")
     expect code("ann", "POST") == "340"
     response = simulate(() => code("ann", article("<1@ann>", "art,french") + "."))
 
@@ -134,7 +128,7 @@ fn stuffed(line: Str) -> Text {
 }
 
 test "every mix of dots, text and line endings is kept whole, and none of it runs as a command" {
-  with_posts(0, () => {
+  with_school(() => {
     var bodies: List<Text> = [""]
     for size in 1..=5 {
       bodies = bodies.flat_map(body => [".", "QUIT", "\n", "\r\n"].map(piece => "{body}{piece}"))
@@ -148,7 +142,7 @@ test "every mix of dots, text and line endings is kept whole, and none of it run
 test "the ending of a line that's too long counts as any other's does" {
   size = posting.max_article_size
   long = "x".repeat(each(size, size + 1, 2 * size))
-  with_posts(0, () => {
+  with_school(() => {
     texts: List<Text> = [
       "{long}\r\n.\nQUIT\n.\r\nQUIT\r\n.\r\n",
       "{long}.\nQUIT\n.\n",

@@ -2,7 +2,7 @@
 import server/scenarios {
   checkpoint, day, main_host, move_clock, run_command, send_sigterm, start, wait, write_file,
 }
-import ./school { block, connect, pass, post, server_time, status, teach, with_posts }
+import ./school { block, connect, pass, post, server_time, status, teach, with_posts, with_school }
 
 with scenarios
 
@@ -68,7 +68,7 @@ test "with --no-expiry, posts still come due and can be removed, and the next ru
 }
 
 test "however a post comes to be due, it outlasts a run with --no-expiry, and no other" {
-  with_posts(0, () => {
+  with_school(() => {
     post("ann", "<1@x>", "art,french")
     for command in ["keep 5", "keep 10 --group french"] { _ = teach(command) }
     pass(day * 7)
@@ -94,7 +94,7 @@ test "however a post comes to be due, it outlasts a run with --no-expiry, and no
 }
 
 test "the log says at startup that nothing will expire, and only in that run" {
-  with_posts(0, () => {
+  with_school(() => {
     paused = checkpoint()
     restart(["--no-expiry"])
     expect paused.was_logged("--no-expiry: no post will expire during this run")

@@ -2,7 +2,7 @@
 // is short here, so the scripts test that it doesn't run out.
 import runtime
 import server/scenarios { checkpoint, day, run_command, send_sigterm, start, wait, write_bytes }
-import ./school { ask, block, code, connect, pass, post_many, status, teach, with_posts }
+import ./school { ask, block, code, connect, pass, post_many, status, teach, with_school }
 
 with scenarios
 
@@ -10,7 +10,7 @@ const posts = 600
 
 // Runs the scene once `art` has more than a socket holds, ten days old.
 fn with_full_group(scene: fn()) {
-  with_posts(0, () => {
+  with_school(() => {
     _ = post_many(posts, "art", "x".repeat(240))
     pass(day * 10)
     runtime.simulate_memory_shortage(true)

@@ -4,11 +4,12 @@ import server/scenarios {
 }
 import ./main
 
-// Runs the scene against a server that has the groups `art` and `french`.
+// Runs the scene against a server that has the groups `art` and `french`, once Ann has connected.
 pub fn with_school(scene: fn()) {
   scenarios.run(main.main, settings: ["serve", "--listen", "127.0.0.1:8090"], () => {
     expect teach("group art Drawing") == "added art"
     expect teach("group french Conversation") == "added french"
+    connect("ann")
     scene()
   })
 }
@@ -67,10 +68,9 @@ pub fn post(student: Str, id: Str, groups: Str) {
   expect post_text(student, article(id, groups)).starts_with("240 ")
 }
 
-// Runs the scene once Ann has connected, and has posted `<1@art>`, `<2@art>` and so on.
+// Runs the scene once Ann has posted `<1@art>`, `<2@art>` and so on.
 pub fn with_posts(count: Int, scene: fn()) {
   with_school(() => {
-    connect("ann")
     for number in 1..=count { post("ann", "<{number}@art>", "art") }
     scene()
   })

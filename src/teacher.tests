@@ -1,6 +1,8 @@
 import tasks
 import server/scenarios { current_failure, power_loss, run_command, start }
-import ./school { article, ask, block, code, connect, post, post_text, status, teach, with_posts }
+import ./school {
+  article, ask, block, code, connect, post, post_text, status, teach, with_posts, with_school,
+}
 
 with scenarios
 
@@ -20,7 +22,7 @@ test "stepping skips removed articles, and goes on from a removed current one" {
 }
 
 test "a removed post leaves all of its groups, and can't be posted again" {
-  with_posts(0, () => {
+  with_school(() => {
     post("ann", "<1@ann>", "art,french")
     _ = teach("remove french:1")
     expect code("ann", "ARTICLE <1@ann>") == "430"
@@ -30,7 +32,7 @@ test "a removed post leaves all of its groups, and can't be posted again" {
 }
 
 test "no command shows a removed cross-post in any of its groups, even after the power fails" {
-  with_posts(0, () => {
+  with_school(() => {
     groups: List<Text> = ["art", "french", "latin", "maths"]
     for name in groups { _ = teach("group {name} Course") }
     for id in ["<gone@ann>", "<kept@ann>"] { post("ann", id, groups.join(",")) }
@@ -90,7 +92,7 @@ test "skipping raises each group's next number, and leaves articles and readers 
 
 test "a count that's out of range skips nothing, and a skip outlasts a crash" {
   (count, next) = each((5, 6), (1_000_000, 1_000_001))
-  with_posts(0, () => {
+  with_school(() => {
     for bad in ["0", "1000001", "-1", "x", ""] { expect run_command("skip {bad}").exit_code == 2 }
     expect run_command("skip {count}").exit_code == 0
     power_loss()
@@ -103,7 +105,7 @@ test "a count that's out of range skips nothing, and a skip outlasts a crash" {
 
 test "a skip that would leave one group with no number fails, and changes no group" {
   set_time_limit(120s)
-  with_posts(0, () => {
+  with_school(() => {
     for _ in 0..2_147 { _ = teach("skip 1000000") }
     post("ann", "<1@french>", "french")
     _ = teach("group maths Algebra")
@@ -119,7 +121,7 @@ test "a skip that would leave one group with no number fails, and changes no gro
 }
 
 test "when two teachers skip as a post arrives, both skips count and the post gets neither's numbers" {
-  with_posts(0, () => {
+  with_school(() => {
     _ = simulate(
       only: [],
       () => tasks.all(

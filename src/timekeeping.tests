@@ -4,7 +4,7 @@ import server/scenarios {
   checkpoint, day, move_clock, power_loss, run_command, send_sigterm, set_disk_fault, start, wait,
 }
 import ./dates
-import ./school { block, connect, post, server_time, status, teach, with_posts }
+import ./school { block, connect, post, server_time, status, teach, with_posts, with_school }
 
 with scenarios
 
@@ -31,7 +31,7 @@ test "posts outlast a clock that's a year ahead, and a restart then" {
 }
 
 test "a post that's made while the clock is a year behind is still there once it's put right" {
-  with_posts(0, () => {
+  with_school(() => {
     move_clock(-year)
     post("ann", "<1@art>", "art")
     move_clock(year)
@@ -57,7 +57,7 @@ test "a server that was off for 13 days expires posts at startup, but not after 
 
 test "what arrives after DATE is new, however far the clock is set back and even after a crash" {
   step = each(30s, 1h, year)
-  with_posts(0, () => {
+  with_school(() => {
     wait(40s)
     since = server_time("ann")
     if each(false, true) {
@@ -82,7 +82,7 @@ test "what arrives after DATE is new, however far the clock is set back and even
 }
 
 test "DATE gives no time that a full disk kept it from saving" {
-  with_posts(0, () => {
+  with_school(() => {
     set_disk_fault(:full)
     wait(40s)
     since = server_time("ann")
@@ -97,7 +97,7 @@ test "DATE gives no time that a full disk kept it from saving" {
 }
 
 test "DATE follows the clock through a quiet month, and stands at the time of a stop" {
-  with_posts(0, () => {
+  with_school(() => {
     wait(day * 30)
     stop = time.parse("2027-04-01T00:00:01.500Z") else panic("it's a valid time")
     move_clock(stop - Clock.now())
@@ -155,7 +155,7 @@ test "after 200 days off, trusting the clock expires the old post and keeps the 
 }
 
 test "trusting a clock that's behind moves the server's time back, for good" {
-  with_posts(0, () => {
+  with_school(() => {
     wait(40s)
     _ = server_time("ann")
     move_clock(-each(30s, year))
@@ -202,7 +202,7 @@ test "a clock that's an hour behind, or that was believed, gets no warning" {
 
 test "the server logs it once each time that the two come to differ" {
   jump = each(year, -2h)
-  with_posts(0, () => {
+  with_school(() => {
     for ending in ["put right", "trusted", "left"] {
       since = checkpoint()
       move_clock(jump)
@@ -224,7 +224,7 @@ test "the server logs it once each time that the two come to differ" {
 }
 
 test "a command that saves nothing works and warns while the disk is full" {
-  with_posts(0, () => {
+  with_school(() => {
     set_disk_fault(:full)
     wait(2s)
     expect teach("keep") == "posts are kept for 180 days"
@@ -235,7 +235,7 @@ test "a command that saves nothing works and warns while the disk is full" {
 }
 
 test "whatever fails as DATE is answered, the next visit finds a post made with the clock set back" {
-  with_posts(0, () => {
+  with_school(() => {
     wait(40s)
     response = simulate(() => status("ann", "DATE"))
     power_loss()
@@ -259,7 +259,7 @@ test "reading goes on while the disk keeps the server's time from being saved" {
 }
 
 test "a stop while the server's time is being saved is clean" {
-  with_posts(0, () => {
+  with_school(() => {
     since = checkpoint()
     set_disk_fault(:slow(1s))
     wait(60s)

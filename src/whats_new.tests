@@ -4,6 +4,7 @@ import time
 import server/scenarios { becomes_true, move_clock, set_disk_fault, stored_rows, wait, write_bytes }
 import ./school {
   article, block, code, connect, post, post_many, post_text, server_time, teach, with_posts,
+  with_school,
 }
 
 with scenarios
@@ -25,7 +26,7 @@ test "NEWNEWS goes by arrival, names a cross-post once, and leaves out what was 
 }
 
 test "NEWGROUPS shows the groups added since a time" {
-  with_posts(0, () => {
+  with_school(() => {
     wait(2s)
     since = server_time("ann")
     expect block("ann", "NEWGROUPS {since} GMT", "231").is_empty()
@@ -36,7 +37,7 @@ test "NEWGROUPS shows the groups added since a time" {
 }
 
 test "a bad time is a syntax error" {
-  with_posts(0, () => {
+  with_school(() => {
     for since in ["", "20270101", "20270230 000000", "20270101 000000 CET"] {
       expect code("ann", "NEWGROUPS {since}") == "501"
       expect code("ann", "NEWNEWS * {since}") == "501"
@@ -45,7 +46,7 @@ test "a bad time is a syntax error" {
 }
 
 test "a post that's being saved during one visit is found by that visit or the next" {
-  with_posts(0, () => {
+  with_school(() => {
     connect("bo")
     set_disk_fault(:slow(5s))
     ((since, first_visit), _) = tasks.all(
@@ -69,7 +70,7 @@ test "DATE works while the disk is full" {
 
 test "what arrives at exactly the time given is new, and what came a millisecond before isn't" {
   sim.set_max_delay(0ms)
-  with_posts(0, () => {
+  with_school(() => {
     for (id, arrival) in [("<early@ann>", "18:59:59.999"), ("<exact@ann>", "19:00:00.000")] {
       stop_time_at(arrival)
       post("ann", id, "art")
@@ -98,7 +99,7 @@ fn stop_time_at(time_of_day: Str) {
 }
 
 test "NEWNEWS finds a cross-post by any one of its groups" {
-  with_posts(0, () => {
+  with_school(() => {
     for name in ["latin", "maths", "music"] { _ = teach("group {name} Course") }
     post("ann", "<1@ann>", "art,french,latin,maths")
     for name in ["art", "french", "latin", "maths"] {
@@ -110,7 +111,7 @@ test "NEWNEWS finds a cross-post by any one of its groups" {
 }
 
 test "a long list of new articles is sent whole" {
-  with_posts(0, () => {
+  with_school(() => {
     ids = post_many(1_500, "french")  // Their IDs fill more than one piece of a block.
     expect block("ann", "NEWNEWS french 20000101 000000", "230").sorted() == ids.sorted()
   })
