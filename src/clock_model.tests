@@ -2,9 +2,9 @@
 // from seconds to years, students post and ask what's new, a teacher trusts the clock, and the
 // server stops or loses power.
 import random
-import server/scenarios { day, move_clock, power_loss, send_sigterm, start, wait }
+import server/scenarios { day, move_clock, power_loss, send_sigterm, wait }
 import ./dates
-import ./school { block, connect, post, server_time, teach, with_school }
+import ./school { block, post, restart, server_time, teach, with_school }
 
 with scenarios
 
@@ -69,8 +69,7 @@ fn take_a_step(edit model: Model, edit rng: random.Rng, turn: Int) {
     else => {
       if rng.below(2) == 0 { power_loss() } else { send_sigterm() }
       move_clock(draw_jump(edit rng))
-      start([])
-      connect("ann")
+      restart()
     }
   }
 

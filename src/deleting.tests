@@ -1,27 +1,12 @@
 // Scenes in which a teacher deletes a group.
 import tasks
-import server/scenarios {
-  day, checkpoint, current_failure, power_loss, run_command, set_disk_fault, start, wait,
-}
+import server/scenarios { checkpoint, day, power_loss, run_command, set_disk_fault, wait }
 import ./school {
-  article, ask, block, code, connect, pass, post, post_many, post_text, server_time, status, teach,
-  with_posts, with_school,
+  article, ask, block, code, connect, expect_needs_yes, has_simulation_cut_power, lose_power, pass,
+  post, post_many, post_text, restart, server_time, status, teach, with_posts, with_school,
 }
 
 with scenarios
-
-fn lose_power() {
-  power_loss()
-  start([])
-  connect("ann")
-}
-
-fn expect_refusal(name: Str, posts: Str) {
-  result = run_command("delete-group {name}")
-  expect (result.exit_code, result.stdout) == (1, "")
-  expect result.stderr
-    == "classnews: {name} has {posts}, so nothing was changed. To go ahead, add --yes\n"
-}
 
 test "a deleted group is in no list, and is unknown, even after the power fails" {
   with_school(() => {
@@ -50,7 +35,7 @@ test "a group that has posts needs --yes, and then they're gone for good, pinned
   with_school(() => {
     for number in 1..=3 { post("ann", "<{number}@x>", "art") }
     _ = teach("pin art:1")
-    expect_refusal("art", "3 posts")
+    expect_needs_yes("delete-group art", "art has 3 posts")
     expect status("ann", "GROUP art") == "211 3 1 3 art"
 
     expect teach("delete-group art --yes") == "deleted art"
@@ -89,7 +74,7 @@ test "a cross-post stays in its other group, and isn't in a new one of the same 
 test "a cross-post goes with the last of its groups, even if the first one's name is in use again" {
   with_school(() => {
     post("ann", "<both@x>", "art,french")
-    expect_refusal("art", "1 post")
+    expect_needs_yes("delete-group art", "art has 1 post")
     _ = teach("delete-group art --yes")
     expect code("ann", "STAT <both@x>") == "223"
 
@@ -121,7 +106,7 @@ test "the school's days don't keep a cross-post for a group that's gone" {
     for number in 1..=3 { post("ann", "<{number}@x>", "art,french") }
     _ = teach("pin art:2")
     pass(day * 20)
-    expect_refusal("art", "3 posts")
+    expect_needs_yes("delete-group art", "art has 3 posts")
     expect teach("delete-group art --yes") == "deleted art\n2 posts will expire"
     wait(2m)
     expect status("ann", "GROUP french") == "211 1 2 2 french"
@@ -235,10 +220,8 @@ test "whatever fails, a deletion is whole or not at all, and one that was report
     for command in ["pin art:1", "keep 365 --group art"] { _ = teach(command) }
     was_reported = simulate(() => run_command("delete-group art --yes").exit_code == 0)
 
-    // `simulate` follows a process crash with a power cut, and then doesn't run the server again.
-    if current_failure() is not some(:process_crash(_)) { power_loss() }
-    start([])
-    connect("ann")
+    if not has_simulation_cut_power() { power_loss() }
+    restart()
     was_deleted = teach("group art Painting") == "added art"
     expect was_deleted or not was_reported
     art = if was_deleted { "0\t0\t180\tdefault" } else { "2\t1\t365\town" }
@@ -272,7 +255,7 @@ test "no command shows what's still left over from a large group, and a sweep cl
     expect block("ann", "NEWNEWS art 20200101 000000", "230") == ["<new@x>"]
     expect teach("pins") == "<both@x>\tfrench:1\tHomework"
     expect teach("courses") == "art\t1\t0\t180\tdefault\nfrench\t1\t1\t180\tdefault"
-    expect_refusal("art", "1 post")
+    expect_needs_yes("delete-group art", "art has 1 post")
     for command in ["remove", "pin", "unpin"] {
       for name in ["<gone@x>", "art:201", "art:202"] {
         expect teach("{command} {name}").starts_with("classnews: there's no such post")

@@ -1,6 +1,7 @@
-import server/scenarios { day, move_clock, run_command, send_sigterm, set_disk_fault, start, wait }
+import server/scenarios { day, run_command, set_disk_fault, wait }
 import ./school {
-  article, code, connect, pass, post, post_many, post_text, status, teach, with_posts, with_school,
+  article, code, pass, post, post_many, post_text, restart_after, status, teach, with_posts,
+  with_school,
 }
 
 with scenarios
@@ -24,12 +25,9 @@ test "the teacher's setting is saved, and numbers go on after everything expires
     expect teach("keep") == "posts are kept for 180 days"
     expect teach("keep 7") == "posts are kept for 7 days"
     expect run_command("keep 0").exit_code == 2
-    send_sigterm()
-    move_clock(day * 8)
-    start([])
+    restart_after(day * 8)
 
     expect teach("keep") == "posts are kept for 7 days"
-    connect("ann")
     expect status("ann", "GROUP art") == "211 0 3 2 art"
     post("ann", "<3@art>", "art")
     expect status("ann", "GROUP art") == "211 1 3 3 art"
@@ -53,12 +51,9 @@ test "one sweep clears a backlog of several batches, and stops at the first post
     pass(day)
     post("ann", "<young@ann>", "art")
     pass(day * 170)
-    send_sigterm()
-    move_clock(day * 9)
-    start([])
+    restart_after(day * 9)
 
     wait(sweep_interval / 2)
-    connect("ann")
     expect status("ann", "GROUP art") == "211 1 {due + 1} {due + 1} art"
     expect status("ann", "GROUP french") == "211 0 {due + 1} {due} french"
   })

@@ -1,11 +1,9 @@
 // Scenes in which a teacher chooses what each course keeps.
 import tasks
-import server/scenarios {
-  current_failure, day, move_clock, power_loss, run_command, send_sigterm, set_disk_fault, start,
-  wait,
-}
+import server/scenarios { day, move_clock, power_loss, run_command, set_disk_fault, wait }
 import ./school {
-  ask, block, connect, pass, post, post_many, server_time, status, teach, with_posts, with_school,
+  ask, block, expect_needs_yes, has_simulation_cut_power, lose_power, pass, post, post_many,
+  restart, restart_after, server_time, status, teach, with_posts, with_school,
 }
 
 with scenarios
@@ -44,15 +42,13 @@ test "a group's days outlast the school's, a new description and a crash, until 
     _ = teach("keep 180 --group art")
     expect teach("keep 90") == "posts are kept for 90 days"
     _ = teach("group art Painting")
-    power_loss()
-    start([])
+    lose_power()
     expect teach("keep --group art") == "posts in art are kept for 180 days"
     expect teach("keep --group french") == "posts in french are kept for 90 days (default)"
 
     expect teach("keep --default --group art") == "posts in art are kept for 90 days (default)"
     _ = teach("keep 36500")
-    power_loss()
-    start([])
+    lose_power()
     expect teach("keep --group art") == "posts in art are kept for 36,500 days (default)"
   })
 }
@@ -101,8 +97,7 @@ test "a pinned post outlasts a crash and its days, but can still be removed" {
     _ = teach("keep 7")
     for number in 1..=3 { post("ann", "<{number}@x>", "art") }
     for name in ["art:1", "'<1@x>'"] { expect teach("pin {name}") == "pinned <1@x>" }
-    power_loss()
-    start([])
+    lose_power()
 
     pass(day * 8)
     post("ann", "<4@x>", "art")
@@ -139,8 +134,7 @@ test "once a post is unpinned, its days count from its arrival" {
     _ = teach("pin art:1")
     pass(day * 179)
     for _ in 0..2 { expect teach("unpin art:1") == "unpinned <1@art>" }
-    power_loss()
-    start([])
+    lose_power()
     pass(day - 5m)
     expect status("ann", "GROUP art") == "211 1 1 1 art"
     pass(5m)
@@ -174,9 +168,8 @@ test "whatever fails, a pin or a group's days that were confirmed go on saving a
     _ = teach("keep 7")
     was_confirmed = simulate(() => run_command(command).exit_code == 0)
 
-    // `simulate` follows a process crash with a power cut, and then doesn't run the server again.
-    if current_failure() is not some(:process_crash(_)) { power_loss() }
-    start([])
+    if not has_simulation_cut_power() { power_loss() }
+    restart()
     was_saved = teach("courses").lines()[0] != "art\t1\t0\t7\tdefault"
     expect was_saved or not was_confirmed
     pass(day * 8)
@@ -201,9 +194,7 @@ test "a pin that races with a sweep either saves its post or fails" {
 test "a server that's started with the clock set back lets a teacher save posts first" {
   with_posts(2, () => {
     _ = teach("keep 7")
-    send_sigterm()
-    move_clock(-day)
-    start([])
+    restart_after(-day)
     wait(2m)
     expect run_command("pin art:1").exit_code == 0
     move_clock(day * 9)
@@ -214,19 +205,12 @@ test "a server that's started with the clock set back lets a teacher save posts 
 
 // ## No loss by accident
 
-fn expect_refusal(command: Str, posts: Str) {
-  result = run_command(command)
-  expect (result.exit_code, result.stdout) == (1, "")
-  expect result.stderr.lines().last()
-    == some("classnews: {posts} would expire, so nothing was changed. To go ahead, add --yes")
-}
-
 test "a keep that would cost posts is refused until it's given --yes" {
   with_posts(3, () => {
     pass(day * 20)
     post("ann", "<4@art>", "art")
-    expect_refusal("keep 9", "3 posts")
-    expect_refusal("keep 9 --group art", "3 posts")
+    expect_needs_yes("keep 9", "3 posts would expire")
+    expect_needs_yes("keep 9 --group art", "3 posts would expire")
     expect teach("keep") == "posts are kept for 180 days"
     wait(2m)
     expect status("ann", "GROUP art") == "211 4 1 4 art"
@@ -246,14 +230,14 @@ test "a refusal counts a cross-post once, and no post that's pinned or already d
     post("ann", "<both@x>", "art,french")
     pass(day * 20)
 
-    expect_refusal("keep --default --group art", "1 post")
+    expect_needs_yes("keep --default --group art", "1 post would expire")
     expect teach("keep --default --group art --yes")
       == "posts in art are kept for 10 days (default)\n1 post will expire"
-    expect_refusal("keep 5 --group french", "1 post")
+    expect_needs_yes("keep 5 --group french", "1 post would expire")
     expect teach("unpin art:1") == "unpinned <a@x>"
     _ = teach("pin french:1")
     expect teach("keep 5 --group french") == "posts in french are kept for 5 days"
-    expect_refusal("unpin art:2", "1 post")
+    expect_needs_yes("unpin art:2", "1 post would expire")
     wait(2m)
     expect status("ann", "GROUP art") == "211 1 2 2 art"
 
@@ -267,11 +251,8 @@ test "trusting a clock that would cost a post takes --yes, and spares a pinned o
   with_posts(2, () => {
     _ = teach("keep 7")
     _ = teach("pin art:1")
-    send_sigterm()
-    move_clock(day * 200)
-    start([])
-    connect("ann")
-    expect_refusal("trust-clock", "1 post")
+    restart_after(day * 200)
+    expect_needs_yes("trust-clock", "1 post would expire", warns: true)
     expect server_time("ann").starts_with("20270301 ")
 
     // The clock is 200 days on, but a command is judged by the server's time.

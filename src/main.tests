@@ -1,8 +1,6 @@
 // Scenes of a session's start and end, and of the server's.
-import server/scenarios {
-  checkpoint, power_loss, run_command, send_sigterm, start, wait, write_bytes,
-}
-import ./school { ask, block, code, connect, teach, with_school }
+import server/scenarios { checkpoint, run_command, send_sigterm, wait, write_bytes }
+import ./school { ask, block, code, lose_power, teach, with_school }
 
 with scenarios
 
@@ -45,9 +43,7 @@ test "a teacher's groups survive a power failure" {
   with_school(() => {
     expect teach("group art Painting") == "changed the description of art"
     expect run_command("group bad,name Oops").exit_code == 2
-    power_loss()
-    start([])
-    connect("ann")
+    lose_power()
     expect block("ann", "LIST", "215") == ["art 0 1 y", "french 0 1 y"]
   })
 }

@@ -2,8 +2,8 @@
 // students read, post and make mistakes, a teacher removes posts, skips numbers, deletes groups and
 // chooses what's kept, days pass and the power fails.
 import random
-import server/scenarios { close, day, move_clock, power_loss, start, wait }
-import ./school { ask, block, connect, status, teach, with_school }
+import server/scenarios { close, day, move_clock, wait }
+import ./school { ask, block, connect, lose_power, status, teach, with_school }
 
 with scenarios
 
@@ -413,12 +413,9 @@ fn take_a_step(edit model: Model, edit rng: random.Rng, turn: Int) {
       model.deleted.swap_remove(name)
     }
     else => {
-      power_loss()
-      start([])
-      for name in students {
-        connect(name)
-        model.forget_place(name)
-      }
+      lose_power()
+      connect("bo")
+      for name in students { model.forget_place(name) }
     }
   }
 }

@@ -1,17 +1,12 @@
 // Scenes in which a backup is restored, or the server runs with --no-expiry.
-import server/scenarios {
-  checkpoint, day, main_host, move_clock, run_command, send_sigterm, start, wait, write_file,
+import server/scenarios { checkpoint, day, main_host, run_command, send_sigterm, wait, write_file }
+import ./school {
+  block, pass, post, restart, restart_after, server_time, status, teach, with_posts, with_school,
 }
-import ./school { block, connect, pass, post, server_time, status, teach, with_posts, with_school }
 
 with scenarios
 
-// Starts the server again with these flags, and gives it time for two sweeps.
-fn restart(flags: List<Text>) {
-  start(["serve", "--listen", "127.0.0.1:8090"] + flags)
-  wait(2m)
-  connect("ann")
-}
+const two_sweeps = 2m
 
 // Copies the data to the folder `backup` while the server is stopped.
 fn take_backup() {
@@ -20,7 +15,8 @@ fn take_backup() {
     if path.strip_prefix("data/") is some(name) { write_file("backup/{name}", contents) }
   }
 
-  restart([])
+  restart()
+  wait(two_sweeps)
 }
 
 test "a restore by README.md's steps loses no pinned post, and hides no course" {
@@ -35,12 +31,14 @@ test "a restore by README.md's steps loses no pinned post, and hides no course" 
     pass(day * 5)
 
     restart(["--data", "backup", "--no-expiry"])
+    wait(two_sweeps)
     expect status("ann", "GROUP art") == "211 2 1 2 art"
     expect teach("group maths M") == "added maths"
     _ = teach("skip 1000")
     expect teach("pin art:1") == "pinned <1@art>"
 
     restart(["--data", "backup"])
+    wait(two_sweeps)
     expect status("ann", "GROUP art") == "211 1 1 1 art"
     expect block("ann", "NEWGROUPS {last_visit}", "231") == ["maths 1000 1001 y"]
     post("ann", "<3@art>", "art")
@@ -51,18 +49,18 @@ test "a restore by README.md's steps loses no pinned post, and hides no course" 
 test "with --no-expiry, posts still come due and can be removed, and the next run expires them" {
   with_posts(2, () => {
     _ = teach("keep 5")
-    send_sigterm()
-    move_clock(day * 30)
-    restart(["--no-expiry"])
+    restart_after(day * 30, ["--no-expiry"])
+    wait(two_sweeps)
 
     refused = run_command("trust-clock")
     expect refused.exit_code == 1 and refused.stderr.contains("2 posts would expire")
     expect teach("trust-clock --yes").ends_with("\n2 posts will expire")
-    wait(2m)
+    wait(two_sweeps)
     expect status("ann", "GROUP art") == "211 2 1 2 art"
     expect teach("remove art:1") == "removed <1@art>"
 
-    restart([])
+    restart()
+    wait(two_sweeps)
     expect status("ann", "GROUP art") == "211 0 3 2 art"
   })
 }
@@ -73,6 +71,7 @@ test "however a post comes to be due, it outlasts a run with --no-expiry, and no
     for command in ["keep 5", "keep 10 --group french"] { _ = teach(command) }
     pass(day * 7)
     restart(["--no-expiry"])
+    wait(two_sweeps)
     match each("time", "unpin", "keep 6 --group french", "delete-group french") {
       "time" => pass(day * 30)
       "unpin" => {
@@ -86,9 +85,10 @@ test "however a post comes to be due, it outlasts a run with --no-expiry, and no
       }
     }
 
-    wait(2m)
+    wait(two_sweeps)
     expect status("ann", "GROUP art") == "211 1 1 1 art"
-    restart([])
+    restart()
+    wait(two_sweeps)
     expect status("ann", "GROUP art") == "211 0 2 1 art"
   })
 }
@@ -97,9 +97,11 @@ test "the log says at startup that nothing will expire, and only in that run" {
   with_school(() => {
     paused = checkpoint()
     restart(["--no-expiry"])
+    wait(two_sweeps)
     expect paused.was_logged("--no-expiry: no post will expire during this run")
     usual = checkpoint()
-    restart([])
+    restart()
+    wait(two_sweeps)
     expect not usual.was_logged("no post will expire")
   })
 }

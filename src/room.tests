@@ -1,8 +1,8 @@
 // Scenes in which room is made while students are slow to read. The server only thinks that memory
 // is short here, so the scripts test that it doesn't run out.
 import runtime
-import server/scenarios { checkpoint, day, run_command, send_sigterm, start, wait, write_bytes }
-import ./school { ask, block, code, connect, pass, post_many, status, teach, with_school }
+import server/scenarios { checkpoint, day, run_command, send_sigterm, wait, write_bytes }
+import ./school { ask, block, code, connect, pass, post_many, restart, status, teach, with_school }
 
 with scenarios
 
@@ -116,8 +116,7 @@ test "a shutdown doesn't wait for a removal's turn" {
 
     expect since.exit_codes().has(0) and checkpoint().at - since.at < 6_000
     runtime.simulate_memory_shortage(false)
-    start([])
-    connect("ann")
+    restart()
     expect status("ann", "GROUP art") == "211 {posts} 1 {posts} art"
   })
 }

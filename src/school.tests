@@ -1,12 +1,15 @@
 // Helpers for scenes, which run the real main on a simulated network, disk and clock.
 import server/scenarios {
-  connect_to, day, move_clock, run_command, wait, write_bytes, write_bytes_until,
+  connect_to, current_failure, day, move_clock, power_loss, run_command, send_sigterm, start, wait,
+  write_bytes, write_bytes_until,
 }
 import ./main
 
+const serve: List<Text> = ["serve", "--listen", "127.0.0.1:8090"]
+
 // Runs the scene against a server that has the groups `art` and `french`, once Ann has connected.
 pub fn with_school(scene: fn()) {
-  scenarios.run(main.main, settings: ["serve", "--listen", "127.0.0.1:8090"], () => {
+  scenarios.run(main.main, settings: serve.map(word => word[..]), () => {
     expect teach("group art Drawing") == "added art"
     expect teach("group french Conversation") == "added french"
     connect("ann")
@@ -18,6 +21,15 @@ pub fn with_school(scene: fn()) {
 pub fn teach(arguments: Str) -> Text {
   result = run_command(arguments)
   "{result.stdout}{result.stderr}".trim_end()
+}
+
+// Checks that the command is refused for this reason, and prints nothing else but any warning about
+// the clock that's expected.
+pub fn expect_needs_yes(command: Str, reason: Str, warns: Bool = false) {
+  result = run_command(command)
+  expect (result.exit_code, result.stdout) == (1, "")
+  message = if warns { result.stderr.cut('\n').1 else "" } else { result.stderr[..] }
+  expect message == "classnews: {reason}, so nothing was changed. To go ahead, add --yes\n"
 }
 
 // Opens a new connection for this student, and reads the greeting.
@@ -107,3 +119,27 @@ pub fn pass(time: Duration) {
   wait(sweep_interval)
   connect("ann")
 }
+
+// ## Restarts
+
+// Stops the server if it's running, and starts it with these flags. Ann connects again.
+pub fn restart(flags: List<Text> = []) {
+  start(serve + flags)
+  connect("ann")
+}
+
+// Restarts the server after a clean stop, during which the clock moves this far.
+pub fn restart_after(time: Duration, flags: List<Text> = []) {
+  send_sigterm()
+  move_clock(time)
+  restart(flags)
+}
+
+// Restarts the server after a power failure.
+pub fn lose_power() {
+  power_loss()
+  restart()
+}
+
+// `simulate` follows a process crash with a power cut, and then doesn't run the server again.
+pub fn has_simulation_cut_power() -> Bool { current_failure() is some(:process_crash(_)) }

@@ -1,7 +1,8 @@
 import tasks
-import server/scenarios { current_failure, power_loss, run_command, start }
+import server/scenarios { run_command }
 import ./school {
-  article, ask, block, code, connect, post, post_text, status, teach, with_posts, with_school,
+  article, ask, block, code, connect, has_simulation_cut_power, lose_power, post, post_text,
+  restart, status, teach, with_posts, with_school,
 }
 
 with scenarios
@@ -37,11 +38,7 @@ test "no command shows a removed cross-post in any of its groups, even after the
     for name in groups { _ = teach("group {name} Course") }
     for id in ["<gone@ann>", "<kept@ann>"] { post("ann", id, groups.join(",")) }
     expect teach("remove {each("<gone@ann>", "art:1", "maths:1")}") == "removed <gone@ann>"
-    if each(true, false) {
-      power_loss()
-      start([])
-      connect("ann")
-    }
+    if each(true, false) { lose_power() }
 
     expect block("ann", "NEWNEWS * 20000101 000000", "230") == ["<kept@ann>"]
     for name in groups {
@@ -60,10 +57,7 @@ test "numbers go on rising after a group empties and the power fails" {
     _ = teach("remove art:2")
     expect status("ann", "GROUP art") == "211 1 1 1 art"
     _ = teach("remove art:1")
-    power_loss()
-    start([])
-
-    connect("ann")
+    lose_power()
     expect status("ann", "GROUP art") == "211 0 3 2 art"
     post("ann", "<3@art>", "art")
     expect status("ann", "GROUP art") == "211 1 3 3 art"
@@ -95,9 +89,7 @@ test "a count that's out of range skips nothing, and a skip outlasts a crash" {
   with_school(() => {
     for bad in ["0", "1000001", "-1", "x", ""] { expect run_command("skip {bad}").exit_code == 2 }
     expect run_command("skip {count}").exit_code == 0
-    power_loss()
-    start([])
-    connect("ann")
+    lose_power()
     post("ann", "<1@art>", "art")
     expect status("ann", "GROUP art") == "211 1 {next} {next} art"
   })
@@ -176,13 +168,11 @@ test "whatever fails, a confirmed removal is kept, and its number isn't reused" 
   with_posts(1, () => {
     was_confirmed = simulate(() => run_command("remove art:1").exit_code == 0)
 
-    // `simulate` follows a process crash with a power cut, and then doesn't run the server again.
-    if current_failure() is some(:process_crash(_)) { start([]) }
+    if has_simulation_cut_power() { restart() }
 
     connect("bo")
     post("bo", "<2@art>", "art")
-    power_loss()
-    start([])
+    lose_power()
     connect("bo")
     numbers = block("bo", "LISTGROUP art", "211")
     expect numbers == ["2"] or (numbers == ["1", "2"] and not was_confirmed)

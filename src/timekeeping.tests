@@ -1,10 +1,13 @@
 // Scenes in which the machine's clock is wrong.
 import time
 import server/scenarios {
-  checkpoint, day, move_clock, power_loss, run_command, send_sigterm, set_disk_fault, start, wait,
+  checkpoint, day, move_clock, power_loss, run_command, send_sigterm, set_disk_fault, wait,
 }
 import ./dates
-import ./school { block, connect, post, server_time, status, teach, with_posts, with_school }
+import ./school {
+  block, connect, lose_power, post, restart, restart_after, server_time, status, teach, with_posts,
+  with_school,
+}
 
 with scenarios
 
@@ -15,8 +18,7 @@ test "posts outlast a clock that's a year ahead, and a restart then" {
     move_clock(year)
     wait(5m)
     expect status("ann", "GROUP art") == "211 3 1 3 art"
-    start([])
-    connect("ann")
+    restart()
     expect status("ann", "GROUP art") == "211 3 1 3 art"
     kept = run_command("keep")
     expect (kept.exit_code, kept.stdout) == (0, "posts are kept for 180 days\n")
@@ -45,10 +47,7 @@ test "a server that was off for 13 days expires posts at startup, but not after 
   with_posts(1, () => {
     since = checkpoint()
     _ = teach("keep 7")
-    send_sigterm()
-    move_clock(day * days_off)
-    start([])
-    connect("ann")
+    restart_after(day * days_off)
     expect status("ann", "GROUP art") == expected
     expect since.was_logged("trust-clock") == warns
     expect teach("keep").contains("trust-clock") == warns
@@ -63,8 +62,7 @@ test "what arrives after DATE is new, however far the clock is set back and even
     if each(false, true) {
       power_loss()
       move_clock(-step)
-      start([])
-      connect("ann")
+      restart()
     } else {
       move_clock(-step)
     }
@@ -89,8 +87,7 @@ test "DATE gives no time that a full disk kept it from saving" {
     power_loss()
     set_disk_fault(:ok)
     move_clock(-1h)
-    start([])
-    connect("ann")
+    restart()
     post("ann", "<late@x>", "art")
     expect block("ann", "NEWNEWS * {since}", "230") == ["<late@x>"]
   })
@@ -101,10 +98,7 @@ test "DATE follows the clock through a quiet month, and stands at the time of a 
     wait(day * 30)
     stop = time.parse("2027-04-01T00:00:01.500Z") else panic("it's a valid time")
     move_clock(stop - Clock.now())
-    send_sigterm()
-    move_clock(day * 200)
-    start([])
-    connect("ann")
+    restart_after(day * 200)
     expect server_time("ann") == "20270401 000001"
   })
 }
@@ -139,10 +133,7 @@ fn trust_clock(options: Str = "", more_lines: Str = "") {
 test "after 200 days off, trusting the clock expires the old post and keeps the new one" {
   with_posts(1, () => {
     _ = teach("keep 7")
-    send_sigterm()
-    move_clock(day * 200)
-    start([])
-    connect("ann")
+    restart_after(day * 200)
     expect server_time("ann").starts_with("20270301 ")
     post("ann", "<2@art>", "art")
     expect status("ann", "GROUP art") == "211 2 1 2 art"
@@ -160,11 +151,7 @@ test "trusting a clock that's behind moves the server's time back, for good" {
     _ = server_time("ann")
     move_clock(-each(30s, year))
     trust_clock()
-    if each(false, true) {
-      power_loss()
-      start([])
-      connect("ann")
-    }
+    if each(false, true) { lose_power() }
 
     expect date_follows_clock()
   })
@@ -210,8 +197,7 @@ test "the server logs it once each time that the two come to differ" {
       expect since.was_logged("trust-clock")
 
       _ = server_time("ann")
-      start([])
-      connect("ann")
+      restart()
       wait(3m)
       expect since.log_lines().count(line => line.contains("trust-clock")) == 1
       if ending == "trusted" { trust_clock() }
@@ -240,7 +226,7 @@ test "whatever fails as DATE is answered, the next visit finds a post made with 
     response = simulate(() => status("ann", "DATE"))
     power_loss()
     move_clock(-1h)
-    start([])
+    restart()
     connect("bo")
     post("bo", "<late@x>", "art")
     if response.strip_prefix("111 ") is some(date) {

@@ -1,7 +1,7 @@
 import sim
 import tasks
 import time
-import server/scenarios { becomes_true, move_clock, set_disk_fault, stored_rows, wait, write_bytes }
+import server/scenarios { becomes_true, move_clock, set_disk_fault, stored_rows, wait }
 import ./school {
   article, block, code, connect, post, post_many, post_text, server_time, teach, with_posts,
   with_school,
