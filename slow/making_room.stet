@@ -3,9 +3,7 @@
 import io
 import tasks
 import server/listener { Connection }
-import server/saved_state
 import /src/names { GroupName }
-import /src/state { database }
 import /test/old_posts { add_groups, write_posts }
 import /test/school { accepts, as_student, ask, fill_memory, read_until, teach, with_school }
 
@@ -57,17 +55,13 @@ fn main() {
 fn write_old_posts(cause: Cause) {
   io.remove_tree("data")
   start = Clock.now() - 24h * 10
-  with saved_state.Store = database.open_in("data", saved_state.Options {}) {
-    database.upkeep().run(() => {
-      add_groups(["art", "french"], start)
-      if cause is :wide_removal {
-        names = List.filled_by(1_500, i => GroupName("g{i}"))
-        add_groups(names, start)
-        write_posts("x".repeat(240), wide_posts, "art,{names.join(",")}", start)
-      } else {
-        for group in ["art", "french"] { write_posts(group.pad_end(240, 'x'), posts, group, start) }
-      }
-    })
+  add_groups(["art", "french"], start)
+  if cause is :wide_removal {
+    names = List.filled_by(1_500, i => GroupName("g{i}"))
+    add_groups(names, start)
+    write_posts("x".repeat(240), wide_posts, "art,{names.join(",")}", start)
+  } else {
+    for group in ["art", "french"] { write_posts(group.pad_end(240, 'x'), posts, group, start) }
   }
 }
 

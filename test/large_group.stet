@@ -1,15 +1,10 @@
 // Checks that the built server can delete a group whose short posts have filled its memory, which
 // is far more rows than one change has room for.
-import tasks
-import ./school { accepts_filler, as_student, output_of, post, required_headers, teach }
+import ./school { as_student, fill_memory, output_of, post, required_headers, teach }
 
 fn main() {
   school.with_school(memory: "48M", () => {
-    teach(["group", "filler", "Padding"])
-    _ = tasks.map_index(32, _ => as_student(connection => {
-      while accepts_filler(edit connection, size: 200) {}
-    }))
-
+    fill_memory(students: 32, size: 200)
     teach(["delete-group", "filler", "--yes"])
     as_student(connection => {
       post(edit connection, "{required_headers}\r\n{"x".repeat(1_000_000)}\r\n", "240")

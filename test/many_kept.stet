@@ -1,9 +1,6 @@
 // Checks that the built server expires posts from behind 100,000 older ones that are kept, without
 // holding up a student, and that the teacher's commands work at that size.
-import server/rules
-import server/saved_state
-import /src/state { database }
-import ./old_posts { add_groups, write_posts }
+import ./old_posts { add_groups, change_data, write_posts }
 import ./school { output_of, read_until, teach }
 
 const kept = 100_000
@@ -34,17 +31,13 @@ fn main() {
 // are pinned or cross-posted.
 fn write_old_posts() {
   start = Clock.now() - 24h * 10
-  with saved_state.Store = database.open_in("data", saved_state.Options {}) {
-    database.upkeep().run(() => {
-      add_groups(["art", "french"], start)
-      database.change(rules.no_caller(), (state, _) => {
-        state.keep_days = 1
-        state.set_own_days("art", 365)
-      })
+  add_groups(["art", "french"], start)
+  change_data((state, _) => {
+    state.keep_days = 1
+    state.set_own_days("art", 365)
+  })
 
-      write_posts("pinned", kept / 2, "french", start, is_pinned: true)
-      write_posts("shared", kept / 2, "french,art", start + 1h)
-      write_posts("due", due, "french", start + 2h)
-    })
-  }
+  write_posts("pinned", kept / 2, "french", start, is_pinned: true)
+  write_posts("shared", kept / 2, "french,art", start + 1h)
+  write_posts("due", due, "french", start + 2h)
 }

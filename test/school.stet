@@ -8,6 +8,7 @@ import server/listener { Connection }
 
 pub const max_article_size = 1 << 20
 pub const required_headers = "From: ann@example.org\r\nSubject: Homework\r\nNewsgroups: art\r\n"
+const filler_size = 30_000
 
 // Runs the checks against a server that has the group `art`, and may use this much memory.
 pub fn with_school<E>(memory: Literal, checks: fn() fails E) {
@@ -76,27 +77,26 @@ pub fn read_until(group: Str, expected: Str, time_limit: Duration) {
 }
 
 // Adds the group `filler`, and posts to it until there's no room.
-pub fn fill_memory() {
+pub fn fill_memory(students: Size = 1, size: Size = filler_size) {
   teach(["group", "filler", "Padding"])
-  as_student(connection => {
-    while accepts_filler(edit connection) {}
-  })
+  post_until_full(students, connection => accepts_filler(edit connection, size))
 }
 
 // Fills `art` with short posts whose IDs are about 200 bytes, and aren't in the order of arrival.
 pub fn fill_with_long_ids() {
-  _ = tasks.map_index(
-    32,
-    _ => as_student(
-      connection => loop {
-        id = "<{codec.hex(Random.bytes(98))}@x>"
-        if not accepts(edit connection, "art", headers: "Message-ID: {id}\r\n") { return }
-      }
-    ),
-  )
+  post_until_full(32, connection => {
+    accepts(edit connection, "art", headers: "Message-ID: <{codec.hex(Random.bytes(98))}@x>\r\n")
+  })
 }
 
-pub fn accepts_filler(edit connection: Connection, size: Size = 30_000) -> Bool {
+// The students post at the same time, each until a post isn't accepted.
+fn post_until_full<E>(students: Size, try_post: concurrent fn(edit Connection) -> Bool fails E) {
+  _ = tasks.map_index(students, _ => as_student(connection => {
+    while try_post(edit connection) {}
+  }))
+}
+
+pub fn accepts_filler(edit connection: Connection, size: Size = filler_size) -> Bool {
   accepts(edit connection, "filler", size)
 }
 

@@ -1,11 +1,8 @@
 // Checks that the built server can expire and clear posts that are each in very many groups, while
 // a student is answered.
 import io
-import server/rules
-import server/saved_state
 import /src/names { GroupName }
-import /src/state { database }
-import ./old_posts { add_groups, write_posts }
+import ./old_posts { add_groups, change_data, write_posts }
 import ./school { as_student, ask, fill_memory, output_of, read_until, teach, with_school }
 
 // The posts of each shape take most of the room that there is. With long names or the most groups,
@@ -35,13 +32,9 @@ fn main() {
 fn check_ordinary_post_behind() {
   start = Clock.now() - 24h * 10
   courses = List.filled_by(599, i => GroupName("evening.course-{i}"))
-  with saved_state.Store = database.open_in("data", saved_state.Options {}) {
-    database.upkeep().run(() => {
-      add_groups(courses + ["art", "french"], start)
-      write_posts("wide", 200, "art,{courses.join(",")}", start)
-      write_posts("ordinary", 1, "french", start + 1h)
-    })
-  }
+  add_groups(courses + ["art", "french"], start)
+  write_posts("wide", 200, "art,{courses.join(",")}", start)
+  write_posts("ordinary", 1, "french", start + 1h)
 
   with_school(memory: "48M", () => {
     if not output_of(["keep", "5", "--yes"]).ends_with("\n201 posts will expire\n") {
@@ -61,12 +54,8 @@ fn fill_with(shape: Shape) -> List<GroupName> {
   io.remove_tree("data")
   start = Clock.now() - 24h * 10
   names = List.filled_by(shape.groups, i => GroupName((i + 20_000).to_radix(36, shape.name_size)))
-  with saved_state.Store = database.open_in("data", saved_state.Options {}) {
-    database.upkeep().run(() => {
-      add_groups(names, start)
-      write_posts("x".repeat(shape.host_size), shape.posts, names.join(","), start)
-    })
-  }
+  add_groups(names, start)
+  write_posts("x".repeat(shape.host_size), shape.posts, names.join(","), start)
 
   with_school(memory: "48M", () => fill_memory())
   names
@@ -82,23 +71,20 @@ fn check_all_go(shape: Shape, names: [GroupName], cause: Cause) {
   Log.line("trying {cause.name} with {shape.name}")
 
   // The server then starts with all of the work to do.
-  with saved_state.Store = database.open_in("data", saved_state.Options {}) {
-    database.upkeep().run(() => database.change(rules.no_caller(), (state, _) => match cause {
-      :expiry => state.keep_days = 5
-      :deletion => for name in names { _ = state.delete_group(name) }
-    }))
-  }
+  change_data((state, _) => match cause {
+    :expiry => state.keep_days = 5
+    :deletion => for name in names { _ = state.delete_group(name) }
+  })
 
   with_school(memory: "48M", () => match cause {
     :expiry => read_until(names[0], "211 0 {shape.posts + 1} {shape.posts} {names[0]}", 30s)
     :deletion => teach(["delete-group", "art"])  // This answers once nothing is left to clear.
   })
 
-  with saved_state.Store = database.open_in("data", saved_state.Options {}) {
-    state = database.state()
+  is_anything_left = change_data((state, _) => {
     fillers = state.count_in("filler")
-    if state.numbers.size() != fillers or state.articles.size() != fillers {
-      panic("something was left of the wide posts")
-    }
-  }
+    state.numbers.size() != fillers or state.articles.size() != fillers
+  })
+
+  if is_anything_left { panic("something was left of the wide posts") }
 }
