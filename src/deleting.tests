@@ -1,6 +1,9 @@
 // Scenes in which a teacher deletes a group.
 import tasks
-import server/scenarios { checkpoint, day, power_loss, run_command, set_disk_fault, wait }
+import server/scenarios {
+  becomes_true, checkpoint, day, power_loss, run_command, set_disk_fault, start_command,
+  stored_rows, wait,
+}
 import ./school {
   article, ask, block, code, connect, expect_needs_yes, has_simulation_cut_power, lose_power, pass,
   post, post_many, post_text, restart, server_time, status, teach, with_posts, with_school,
@@ -275,4 +278,21 @@ fn complains_of_leftovers() -> Bool {
   since = checkpoint()
   wait(61s)
   since.was_logged("can't free a deleted group's room")
+}
+
+test "what a power failure leaves of a deleted group is cleared, even with --no-expiry" {
+  with_school(() => {
+    _ = post_many(600, "art")
+    set_disk_fault(:slow(2s))
+    deletion = start_command("delete-group art --yes")
+    expect becomes_true(10s, () => 0 < stored_rows("articles").size < 600)
+    expect deletion.exit_code() is none
+    power_loss()
+    set_disk_fault(:ok)
+    expect not stored_rows("articles").is_empty()
+
+    restart(["--no-expiry"])
+    wait(2m)
+    for table in ["articles", "bodies", "numbers"] { expect stored_rows(table).is_empty() }
+  })
 }

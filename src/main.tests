@@ -1,5 +1,7 @@
 // Scenes of a session's start and end, and of the server's.
-import server/scenarios { checkpoint, run_command, send_sigterm, wait, write_bytes }
+import server/scenarios {
+  becomes_true, checkpoint, run_command, send_sigterm, start_command, wait, write_bytes,
+}
 import ./school { ask, block, code, lose_power, teach, with_school }
 
 with scenarios
@@ -80,5 +82,23 @@ test "a server that can't open the teacher's socket doesn't say that it's listen
     second = run_command("serve --listen 127.0.0.1:8095 --data other")
     expect second.stderr.contains("already in use")
     expect (second.exit_code, second.stdout) == (1, "")
+  })
+}
+
+test "a second server needs a data folder of its own, and its socket reaches it alone" {
+  with_school(() => {
+    serve = "serve --listen 127.0.0.1:8095 --socket other.sock"
+    for (command, exit_code) in [("{serve}", 3), ("DATA_THERE=1 {serve} --data other", 2)] {
+      refused = run_command(command)
+      expect (refused.exit_code, refused.stdout) == (exit_code, "")
+    }
+
+    second = start_command("{serve} --data other")
+    expect becomes_true(10s, () => second.stdout().starts_with("listening on"))
+    expect teach("group maths M --socket other.sock") == "added maths"
+    expect teach("courses --socket other.sock") == "maths\t0\t0\t180\tdefault"
+    expect teach("courses") == "art\t0\t0\t180\tdefault\nfrench\t0\t0\t180\tdefault"
+    second.signal(:term)
+    expect second.wait_for_exit(10s) == some(0)
   })
 }

@@ -1,5 +1,5 @@
 import server/scenarios
-import ./school { ask, block, code, post_text, status, teach, with_posts, with_school }
+import ./school { article, ask, block, code, post_text, status, teach, with_posts, with_school }
 
 with scenarios
 
@@ -58,6 +58,15 @@ test "HDR offers any header, and two kinds of metadata" {
     for line in ["HDR", "HDR Subject: <1@art>", "LIST HEADERS ALL"] {
       expect code("ann", line) == "501"
     }
+  })
+}
+
+test "Lines is a header like any other, and :lines is counted from the body" {
+  with_posts(1, () => {
+    _ = post_text("ann", "Lines: 7\r\n{article("<2@art>", "art")}")
+    _ = ask("ann", "GROUP art")
+    expect block("ann", "XHDR Lines 1-", "221") == ["1 ", "2 7"]
+    expect block("ann", "HDR :lines 1-", "225") == ["1 1", "2 1"]
   })
 }
 

@@ -78,6 +78,36 @@ test "an article that's empty, or whose first line ends with LF alone, ends at a
   })
 }
 
+test "a bare LF counts as two bytes toward the limit, so 1 MiB with CRLF is the most" {
+  with_school(() => {
+    start = head("<1@x>") + "x\r\n".repeat(1_000)
+    for (size, response) in [(1_048_577, too_large), (1_048_576, "240 <1@x> Article received")] {
+      with_crlf = "{start}{"x".repeat(size - start.size - 2)}\r\n"
+      expect code("ann", "POST") == "340"
+      sent = "{with_crlf.replace("\r", "")}.\n"
+      expect write_bytes("ann", sent, 10s).bytes().utf8_lossy() == "{response}\r\n"
+    }
+
+    expect status("ann", "GROUP art") == "211 1 1 1 art"
+  })
+}
+
+test "a post that never ends is closed in silence after ten minutes, though lines keep coming" {
+  with_school(() => {
+    expect code("ann", "POST") == "340"
+    began = Clock.monotonic()
+    var reply = write_bytes("ann", head("<1@x>"), 30s)
+    while not reply.is_closed() {
+      expect reply.bytes().is_empty() and Clock.monotonic() - began < 11m
+      reply = write_bytes("ann", "More\r\n", 30s)
+    }
+
+    expect reply.bytes().is_empty() and 9m < Clock.monotonic() - began < 11m
+    connect("bo")
+    expect status("bo", "GROUP art") == "211 0 1 0 art"
+  })
+}
+
 test "posts that arrive at once get different numbers, and a repeated ID is accepted once" {
   with_school(() => {
     ids = ["<1@x>", "<2@x>", "<2@x>"]

@@ -32,14 +32,19 @@ fn expect_whole(student: Str) {
   expect code(student, "DATE") == "111"
 }
 
+// Their connection has been closed, without the final dot.
+fn expect_cut_off(student: Str) {
+  response = write_bytes(student, "", 1s)
+  expect response.is_closed() and not response.bytes().ends_with("\r\n.\r\n")
+}
+
 test "a download that holds up a removal for too long is ended without its dot, and no other is" {
   with_full_group(() => {
     stall("bo", each("OVER 1-", "HDR Message-ID 1-", "NEWNEWS * 20000101 000000"))
     asked = Clock.monotonic()
     expect teach("remove art:1").starts_with("removed ")
     expect patience - 1s < Clock.monotonic() - asked < patience + 1s
-    response = write_bytes("bo", "", 1s)
-    expect response.is_closed() and not response.bytes().ends_with("\r\n.\r\n")
+    expect_cut_off("bo")
     expect status("ann", "GROUP art") == "211 {posts - 1} 2 {posts} art"
   })
 }
@@ -54,6 +59,23 @@ test "with room to spare, a removal neither waits for a download nor ends it" {
     expect Clock.monotonic() - asked < 1s
     wait(50s)
     expect_whole("bo")
+  })
+}
+
+test "with room to spare, a download outlasts a pause of 45 seconds, but not one of 90" {
+  with_full_group(() => {
+    runtime.simulate_memory_shortage(false)
+    whole = ask("ann", "GROUP art\r\nOVER 1-")[1..].map(line => "{line}\r\n").join("")
+    expect whole.count("\n") == posts + 2
+
+    stall("bo")
+    wait(45s)
+    expect write_bytes("bo", "", 1s).bytes().utf8_lossy() == whole
+    expect code("bo", "DATE") == "111"
+
+    stall("bo")
+    wait(90s)
+    expect_cut_off("bo")
   })
 }
 

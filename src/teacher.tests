@@ -32,6 +32,16 @@ test "a removed post leaves all of its groups, and can't be posted again" {
   })
 }
 
+test "a removed post that had no Message-ID is a new one when it's sent again" {
+  with_school(() => {
+    text = "From: ann@example.org\r\nSubject: Homework\r\nNewsgroups: art\r\n\r\nHi\r\n"
+    expect post_text("ann", text).starts_with("240 ")
+    expect teach("remove art:1").starts_with("removed ")
+    expect post_text("ann", text).starts_with("240 ")
+    expect status("ann", "GROUP art") == "211 1 2 2 art"
+  })
+}
+
 test "no command shows a removed cross-post in any of its groups, even after the power fails" {
   with_school(() => {
     groups: List<Text> = ["art", "french", "latin", "maths"]
@@ -137,6 +147,17 @@ test "a teacher is told if there's no such post" {
 
     for name in ["art", "art:0", "1@art"] { expect run_command("remove {name}").exit_code == 2 }
     expect status("ann", "GROUP art") == "211 1 1 1 art"
+  })
+}
+
+test "a command that takes no --yes is malformed with it, and changes nothing" {
+  with_posts(1, () => {
+    for command in ["remove art:1", "pin art:1", "skip 1", "group maths M", "courses", "pins"] {
+      expect run_command("{command} --yes").exit_code == 2
+    }
+
+    expect teach("courses") == "art\t1\t0\t180\tdefault\nfrench\t0\t0\t180\tdefault"
+    expect status("ann", "GROUP french") == "211 0 1 0 french"
   })
 }
 
