@@ -2,7 +2,7 @@
 import ./cursor { Direction, Target }
 import ./dates
 import ./names { MessageId, max_article_number }
-import ./posting
+import ./article_format
 import ./refusal { Refusal }
 import ./wildmat { Wildmat }
 
@@ -159,7 +159,7 @@ fn parse_selection(arguments: [Str]) -> Selection fails Refusal {
 }
 
 fn parse_field(word: Str) -> Field fails Refusal {
-  if not posting.is_header_name(word.trim_prefix(":")) { fail Refusal.bad_syntax }
+  if not article_format.is_header_name(word.trim_prefix(":")) { fail Refusal.bad_syntax }
   match word.lower_ascii() {
     ":bytes" => :bytes
     ":lines" => :lines

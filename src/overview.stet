@@ -3,7 +3,7 @@
 import server/listener { Connection }
 import ./commands { Field, Selection }
 import ./cursor { Cursor, Found }
-import ./posting
+import ./article_format
 import ./refusal { Refusal }
 import ./state { Article, State }
 import ./wire { Block }
@@ -23,7 +23,7 @@ pub fn over(edit connection: Connection, cursor: Cursor, state: State, selection
       line.extend(concat(["\t", header_of(found.id, article, name)]))
     }
 
-    xref = posting.content_of(article.headers, "Xref")
+    xref = article_format.content_of(article.headers, "Xref")
     concat([line, "\t{article.size()}\t{article.body_lines}\tXref: ", xref])
   })
 }
@@ -74,7 +74,7 @@ fn value_of(id: Str, article: Article, field: Field) -> List<u8> {
 // A newsreader matches the ID with its replies' References, so it's given without any padding.
 fn header_of(id: Str, article: Article, name: Str) -> List<u8> {
   if name.equals_no_case_ascii("Message-ID") { return id.bytes }
-  posting.content_of(article.headers, name)
+  article_format.content_of(article.headers, name)
 }
 
 // Sends a line for each article that's selected, or refuses if there are none.

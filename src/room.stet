@@ -4,14 +4,14 @@
 import tasks
 import server/config
 import server/listener
-import ./posting
+import ./article_format
 import ./state { database, State }
 
 // About the most that's copied for each row, as measured with long names or IDs.
 const row_cost = 5 << 10
 
 // Removals leave this much for a student who is sending the largest post.
-const margin = 2 * posting.max_article_size
+const margin = 2 * article_format.max_article_size
 
 // How long a response may take before it's ended for holding up expiry or a teacher. Twice this is
 // less than a teacher waits for an answer.

@@ -4,7 +4,7 @@ import server/store
 import ./names {
   ArticleNumber, Days, Description, GroupName, MessageId, SkipCount, max_article_number,
 }
-import ./posting { Header, Post, Rejection }
+import ./article_format { Header, Post, Rejection }
 
 pub data Group {
   description: Description,
@@ -601,7 +601,7 @@ fn State.give_number(edit self, name: GroupName, id: MessageId) -> ArticleNumber
 
 // With this, a newsreader marks a cross-posted article as read in all of its groups.
 fn xref_header(places: [Place]) -> Header {
-  Header { name: "Xref", content: "{posting.server_name} {format_places(places)}".bytes }
+  Header { name: "Xref", content: "{article_format.server_name} {format_places(places)}".bytes }
 }
 
 pub fn format_places(places: [Place]) -> Text {

@@ -3,7 +3,7 @@ import ./expiry { find_due }
 
 fn post_to(edit state: State, id: Str, now: Moment = Moment.epoch(), groups: Str = "art") {
   text = "From: ann\r\nSubject: Hi\r\nNewsgroups: {groups}\r\nMessage-ID: {id}\r\n"
-  state.add(posting.parse(text, now, uuid.nil), now)
+  state.add(article_format.parse(text, now, uuid.nil), now)
 }
 
 fn State.article(self, id: Str) -> Article { @articles.get(id) else panic("it was posted") }
@@ -120,7 +120,7 @@ test "the rules refuse a pin without its article" {
 test "a cross-post is filed in every group, once in each, and its Xref says where" {
   var state = with_cross_post()
   post_to(edit state, "<2@ann>", groups: "maths,art,maths,latin")
-  expect posting.content_of(state.article("<2@ann>").headers, "Xref")
+  expect article_format.content_of(state.article("<2@ann>").headers, "Xref")
     == "classnews.invalid maths:2 art:2 latin:2"
   expect cross_posted.map(name => state.numbers.get((name, 2)) == some("<2@ann>"))
     == [true, false, true, true]
@@ -328,7 +328,10 @@ test "any headers and body are stored byte for byte" (
 
   body = lines.flat_map(line => as_line("", line))
   var state = sample()
-  state.add(posting.parse(concat([head, "\r\n", body]), Moment.epoch(), uuid.nil), Moment.epoch())
+  state.add(
+    article_format.parse(concat([head, "\r\n", body]), Moment.epoch(), uuid.nil),
+    Moment.epoch(),
+  )
   stored = state.article("<4@ann>")
   expect stored.head() == concat([head, "Xref: classnews.invalid art:4\r\n"])
   expect state.body("<4@ann>") == body

@@ -4,10 +4,10 @@ import server/listener { Connection }
 import server/saved_state
 import ./commands { Command }
 import ./cursor { Cursor, is_beyond }
-import ./lists
+import ./group_lists
 import ./overview
 import ./reading
-import ./receiving
+import ./post_command
 import ./refusal { Refusal }
 import ./room { glance, with_snapshot }
 import ./timekeeping
@@ -41,7 +41,7 @@ type Outcome = stay_open | close
 
 pub fn handle_connection(edit connection: Connection) {
   // A newsreader can only make these two changes, and each claims that it keeps every article.
-  claim never uses saved_state.Database.change except [receiving.save, timekeeping.tick]
+  claim never uses saved_state.Database.change except [post_command.save, timekeeping.tick]
 
   send_line(edit connection, greeting)
   var cursor = Cursor()
@@ -93,7 +93,7 @@ fn respond(edit connection: Connection, edit cursor: Cursor, command: Command) -
     :fetch(part, target) =>
       with_snapshot(state => reading.fetch(edit connection, edit cursor, state, part, target))
     :list_groups(kind, pattern) =>
-      with_snapshot(state => lists.groups(edit connection, state, kind, pattern))
+      with_snapshot(state => group_lists.groups(edit connection, state, kind, pattern))
     :list_overview_format => send_block(edit connection, "215 Fields follow", overview.format)
     :list_hdr_fields => send_block(edit connection, "215 Fields follow", overview.hdr_fields)
     :over(selection) =>
@@ -108,7 +108,7 @@ fn respond(edit connection: Connection, edit cursor: Cursor, command: Command) -
     :new_groups(since) => with_snapshot(state => whats_new.groups(edit connection, state, since))
     :new_articles(pattern, since) =>
       with_snapshot(state => whats_new.articles(edit connection, state, pattern, since))
-    :post => receiving.post(edit connection)
+    :post => post_command.post(edit connection)
     :quit => {
       send_line(edit connection, "205 Goodbye")
       return :close

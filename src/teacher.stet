@@ -8,7 +8,7 @@ import system
 import server/listener
 import server/rules
 import ./expiry
-import ./kept { Listing }
+import ./teacher/listings { Listing }
 import ./names { ArticleNumber, Days, Description, GroupName, MessageId, SkipCount }
 import ./room
 import ./state { database, State }
@@ -101,7 +101,7 @@ pub fn handle_connection(edit connection: listener.Connection) {
   timekeeping.tick()
   reply = Reply { answer, drift: room.glance(state => timekeeping.drift_at(state, Clock.now())) }
   if order is some(:list(listing)) {
-    room.with_snapshot(state => kept.send(edit connection, state, listing, json.encode(reply)))
+    room.with_snapshot(state => listings.send(edit connection, state, listing, json.encode(reply)))
   } else {
     connection.send("{json.encode(reply)}\n")
   }

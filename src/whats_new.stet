@@ -3,7 +3,7 @@
 import server/listener { Connection }
 import server/saved_state
 import ./dates
-import ./lists
+import ./group_lists
 import ./refusal { Refusal }
 import ./room
 import ./state { State }
@@ -27,7 +27,7 @@ pub fn groups(edit connection: Connection, state: State, since: Moment) {
   var block = Block("231 New newsgroups follow")
   for row in state.groups.all() {
     if row.value().created >= since {
-      block.add(edit connection, lists.active_line(state, row.key()))
+      block.add(edit connection, group_lists.active_line(state, row.key()))
     }
   }
 

@@ -5,7 +5,7 @@ import uuid
 import server/rules
 import server/saved_state
 import /src/names { GroupName }
-import /src/posting
+import /src/article_format
 import /src/state { database, State }
 import ./school { required_headers }
 
@@ -29,7 +29,7 @@ pub fn write_posts(host: Str, count: Size, groups: Str, arrived: Moment, is_pinn
   head = required_headers.replace("art", groups)
   with saved_state.Store = open_data() {
     _ = database.upkeep().run(() => tasks.map_index(count, max_tasks: 500, i => {
-      post = posting.parse("{head}Message-ID: <{i}@{host}>\r\n\r\nHi\r\n", arrived, uuid.nil)
+      post = article_format.parse("{head}Message-ID: <{i}@{host}>\r\n\r\nHi\r\n", arrived, uuid.nil)
       database.change(rules.no_caller(), (state, tx) => state.add(post, min(arrived, tx.now)))
       if is_pinned {
         _ = database.change(rules.no_caller(), (state, _) => state.set_pinned(post.id, true))

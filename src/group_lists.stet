@@ -1,7 +1,7 @@
 // The LIST commands (RFC 3977, section 7.6).
 import server/listener { Connection }
 import ./commands { GroupList }
-import ./posting
+import ./article_format
 import ./state { State }
 import ./wildmat { Wildmat }
 import ./wire { Block }
@@ -13,7 +13,7 @@ pub fn groups(edit connection: Connection, state: State, kind: GroupList, patter
     if not pattern.matches(name) { continue }
     line = match kind {
       :active => active_line(state, name)
-      :active_times => "{name} {group.created.seconds()} teacher@{posting.server_name}"
+      :active_times => "{name} {group.created.seconds()} teacher@{article_format.server_name}"
       :newsgroups => "{name}\t{group.description}"
     }
 

@@ -1,8 +1,8 @@
 // The lists that show a teacher what's kept. Their fields have tabs between them.
 import server/listener { Connection }
-import ./posting
-import ./state { Article, format_places, State }
-import ./wire { Block }
+import ../article_format
+import ../state { Article, format_places, State }
+import ../wire { Block }
 
 pub type Listing = courses | pins
 
@@ -46,7 +46,7 @@ fn add_pins(edit block: Block, edit connection: Connection, state: State) {
 }
 
 fn pin_line(state: State, id: Str, article: Article) -> Text {
-  subject = printable(posting.content_of(article.headers, "Subject"))
+  subject = printable(article_format.content_of(article.headers, "Subject"))
   "{id}\t{format_places(state.places_of(article))}\t{subject}"
 }
 

@@ -43,7 +43,7 @@ test "a post that's cut off is dropped" {
 test "an article that's too large is read to its end, and none of it runs as a command" {
   with_school(() => {
     expect code("ann", "POST") == "340"
-    text = article("<1@ann>", "art") + "x".repeat(posting.max_article_size + 2)
+    text = article("<1@ann>", "art") + "x".repeat(article_format.max_article_size + 2)
     expect ask("ann", "{text}\r\nQUIT\r\n..\r\n.") == [too_large]
     expect status("ann", "QUIT") == "205 Goodbye"
   })
@@ -170,7 +170,7 @@ test "every mix of dots, text and line endings is kept whole, and none of it run
 }
 
 test "the ending of a line that's too long counts as any other's does" {
-  size = posting.max_article_size
+  size = article_format.max_article_size
   long = "x".repeat(each(size, size + 1, 2 * size))
   with_school(() => {
     texts: List<Text> = [

@@ -5,19 +5,19 @@ import server/config
 import server/listener { Connection }
 import server/rules
 import server/saved_state
-import ./posting { Rejection }
+import ./article_format { Rejection }
 import ./state { database }
 import ./timekeeping
 import ./wire { send_line }
 
 // The store would take posts until a connection that needs much memory is ended. Stopping this much
 // sooner leaves room for the copies that are made as the largest post is saved or removed.
-const spare_memory = 8 * posting.max_article_size
+const spare_memory = 8 * article_format.max_article_size
 
 // Receives an article, and accepts it only once it's on disk.
 pub fn post(edit connection: Connection) {
   send_line(edit connection, "340 Send the article, and end it with a dot on a line of its own")
-  text = wire.read_block(edit connection, posting.max_article_size)
+  text = wire.read_block(edit connection, article_format.max_article_size)
   response = save(text) catch e {
     match e {
       Rejection(rejection) => "441 {rejection.reason}"
@@ -44,7 +44,7 @@ fn save(text: List<u8>?) -> Text {
     fail Rejection.not_saved
   }
 
-  article = posting.parse(whole_text, Clock.now(), uuid.v4(Random.bytes(16)))
+  article = article_format.parse(whole_text, Clock.now(), uuid.v4(Random.bytes(16)))
   database.change(rules.no_caller(), (state, tx) => {
     claim if succeeds { state.keeps_all_of(old state) }
 

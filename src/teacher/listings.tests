@@ -1,5 +1,5 @@
 import server/scenarios { move_clock, run_command, wait, write_bytes }
-import ./school { article, code, post, post_text, teach, with_posts, with_school }
+import ../school { article, code, post, post_text, teach, with_posts, with_school }
 
 with scenarios
 
