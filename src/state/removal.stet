@@ -1,0 +1,80 @@
+// Removing a post for good.
+part of state
+
+// Takes an article out of all its groups, with any pin. Returns false if there's no such article.
+pub fn State.remove(edit self, id: Str, now: Moment) -> Bool {
+  claim result == ((old @articles).row(id) is not none)
+  claim @articles.row(id) is none
+  claim @articles.differs_only_at(old @articles, id) and @pins.differs_only_at(old @pins, id)
+  claim if (old self).is_valid() { @is_valid() }
+  claim if result and (old self).is_valid() { @is_gone(id) }
+
+  // No other article is touched.
+  claim every other: Text {
+    if other != id and (old self).is_valid() { @keeps(old self, other) }
+  }
+
+  article = @articles.get(id) else return false
+  for done, place in article.places {
+    invariant every group: Text, number: Int {
+      @numbers.row((group, number))
+        == if article.places[..done].any(each => each.group == group and each.number == number) {
+          none
+        } else {
+          (old @numbers).row((group, number))
+        }
+    }
+
+    @numbers.remove((place.group, place.number))
+  }
+
+  @articles.remove(id)
+  @bodies.remove(id)
+  @pins.remove(id)
+  @removed.insert(id, now)
+  true
+}
+
+// A change takes memory for each row that it removes, and a post can have thousands. So one that
+// removes many posts stops at the post that brings it to this many.
+const max_batch_rows = 1_000
+
+// How many rows `remove` would edit: the article's numbers, and four more.
+pub fn State.count_rows_of(self, id: Str) -> Int {
+  @articles.read(id, article => article.places.size + 4) else 0
+}
+
+// The most rows that one change can edit, as it goes through these articles.
+pub fn State.most_rows_of(self, ids: [Text]) -> Int {
+  counts = ids.map(id => @count_rows_of(id))
+  min(counts.sum(), max_batch_rows + (counts.max() else 0))
+}
+
+// How many of these articles, from the first on, can be removed in one change.
+pub fn State.count_batch(self, ids: [Text]) -> Size {
+  claim min(1, ids.size) <= result <= ids.size
+
+  var rows = 0
+  for count, id in ids {
+    if rows >= max_batch_rows { return count }
+    rows += @count_rows_of(id)
+  }
+
+  ids.size
+}
+
+// Nothing is left of the article but its ID, which can't be used again.
+spec fn State.is_gone(self, id: Str) -> Bool {
+  @articles.row(id) is none
+    and @bodies.row(id) is none
+    and @pins.row(id) is none
+    and @removed.row(id) is not none
+    and every group: Text, number: Int { @numbers.row((group, number)) != some(id) }
+}
+
+// No change takes an ID off the list of those removed, so this covers all later States too.
+pub proof fn what_was_removed_stays_gone(state: State, id: Text) {
+  require state.is_valid(), state.removed.row(id) is not none
+
+  claim state.is_gone(id)
+}
