@@ -42,13 +42,6 @@ pub fn State.delete_group(edit self, name: GroupName) -> Bool {
   true
 }
 
-// The group has gone, with its days and every number that it had in the earlier State.
-fn State.has_deleted(self, earlier: State, name: Str) -> Bool {
-  not @groups.has(name)
-    and not @own_days.has(name)
-    and @last_deleted(name) == earlier.numbers_used(name)
-}
-
 // Returns some of the numbers that are left over, if any are.
 pub fn State.find_leftovers(self, limit: Size) -> List<(Text, Int)> {
   for row in @deletions.all() {

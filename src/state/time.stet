@@ -28,5 +28,3 @@ pub fn State.trust_clock(edit self, clock: Moment) {
 // The time to give a new post or group. Either the server's time or the clock may be behind, and
 // with the later of them a post can't expire early.
 fn State.stamp(edit self, clock: Moment) -> Moment { max(@follow_clock(clock), clock) }
-
-fn State.has_passed(self, moment: Moment) -> Bool { @time is some(time) and moment < time }
