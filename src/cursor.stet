@@ -133,13 +133,13 @@ pub fn Cursor.find(self, state: State, target: Target) -> Found fails Refusal {
       Found { number: 0, id }
     }
     :number(number) => {
-      id = state.id_in(@current_group(), number) else fail Refusal.no_such_number
+      id = state.visible_id(@current_group(), number) else fail Refusal.no_such_number
       Found { number, id }
     }
     :current => {
       group = @current_group()
       number = @number else fail Refusal.no_current_article
-      id = state.id_in(group, number) else fail Refusal.no_current_article
+      id = state.visible_id(group, number) else fail Refusal.no_current_article
       Found { number, id }
     }
   }

@@ -71,7 +71,7 @@ pub type State {
   pub is_drift_logged: Bool = false,
   pub readonly groups: store.Table<Text, Group> = store.Table(),
   // A row stays when its name is used again. The next four tables may have rows left over from a
-  // deleted group, so ask `id_in`, `has_article` or `still_has` whether something is there.
+  // deleted group, so ask `visible_id`, `has_article` or `still_has` whether something is there.
   deletions: store.Table<Text, Deletion> = store.Table(),
   // The message ID of the article that has each number in each group.
   pub readonly numbers: store.Table<(Text, Int), Text> = store.Table(),

@@ -149,7 +149,7 @@ fn apply_or_refuse(edit state: State, request: Request, is_confirmed: Bool, cloc
   // Without --yes, deleting a group takes no post out of any group.
   claim every group: Text, number: Int {
     if request is :delete_group(_) and not is_confirmed and (old state).is_valid() {
-      state.id_in(group, number) == (old state).id_in(group, number)
+      state.visible_id(group, number) == (old state).visible_id(group, number)
     }
   }
 
@@ -245,6 +245,6 @@ fn apply(edit state: State, request: Request, is_confirmed: Bool, clock: Moment)
 fn id_of(state: State, name: PostName) -> Text? {
   match name {
     :by_id(id) => if state.has_article(id) { id } else { none }
-    :by_number(group, number) => state.id_in(group, number)
+    :by_number(group, number) => state.visible_id(group, number)
   }
 }

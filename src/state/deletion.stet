@@ -45,8 +45,7 @@ pub fn State.delete_group(edit self, name: GroupName) -> Bool {
 // Returns some of the numbers that are left over, if any are.
 pub fn State.find_leftovers(self, limit: Size) -> List<(Text, Int)> {
   for row in @deletions.all() {
-    name = row.key()
-    found = @numbers.all().under(name).through((name, @last_deleted(name))).limit(limit).keys()
+    found = @hidden_numbers(row.key()).limit(limit).keys()
     if not found.is_empty() { return found }
   }
 
@@ -67,7 +66,7 @@ pub fn State.clear_leftovers(edit self, found: [(Text, Int)], now: Moment) {
     }
 
     if rows >= max_batch_rows { break }
-    if number > @last_deleted(group) { continue }
+    if not @hides(group, number) { continue }
     id = @numbers.get((group, number)) else continue
     if @has_article(id) {
       rows += 1

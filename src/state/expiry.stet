@@ -156,7 +156,7 @@ pub fn State.expire(edit self, clock: Moment, found: [Text]) {
 
     invariant every other: Text {
       if (old @articles).row(other) is some(article) and @articles.row(other) is none {
-        @bodies.row(other) is none and every place in article.places { @id_at(place) is none }
+        @bodies.row(other) is none and every place in article.places { @stored_id(place) is none }
       }
     }
 

@@ -19,11 +19,6 @@ fn State.numbers_used(self, group: Str) -> NumberCount {
   @groups.get(group)?.numbers_used else @deletions.get(group)?.numbers_used else 0
 }
 
-fn State.last_deleted(self, group: Str) -> NumberCount { @deletions.get(group)?.last_number else 0 }
-
-// The place's group hasn't been deleted since its number was given out.
-pub fn State.still_has(self, place: Place) -> Bool { place.number > @last_deleted(place.group) }
-
 // Raises every group's next number. Returns false if that would leave any group without one.
 pub fn State.skip(edit self, count: SkipCount) -> Bool {
   claim result == every name: Text {
@@ -32,7 +27,10 @@ pub fn State.skip(edit self, count: SkipCount) -> Bool {
 
   claim if not result { identical(self, old self) }
   claim identical(self, State { ..old self, groups: @groups, deletions: @deletions })
-  claim every name: Text { @last_deleted(name) == (old self).last_deleted(name) }
+  claim every name: Text {
+    @highest_deleted_number(name) == (old self).highest_deleted_number(name)
+  }
+
   claim every name: Text { @numbers_used(name) >= (old self).numbers_used(name) }
   claim every name: Text {
     if result and (old @groups).row(name) is some(group) {
@@ -55,7 +53,7 @@ pub fn State.skip(edit self, count: SkipCount) -> Bool {
 fn State.skip_deleted_names(edit self, count: SkipCount) {
   claim identical(self, State { ..old self, deletions: @deletions })
   claim every name: Text {
-    @last_deleted(name) == (old self).last_deleted(name)
+    @highest_deleted_number(name) == (old self).highest_deleted_number(name)
       and @numbers_used(name) >= (old self).numbers_used(name)
   }
 

@@ -1,5 +1,29 @@
-// Finding the articles that are there.
+// Finding the articles that are there, among the rows that deleted groups have left over.
 part of state
+
+// ## What a deletion hides
+
+// It's 0 if no group of this name has been deleted.
+fn State.highest_deleted_number(self, group: Str) -> NumberCount {
+  @deletions.get(group)?.last_number else 0
+}
+
+// The group has been deleted since this number was given out. The next two split a group's rows in
+// the same way, and all other code asks one of the three. The store's rules and `has_number` check
+// that code, so they work it out for themselves.
+fn State.hides(self, group: Str, number: Int) -> Bool { number <= @highest_deleted_number(group) }
+
+inline fn State.hidden_numbers(self, group: Str) -> store.Iter<(Text, Int), Text> {
+  @numbers.all().under(group).through((group, @highest_deleted_number(group)))
+}
+
+inline fn State.visible_numbers(self, group: Str) -> store.Iter<(Text, Int), Text> {
+  @numbers.all().under(group).after((group, @highest_deleted_number(group)))
+}
+
+pub fn State.still_has(self, place: Place) -> Bool { not @hides(place.group, place.number) }
+
+// ## A group's numbers
 
 pub fn State.count_in(self, group: Str) -> Int {
   claim every number: ArticleNumber {
@@ -23,7 +47,7 @@ pub fn State.extent(self, group: Str) -> Extent {
 }
 
 pub spec fn State.has_number(self, group: Str, number: Int) -> Bool {
-  number > @last_deleted(group) and @numbers.row((group, number)) is not none
+  number > @highest_deleted_number(group) and @numbers.row((group, number)) is not none
 }
 
 // The lowest number above this one that has an article.
@@ -33,8 +57,7 @@ pub fn State.number_after(self, group: Str, number: Int) -> Int? {
     if other > number and @has_number(group, other) { result is some(next) and next <= other }
   }
 
-  start = max(number, @last_deleted(group))
-  @numbers.all().under(group).after((group, start)).limit(1).keys().first().map(key => key.1)
+  @visible_numbers(group).after((group, number)).limit(1).keys().first().map(key => key.1)
 }
 
 // The highest number below this one that has an article.
@@ -46,7 +69,7 @@ pub fn State.number_before(self, group: Str, number: Int) -> Int? {
     }
   }
 
-  earlier = @numbers.all().under(group).after((group, @last_deleted(group))).before((group, number))
+  earlier = @visible_numbers(group).before((group, number))
   earlier.reversed().limit(1).keys().first().map(key => key.1)
 }
 
@@ -62,9 +85,10 @@ pub fn State.numbers_between(
       == (name == group and low <= number <= high and @has_number(group, number))
   }
 
-  start = max(low, @last_deleted(group) + 1)
-  @numbers.all().under(group).from((group, start)).through((group, high))
+  @visible_numbers(group).from((group, low)).through((group, high))
 }
+
+// ## Articles
 
 // The article is in a group, its body is stored, and it has never been removed.
 pub spec fn State.is_live(self, id: Str) -> Bool {
@@ -80,8 +104,6 @@ pub inline fn State.read_article<R: Owned>(self, id: Str, visit: fn(Article) -> 
 pub inline fn State.read_body<E>(self, id: Str, visit: fn(List<u8>) fails E) fails E {
   @bodies.read(id, visit) else panic("an ID that was found in this State has a body")
 }
-
-fn State.id_at(self, place: Place) -> Text? { @numbers.get((place.group, place.number)) }
 
 pub fn State.places_of(self, article: Article) -> List<Place> {
   article.places.filter(place => @still_has(place))
@@ -100,8 +122,8 @@ pub fn State.has_article(self, id: Str) -> Bool {
 }
 
 // The message ID of the article that has this number in this group.
-pub fn State.id_in(self, group: Str, number: Int) -> Text? {
+pub fn State.visible_id(self, group: Str, number: Int) -> Text? {
   claim result == if @has_number(group, number) { @numbers.row((group, number)) } else { none }
 
-  if number > @last_deleted(group) { @numbers.get((group, number)) } else { none }
+  if @hides(group, number) { none } else { @numbers.get((group, number)) }
 }

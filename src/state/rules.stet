@@ -97,7 +97,8 @@ inline fn counts_only_rise(before: State, after: State) -> Bool {
 
 inline fn deletions_are_whole(before: State, after: State) -> Bool {
   after.deletions.all_changes(before.deletions, (name, _, _) => {
-    after.last_deleted(name) == before.last_deleted(name) or after.has_deleted(before, name)
+    after.highest_deleted_number(name) == before.highest_deleted_number(name)
+      or after.has_deleted(before, name)
   })
     and after.groups.all_changes(before.groups, (name, _, group) => {
       group is not none or after.has_deleted(before, name)
@@ -130,9 +131,9 @@ inline fn articles_are_whole(before: State, after: State) -> Bool {
   after.articles.all_changes(before.articles, (id, earlier, later) => {
     match (earlier, later) {
       (_, some(added)) =>
-        after.bodies.has(id) and added.places.all(place => after.id_at(place) == some(id))
+        after.bodies.has(id) and added.places.all(place => after.stored_id(place) == some(id))
       (some(gone), none) =>
-        not after.bodies.has(id) and gone.places.all(place => after.id_at(place) is none)
+        not after.bodies.has(id) and gone.places.all(place => after.stored_id(place) is none)
       (none, none) => true
     }
   })
@@ -158,7 +159,7 @@ inline fn numbers_follow(before: State, after: State) -> Bool {
       (none, some(id)) =>
         after.articles.read(id, article => article.is_at(group, number)) == some(true)
       (some(id), none) => not after.articles.has(id)
-        or (number <= after.last_deleted(group) and after.has_article(id))
+        or (number <= after.highest_deleted_number(group) and after.has_article(id))
       else => false
     }
   })
@@ -170,5 +171,8 @@ fn State.has_passed(self, moment: Moment) -> Bool { @time is some(time) and mome
 fn State.has_deleted(self, earlier: State, name: Str) -> Bool {
   not @groups.has(name)
     and not @own_days.has(name)
-    and @last_deleted(name) == earlier.numbers_used(name)
+    and @highest_deleted_number(name) == earlier.numbers_used(name)
 }
+
+// What the table holds for this place, even if a deletion hides it.
+fn State.stored_id(self, place: Place) -> Text? { @numbers.get((place.group, place.number)) }

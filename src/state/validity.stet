@@ -48,7 +48,7 @@ spec fn State.pins_have_articles(self) -> Bool {
 }
 
 spec fn State.deleted_were_used(self) -> Bool {
-  every name: Text { @last_deleted(name) <= @numbers_used(name) }
+  every name: Text { @highest_deleted_number(name) <= @numbers_used(name) }
 }
 
 pub proof fn new_state_is_valid() { claim State {}.is_valid() }
@@ -75,7 +75,7 @@ spec fn State.keeps(self, earlier: State, id: Str) -> Bool {
     and every group: Text, number: Int {
       if earlier.numbers.row((group, number)) == some(id) {
         @numbers.row((group, number)) == some(id)
-          and @last_deleted(group) == earlier.last_deleted(group)
+          and @highest_deleted_number(group) == earlier.highest_deleted_number(group)
       }
     }
 }
