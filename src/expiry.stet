@@ -2,19 +2,16 @@
 // background.
 import tasks
 import server/rules
+import ./batches
 import ./room
 import ./state { database, State }
 import ./timekeeping
 
 const sweep_interval = 1m
 
-// Posts wait while a batch is removed, so a large backlog is taken a little at a time. This many
-// posts fill a batch if they're each in one group.
-const batch_size = 200
-
 // Each search goes past the old posts that are being kept, so it finds many batches at once. Their
 // IDs still fit in the memory that posting leaves spare.
-const search_size = 50 * batch_size
+const search_size = 50 * batches.max_posts
 
 // Neither a teacher's answer nor the next sweep waits longer than this for leftovers to be cleared.
 const clearing_time = 10s
@@ -30,7 +27,7 @@ pub fn run(expires_posts: Bool) {
       }
     }
 
-    clear_leftovers()
+    clear_deleted_groups()
     if tasks.sleep(sweep_interval) is not :woke { return }
     timekeeping.tick()
   }
@@ -38,16 +35,15 @@ pub fn run(expires_posts: Bool) {
 
 // Frees the room that deleted groups took. No command can see this, and the next call goes on with
 // whatever it leaves.
-pub fn clear_leftovers() {
+pub fn clear_deleted_groups() {
   end = Clock.monotonic() + clearing_time
   while Clock.monotonic() < end {
-    found = room.glance(state => state.find_leftovers(batch_size))
-    if found.is_empty() { return }
-    rows = room.glance(state => state.most_rows_of(found.filter_map(key => state.numbers.get(key))))
-    _turn = room.wait_for_turn(rows, end - Clock.monotonic()) else return
+    batch = room.glance(state => batches.of_leftovers(state))
+    if batch.items.is_empty() { return }
+    _turn = room.wait_for_turn(batch.rows, end - Clock.monotonic()) else return
     database.change(rules.no_caller(), (state, tx) => {
       tx.allow_when_full()
-      state.clear_leftovers(found, state.time_at(timekeeping.clock(tx)))
+      state.clear_leftovers(batch.items, state.time_at(timekeeping.clock(tx)))
     }) catch e {
       if not tasks.is_canceled() {
         Log.line("can't free a deleted group's room, but will try again: {e}")
@@ -71,14 +67,14 @@ fn sweep() {
     if found.is_empty() { return }
     var rest = found[..], urgency = room.Urgency(start)
     while not rest.is_empty() {
-      batch = rest.first_items(room.glance(state => state.count_batch(rest)))
-      _turn = urgency.wait_for_turn(room.glance(state => state.most_rows_of(batch)))
+      batch = room.glance(state => batches.of_posts(state, rest))
+      _turn = urgency.demand_turn(batch.rows)
       database.change(rules.no_caller(), (state, tx) => {
         tx.allow_when_full()
-        state.expire(timekeeping.clock(tx), batch)
+        state.expire(timekeeping.clock(tx), batch.items)
       })
 
-      rest = rest[batch.size..]
+      rest = rest[batch.items.size..]
     }
   }
 }

@@ -47,7 +47,7 @@ test "a sweep that can't be saved is tried again" {
 
 test "one sweep clears a backlog of several batches, and leaves a post that isn't due" {
   with_school(() => {
-    due = post_many(2 * batch_size + 1, "art,french").size
+    due = post_many(2 * batches.max_posts + 1, "art,french").size
     pass(day)
     post("ann", "<young@ann>", "art")
     pass(day * 170)

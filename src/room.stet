@@ -73,6 +73,9 @@ fn Ledger.admit_removal(edit self, cost: Int) -> Ticket? {
   fits = config.has_memory_for_growth(@removals.values().sum() + cost + margin)
   is_alone = @snapshots.is_empty() and @removals.is_empty()
   if not fits and not is_alone { return none }
+
+  // One that doesn't fit relies on the old parts being freed. A snapshot that was taken before its
+  // change ended would keep them, so none is lent until then.
   ticket = if fits { @new_ticket() } else { @bar() }
   @removals[ticket.id] = cost
   ticket
@@ -125,8 +128,8 @@ pub unique type Urgency { overdue_at: MonotonicTime, barrier: Ticket? = none }
 
 pub fn Urgency.new(since: MonotonicTime) -> Urgency { Urgency { overdue_at: since + patience } }
 
-// It only fails if it's canceled.
-pub fn Urgency.wait_for_turn(edit self, rows: Int) -> Ticket {
+// Like `wait_for_turn`, but it only gives up if it's canceled.
+pub fn Urgency.demand_turn(edit self, rows: Int) -> Ticket {
   while not tasks.is_canceled() {
     if take wait_for_turn(rows, 100ms) is some(ticket) { return ticket }
     now = Clock.monotonic()

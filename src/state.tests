@@ -1,4 +1,5 @@
 import uuid
+import ./batches
 import ./expiry { find_due }
 
 fn post_to(edit state: State, id: Str, now: Moment = Moment.epoch(), groups: Str = "art") {
@@ -9,6 +10,10 @@ fn post_to(edit state: State, id: Str, now: Moment = Moment.epoch(), groups: Str
 fn State.article(self, id: Str) -> Article { @articles.get(id) else panic("it was posted") }
 
 fn State.body(self, id: Str) -> List<u8> { @bodies.get(id) else panic("it was posted") }
+
+fn State.clear_batch(edit self) {
+  @clear_leftovers(batches.of_leftovers(self).items, Moment.epoch())
+}
 
 // In its group `art`, the numbers 1 and 2 have been used, and only 3 is left.
 fn sample() -> State {
@@ -148,7 +153,7 @@ test "a cross-post outlasts all but the last of its groups, and then only its ID
       == cross_posted[done..]
     expect rule_broken(state, after => { _ = after.delete_group(name) }) == ""
     expect state.delete_group(name)
-    state.clear_leftovers(state.find_leftovers(9), Moment.epoch())
+    state.clear_batch()
   }
 
   expect [state.articles.size(), state.bodies.size(), state.numbers.size(), state.pins.size()]
@@ -185,7 +190,7 @@ test "a deleted name that has no numbers left doesn't stop a skip, and takes no 
 test "the rules refuse to clear a post's last number and leave the post" {
   var before = sample()
   expect before.delete_group("art")
-  expect rule_broken(before, state => state.clear_leftovers([("art", 3)], Moment.epoch())) == ""
+  expect rule_broken(before, state => state.clear_batch()) == ""
   expect rule_broken(before, state => state.numbers.remove(("art", 3)))
     == "a number only comes or goes with its article or group"
 }
@@ -199,8 +204,10 @@ test "clearing takes all that deleted groups left, and nothing of a new group" {
   for name in cross_posted { expect state.delete_group(name) }
   _ = state.set_group("art", "Painting", Moment.epoch())
   post_to(edit state, "<new@ann>")
+  not_left_over: List<Leftover> = [:number("art", 3), :article("<new@ann>")]
   for _ in 0..5 {
-    state.clear_leftovers(state.find_leftovers(1) + [("art", 3)], Moment.epoch())
+    found = batches.of_leftovers(state).items.first_items(1) + not_left_over
+    state.clear_leftovers(found, Moment.epoch())
   }
 
   expect state.numbers.all().keys() == [("art", 3)]
@@ -208,17 +215,31 @@ test "clearing takes all that deleted groups left, and nothing of a new group" {
 }
 
 test "a batch ends at the post that fills it, and a post that's too wide for any goes alone" {
-  (width, fit) = each((1, 3), (max_batch_rows / 2, 2), (max_batch_rows + 1, 1))
+  (width, fit) = each((1, 3), (batches.max_rows / 2, 2), (batches.max_rows + 1, 1))
   names = List.filled_by(width, i => GroupName("g{i}"))
   ids: List<Text> = ["<1@ann>", "<2@ann>", "<3@ann>"]
   var state = State {}
   for name in names { _ = state.set_group(name, "A course", Moment.epoch()) }
   for id in ids { post_to(edit state, id, groups: names.join(",")) }
-  expect state.count_batch(ids) == fit
+  batch = batches.of_posts(state, ids)
+  expect (batch.items, batch.rows) == (ids[..fit], fit * (width + 4))
 
   for name in names { expect state.delete_group(name) }
-  state.clear_leftovers(state.find_leftovers(9), Moment.epoch())
+  state.clear_batch()
   expect state.articles.all().keys() == ids[fit..]
+}
+
+test "a batch doesn't grow if a post's last group is deleted while it waits for its turn" {
+  var state = with_cross_post()
+  expect state.delete_group("art")
+  batch = batches.of_leftovers(state)
+  expect batch.rows == 1
+
+  for name in cross_posted[1..] { expect state.delete_group(name) }
+  state.clear_leftovers(batch.items, Moment.epoch())
+  expect state.numbers.size() == cross_posted.size
+  state.clear_batch()
+  expect (state.articles.size(), state.numbers.size()) == (0, 0)
 }
 
 test "a new group's days don't keep a post of the deleted one that had its name" {

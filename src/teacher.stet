@@ -7,6 +7,7 @@ import net
 import system
 import server/listener
 import server/rules
+import ./batches
 import ./expiry
 import ./teacher/listings { Listing }
 import ./names { ArticleNumber, Days, Description, GroupName, MessageId, SkipCount }
@@ -95,7 +96,9 @@ pub fn handle_connection(edit connection: listener.Connection) {
   }
 
   // A teacher who deletes a group to make room needn't wait for the next sweep.
-  if order is some(:change(:delete_group(_), _)) and answer is :done(_) { expiry.clear_leftovers() }
+  if order is some(:change(:delete_group(_), _)) and answer is :done(_) {
+    expiry.clear_deleted_groups()
+  }
 
   // This is a change of its own, so that a command which saves nothing works on a full disk.
   timekeeping.tick()
@@ -111,9 +114,9 @@ type WouldExpire { count: Int }
 
 fn carry_out(request: Request, is_confirmed: Bool) -> Answer {
   :remove(name) = request else return save(request, is_confirmed)
-  rows = room.glance(state => id_of(state, name).map(id => state.count_rows_of(id)) else 0)
+  rows = room.glance(state => id_of(state, name).map(id => batches.rows_of(state, id)) else 0)
   var urgency = room.Urgency(Clock.monotonic())
-  _turn = urgency.wait_for_turn(rows)
+  _turn = urgency.demand_turn(rows)
   save(request, is_confirmed)
 }
 

@@ -52,28 +52,27 @@ pub fn State.find_leftovers(self, limit: Size) -> List<(Text, Int)> {
   []
 }
 
-// Removes those of these numbers that are left over, with each article that's in no group. It
-// leaves those that don't fit in one change.
-pub fn State.clear_leftovers(edit self, found: [(Text, Int)], now: Moment) {
+// A post that's still in another group only loses its number, and one that's in none goes whole.
+pub type Leftover = number(Text, Int) | article(Text)
+
+// Removes those of these that are still as they were found. So if a post's last group has been
+// deleted since, its number waits for a batch that has counted all of the post's rows.
+pub fn State.clear_leftovers(edit self, found: [Leftover], now: Moment) {
   // It takes nothing that a command could show.
   claim if (old self).is_valid() { @is_valid() and @shows_all_of(old self) }
 
-  var rows = 0
-  for (group, number) in found {
+  for leftover in found {
     invariant if (old self).is_valid() { @is_valid() and @shows_all_of(old self) }
     invariant every other: Text {
       @articles.row(other) is none or identical(@articles.row(other), (old @articles).row(other))
     }
 
-    if rows >= max_batch_rows { break }
-    if not @hides(group, number) { continue }
-    id = @numbers.get((group, number)) else continue
-    if @has_article(id) {
-      rows += 1
-      @numbers.remove((group, number))
-    } else {
-      rows += @count_rows_of(id)
-      _ = @remove(id, now)
+    match leftover {
+      :number(group, number) => {
+        id = @numbers.get((group, number)) else continue
+        if @hides(group, number) and @has_article(id) { @numbers.remove((group, number)) }
+      }
+      :article(id) => if not @has_article(id) { _ = @remove(id, now) }
     }
   }
 }

@@ -35,34 +35,6 @@ pub fn State.remove(edit self, id: Str, now: Moment) -> Bool {
   true
 }
 
-// A change takes memory for each row that it removes, and a post can have thousands. So one that
-// removes many posts stops at the post that brings it to this many.
-const max_batch_rows = 1_000
-
-// How many rows `remove` would edit: the article's numbers, and four more.
-pub fn State.count_rows_of(self, id: Str) -> Int {
-  @articles.read(id, article => article.places.size + 4) else 0
-}
-
-// The most rows that one change can edit, as it goes through these articles.
-pub fn State.most_rows_of(self, ids: [Text]) -> Int {
-  counts = ids.map(id => @count_rows_of(id))
-  min(counts.sum(), max_batch_rows + (counts.max() else 0))
-}
-
-// How many of these articles, from the first on, can be removed in one change.
-pub fn State.count_batch(self, ids: [Text]) -> Size {
-  claim min(1, ids.size) <= result <= ids.size
-
-  var rows = 0
-  for count, id in ids {
-    if rows >= max_batch_rows { return count }
-    rows += @count_rows_of(id)
-  }
-
-  ids.size
-}
-
 // Nothing is left of the article but its ID, which can't be used again.
 spec fn State.is_gone(self, id: Str) -> Bool {
   @articles.row(id) is none
