@@ -11,7 +11,10 @@ import ./names { Days, Description, GroupName, SkipCount }
 import ./room
 import ./state { database, State }
 import ./talk
-import ./teacher
+import ./teacher/changes
+import ./teacher/client
+import ./teacher/orders { Order, PostName, Request }
+import ./teacher/handler
 import ./timekeeping
 
 // A news server for an evening school. The commands after `serve` need it to be running.
@@ -70,7 +73,7 @@ claim never uses State.trust_clock except [serve_teachers]
 claim never uses saved_state.Database.state except [room.glance, room.with_snapshot]
 
 // No command can get past the test for posts that it would make due.
-claim never uses teacher.apply except [teacher.apply_or_refuse]
+claim never uses changes.apply except [changes.apply_or_refuse]
 
 // The exit code is 2 for a bad option, 3 if the data is in use, 4 if it's damaged, and 1 for any
 // other failure.
@@ -78,7 +81,7 @@ fn main() -> u8 {
   system.private_file_modes()  // This keeps other users from reading the posts.
   options = cli.read<Options>("classnews")
   socket = net.socket_at(options.socket?.path() else "teacher.sock")
-  order: teacher.Order = match options.action {
+  order: Order = match options.action {
     :serve(serving) => {
       serve(serving, socket)
       return 0
@@ -95,7 +98,7 @@ fn main() -> u8 {
     :trust_clock(confirm) => :change(:trust_clock, confirm.yes)
   }
 
-  (reply, lines) = teacher.send_order(socket, order)
+  (reply, lines) = client.send_order(socket, order)
   if reply.drift is some(drift) { Log.line("classnews: warning: {drift}") }
   match reply.answer {
     :done(message) => {
@@ -113,12 +116,12 @@ fn main() -> u8 {
   }
 }
 
-fn post_name(post: Str) -> teacher.PostName {
-  teacher.parse_post_name(post)
+fn post_name(post: Str) -> PostName {
+  orders.parse_post_name(post)
     else fail cli.invalid("classnews", "name the post as <MESSAGE-ID> or GROUP:NUMBER")
 }
 
-fn keep_request(days: Days?, keep: Keep) -> teacher.Request {
+fn keep_request(days: Days?, keep: Keep) -> Request {
   match (keep.group, days, keep.default) {
     (none, _, false) => :keep(days)
     (some(name), none, false) => :keep_group(name, :show)
@@ -166,9 +169,9 @@ fn serve_teachers(socket: net.Host) {
   has_listened = listener.serve(
     socket,
     0,
-    teacher.options,
+    handler.options,
     _ => Startup.admit_teachers(),
-    connection => teacher.handle_connection(edit connection),
+    connection => handler.handle_connection(edit connection),
     (_, _) => {},
   )
   if not has_listened { tasks.quit(1) }

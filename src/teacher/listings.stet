@@ -3,8 +3,7 @@ import server/listener { Connection }
 import ../article_format
 import ../state { Article, format_places, State }
 import ../wire { Block }
-
-pub type Listing = courses | pins
+import ./orders { Listing }
 
 // Sends the first line, and then the list as a block.
 pub fn send(edit connection: Connection, state: State, listing: Listing, first_line: Str) {

@@ -1,6 +1,6 @@
 import tasks
 import server/scenarios { run_command }
-import ./school {
+import ../school {
   article, ask, block, code, connect, has_simulation_cut_power, lose_power, post, post_text,
   restart, status, teach, with_posts, with_school,
 }
