@@ -1,27 +1,49 @@
 // What each of the teacher's requests does to the data, and what they're told.
+import ../names { GroupName }
 import ../state { State }
 import ../timekeeping
-import ./orders { Answer, PostName, Request }
+import ./orders { PostName, Request }
 
-const no_such_post = "there's no such post, though it may have been removed or have expired"
+// Why a request wasn't carried out. Some are only found once the State has been edited, so each is
+// a failure, which has the store discard the change.
+pub type Objection =
+  | no_such_post
+  | no_such_group(GroupName)
+  | out_of_numbers
+  | has_posts(GroupName, Int)
+  | would_expire(Int)
 
-pub data WouldExpire { count: Int }
+pub fn Objection.message(self) -> Text {
+  match self {
+    :no_such_post => "there's no such post, though it may have been removed or have expired"
+    :no_such_group(name) => "there's no group named {name}"
+    :out_of_numbers => "nothing was skipped, as a group would have no article number left"
+    :has_posts(name, count) => needs_yes("{name} has {posts(count)}")
+    :would_expire(count) => needs_yes("{posts(count)} would expire")
+  }
+}
 
-// The posts are counted in the change itself, so no other command can come between. If this fails,
-// discard the State.
+fn needs_yes(reason: Str) -> Text { "{reason}, so nothing was changed. To go ahead, add --yes" }
+
+fn posts(count: Int) -> Text { count.with_noun("post", "posts") }
+
+// Returns what the teacher is told. The posts are counted in the change itself, so no other command
+// can come between. If this fails, discard the State.
 pub fn apply_or_refuse(
   edit state: State,
   request: Request,
   is_confirmed: Bool,
   clock: Moment,
-) -> Answer fails WouldExpire {
-  // Without --yes, no command makes a post due.
+) -> Text fails Objection {
+  // Without --yes, no command makes a post due, unless it's then refused for that.
   claim every id: Text {
-    if succeeds and not is_confirmed { not state.is_newly_due(old state, id, clock) }
+    if not is_confirmed and not (fails Objection.would_expire(_)) {
+      not state.is_newly_due(old state, id, clock)
+    }
   }
 
-  // Only a command that would is refused.
-  claim if fails {
+  // Only a command that would is refused for that reason.
+  claim if fails Objection.would_expire(_) {
     not is_confirmed and any id: Text { state.is_newly_due(old state, id, clock) }
   }
 
@@ -33,7 +55,7 @@ pub fn apply_or_refuse(
   }
 
   earlier = copy state
-  answer = apply(edit state, request, is_confirmed, clock)
+  message = apply(edit state, request, is_confirmed, clock)
   count = match request {
     :keep(some(_)) | :keep_group(_, :own(_) | :follow_school) | :delete_group(_) | :trust_clock =>
       state.count_made_due(earlier, clock)
@@ -45,59 +67,37 @@ pub fn apply_or_refuse(
     else => 0
   }
 
-  if count == 0 { return answer }
-  if not is_confirmed { fail WouldExpire { count } }
-  :done(message) = answer else return answer
-  :done("{message}\n{posts(count)} will expire")
+  if count == 0 { return message }
+  if not is_confirmed { fail Objection.would_expire(count) }
+  "{message}\n{posts(count)} will expire"
 }
 
-pub fn posts(count: Int) -> Text { count.with_noun("post", "posts") }
-
-pub fn needs_yes(reason: Str) -> Answer {
-  :failed("{reason}, so nothing was changed. To go ahead, add --yes")
-}
-
-fn no_such_group(name: Str) -> Answer { :failed("there's no group named {name}") }
-
-fn apply(edit state: State, request: Request, is_confirmed: Bool, clock: Moment) -> Answer {
+fn apply(edit state: State, request: Request, is_confirmed: Bool, clock: Moment) -> Text
+    fails Objection {
   match request {
     :set_group(name, description) => {
       is_new = state.set_group(name, description, clock)
-      :done(if is_new { "added {name}" } else { "changed the description of {name}" })
+      if is_new { "added {name}" } else { "changed the description of {name}" }
     }
     :delete_group(name) => {
       count = state.count_in(name)
-      if count > 0 and not is_confirmed { return needs_yes("{name} has {posts(count)}") }
-      if not state.delete_group(name) { return no_such_group(name) }
-      :done("deleted {name}")
+      if count > 0 and not is_confirmed { fail Objection.has_posts(name, count) }
+      if not state.delete_group(name) { fail Objection.no_such_group(name) }
+      "deleted {name}"
     }
     :remove(name) => {
-      if id_of(state, name) is some(id) and state.remove(id, state.time_at(clock)) {
-        return :done("removed {id}")
-      }
-
-      :failed(no_such_post)
+      now = state.time_at(clock)
+      change_post(edit state, name, "removed", (draft, id) => draft.remove(id, now))
     }
-    :pin(name) => {
-      if id_of(state, name) is some(id) and state.set_pinned(id, true) {
-        return :done("pinned {id}")
-      }
-
-      :failed(no_such_post)
-    }
-    :unpin(name) => {
-      if id_of(state, name) is some(id) and state.set_pinned(id, false) {
-        return :done("unpinned {id}")
-      }
-
-      :failed(no_such_post)
-    }
+    :pin(name) => change_post(edit state, name, "pinned", (draft, id) => draft.set_pinned(id, true))
+    :unpin(name) =>
+      change_post(edit state, name, "unpinned", (draft, id) => draft.set_pinned(id, false))
     :keep(days) => {
       if days is some(new_days) { state.keep_days = new_days }
-      :done("posts are kept for {state.keep_days.with_noun("day", "days")}")
+      "posts are kept for {state.keep_days.with_noun("day", "days")}"
     }
     :keep_group(name, days) => {
-      if not state.groups.has(name) { return no_such_group(name) }
+      if not state.groups.has(name) { fail Objection.no_such_group(name) }
       match days {
         :show => {}
         :own(new_days) => state.set_own_days(name, new_days)
@@ -105,20 +105,29 @@ fn apply(edit state: State, request: Request, is_confirmed: Bool, clock: Moment)
       }
 
       ending = if state.own_days.has(name) { "" } else { " (default)" }
-      :done("posts in {name} are kept for {state.days_in(name).with_noun("day", "days")}{ending}")
+      "posts in {name} are kept for {state.days_in(name).with_noun("day", "days")}{ending}"
     }
     :skip(count) => {
-      if not state.skip(count) {
-        return :failed("nothing was skipped, as a group would have no article number left")
-      }
-
-      :done("skipped ahead in {state.groups.size().with_noun("group", "groups")}")
+      if not state.skip(count) { fail Objection.out_of_numbers }
+      "skipped ahead in {state.groups.size().with_noun("group", "groups")}"
     }
     :trust_clock => {
       state.trust_clock(clock)
-      :done("the server's time is now {timekeeping.format(clock)}")
+      "the server's time is now {timekeeping.format(clock)}"
     }
   }
+}
+
+// `change` returns false if there's no such post.
+inline fn change_post(
+  edit state: State,
+  name: PostName,
+  outcome: Str,
+  change: fn(edit State, Str) -> Bool,
+) -> Text fails Objection {
+  id = id_of(state, name) else fail Objection.no_such_post
+  if not change(edit state, id) { fail Objection.no_such_post }
+  "{outcome} {id}"
 }
 
 pub fn id_of(state: State, name: PostName) -> Text? {

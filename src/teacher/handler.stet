@@ -8,7 +8,7 @@ import ../expiry
 import ../room
 import ../state { database }
 import ../timekeeping
-import ./changes { apply_or_refuse, id_of, needs_yes, posts, WouldExpire }
+import ./changes { apply_or_refuse, id_of, Objection }
 import ./listings
 import ./orders { Answer, max_line_size, Order, Reply, Request }
 
@@ -50,10 +50,10 @@ fn carry_out(request: Request, is_confirmed: Bool) -> Answer {
 fn save(request: Request, is_confirmed: Bool) -> Answer {
   database.change(rules.no_caller(), (state, tx) => {
     tx.allow_when_full()  // A teacher has to be able to make room.
-    apply_or_refuse(edit state, request, is_confirmed, timekeeping.clock(tx))
+    Answer.done(apply_or_refuse(edit state, request, is_confirmed, timekeeping.clock(tx)))
   }) catch e {
     match e {
-      WouldExpire(loss) => needs_yes("{posts(loss.count)} would expire")
+      Objection(objection) => :failed(objection.message())
       error.Error(failure) => {
         outcome = if failure.had_no_effect() { "wasn't" } else { "may not have been" }
         :failed("the change {outcome} saved: {failure}")

@@ -1,5 +1,5 @@
 import tasks
-import server/scenarios { run_command }
+import server/scenarios { run_command, set_disk_fault }
 import ../school {
   article, ask, block, code, connect, has_simulation_cut_power, lose_power, post, post_text,
   restart, status, teach, with_posts, with_school,
@@ -182,6 +182,15 @@ test "when two teachers remove the latest post as another arrives, its number is
     )
     expect exit_codes.sorted() == [0, 1]
     expect status("ann", "GROUP art") == "211 1 2 2 art"
+  })
+}
+
+test "a teacher isn't told that a post has gone on the word of a removal that wasn't saved" {
+  with_posts(1, () => {
+    set_disk_fault(each(:full, :error))
+    for printed in tasks.map_index(2, _ => teach("remove art:1")) {
+      expect printed.starts_with("classnews: the change ")
+    }
   })
 }
 
