@@ -86,16 +86,16 @@ fn main() -> u8 {
       serve(serving, socket)
       return 0
     }
-    :group(name, description) => :change(:set_group(name, description), false)
-    :delete_group(name, delete) => :change(:delete_group(name), delete.yes)
-    :remove(post) => :change(:remove(post_name(post)), false)
-    :pin(post) => :change(:pin(post_name(post)), false)
-    :unpin(post, confirm) => :change(:unpin(post_name(post)), confirm.yes)
-    :keep(days, keep) => :change(keep_request(days, keep), keep.yes)
+    :group(name, description) => change(:set_group(name, description))
+    :delete_group(name, delete) => change(:delete_group(name), is_confirmed: delete.yes)
+    :remove(post) => change(:remove(post_name(post)))
+    :pin(post) => change(:pin(post_name(post)))
+    :unpin(post, confirm) => change(:unpin(post_name(post)), is_confirmed: confirm.yes)
+    :keep(days, keep) => change(keep_request(days, keep), is_confirmed: keep.yes)
     :courses => :list(:courses)
     :pins => :list(:pins)
-    :skip(count) => :change(:skip(count), false)
-    :trust_clock(confirm) => :change(:trust_clock, confirm.yes)
+    :skip(count) => change(:skip(count))
+    :trust_clock(confirm) => change(:trust_clock, is_confirmed: confirm.yes)
   }
 
   (reply, lines) = client.send_order(socket, order)
@@ -114,6 +114,11 @@ fn main() -> u8 {
       1
     }
   }
+}
+
+// A command that takes no --yes is never confirmed.
+fn change(take request: Request, is_confirmed: Bool = false) -> Order {
+  :change(request, is_confirmed)
 }
 
 fn post_name(post: Str) -> PostName {

@@ -6,45 +6,57 @@ import server/rules
 import ../batches
 import ../expiry
 import ../room
-import ../state { database }
+import ../state { database, State }
 import ../timekeeping
 import ./changes { apply_or_refuse, id_of, Objection }
 import ./listings
-import ./orders { Answer, max_line_size, Order, Reply, Request }
+import ./orders { Answer, max_line_size, Order, PostName, Reply, Request }
 
 pub const options: listener.Options = listener.Options { max_connections: 32, shutdown_timeout: 4s }
 
 pub fn handle_connection(edit connection: listener.Connection) {
   connection.mark_idle()
   line = connection.read_line(max_line_size).utf8_lossy()
-  order = json.try_decode<Order>(line)
-  answer: Answer = match order {
-    some(:change(request, is_confirmed)) => carry_out(request, is_confirmed)
-    some(:list(_)) => :listed
-    none => :failed("the server didn't understand the request")
-  }
-
-  // A teacher who deletes a group to make room needn't wait for the next sweep.
-  if order is some(:change(:delete_group(_), _)) and answer is :done(_) {
-    expiry.clear_deleted_groups()
-  }
-
-  // This is a change of its own, so that a command which saves nothing works on a full disk.
-  timekeeping.tick()
-  reply = Reply { answer, drift: room.glance(state => timekeeping.drift_at(state, Clock.now())) }
-  if order is some(:list(listing)) {
-    room.with_snapshot(state => listings.send(edit connection, state, listing, json.encode(reply)))
-  } else {
-    connection.send("{json.encode(reply)}\n")
+  match json.try_decode<Order>(line) {
+    some(:change(request, is_confirmed)) =>
+      connection.send("{reply_with(carry_out(request, is_confirmed))}\n")
+    some(:list(listing)) => {
+      reply = reply_with(:listed)
+      room.with_snapshot(state => listings.send(edit connection, state, listing, reply))
+    }
+    none => connection.send("{reply_with(:failed("the server didn't understand the request"))}\n")
   }
 }
 
+// Returns the line that carries the answer, with any warning about the clock.
+fn reply_with(answer: Answer) -> Text {
+  // This is a change of its own, so that a command which saves nothing works on a full disk.
+  timekeeping.tick()
+  drift = room.glance(state => timekeeping.drift_at(state, Clock.now()))
+  json.encode(Reply { answer, drift })
+}
+
+// Saves the request's change, with whatever that needs before or after it to make room.
 fn carry_out(request: Request, is_confirmed: Bool) -> Answer {
-  :remove(name) = request else return save(request, is_confirmed)
-  rows = room.glance(state => id_of(state, name).map(id => batches.rows_of(state, id)) else 0)
-  var urgency = room.Urgency(Clock.monotonic())
-  _turn = urgency.demand_turn(rows)
-  save(request, is_confirmed)
+  match request {
+    // Its rows go in the change itself, so it takes its turn among removals.
+    :remove(name) => {
+      var urgency = room.Urgency(Clock.monotonic())
+      _turn = urgency.demand_turn(room.glance(state => rows_of(state, name)))
+      save(request, is_confirmed)
+    }
+    // Its change only hides its rows. A teacher who wants the room needn't wait for the next sweep.
+    :delete_group(_) => {
+      answer = save(request, is_confirmed)
+      if answer is :done(_) { expiry.clear_deleted_groups() }
+      answer
+    }
+    else => save(request, is_confirmed)
+  }
+}
+
+fn rows_of(state: State, name: PostName) -> Int {
+  id_of(state, name).map(id => batches.rows_of(state, id)) else 0
 }
 
 fn save(request: Request, is_confirmed: Bool) -> Answer {
