@@ -14,6 +14,7 @@ pub type Command =
   | group(Text)
   | list_group(Text?, Range)
   | step(Direction)
+  | stat(Target)
   | fetch(Part, Target)
   | post
   | list_groups(GroupList, Wildmat)
@@ -36,7 +37,6 @@ pub table Part | code: Int {
   article      | 220
   head         | 221
   body         | 222
-  stat         | 223
 }
 
 // It includes both ends, and is empty if `high` is below `low`.
@@ -91,7 +91,7 @@ pub fn parse(line: [u8], now: Moment) -> Command fails Refusal {
     ("ARTICLE", _) => :fetch(:article, parse_target(arguments))
     ("HEAD", _) => :fetch(:head, parse_target(arguments))
     ("BODY", _) => :fetch(:body, parse_target(arguments))
-    ("STAT", _) => :fetch(:stat, parse_target(arguments))
+    ("STAT", _) => :stat(parse_target(arguments))
     ("DATE", []) => :date
     ("NEWGROUPS", _) => :new_groups(parse_since(arguments, now))
     ("NEWNEWS", [_, ..]) =>

@@ -59,15 +59,18 @@ fn group_status(state: State, name: Str) -> Text {
   "211 {extent.count} {extent.low} {extent.high} {name}"
 }
 
+// The code of a response that names an article, and sends none of it.
+const article_exists = 223
+
 pub fn step(edit cursor: Cursor, state: State, direction: Direction) -> Text {
-  article_status(:stat, cursor.step(state, direction))
+  article_status(article_exists, cursor.step(state, direction))
 }
 
 pub fn stat(edit cursor: Cursor, state: State, target: Target) -> Text {
-  article_status(:stat, cursor.fetch(state, target))
+  article_status(article_exists, cursor.fetch(state, target))
 }
 
-fn article_status(part: Part, found: Found) -> Text { "{part.code} {found.number} {found.id}" }
+fn article_status(code: Int, found: Found) -> Text { "{code} {found.number} {found.id}" }
 
 pub fn fetch(
   edit connection: Connection,
@@ -76,10 +79,8 @@ pub fn fetch(
   part: Part,
   target: Target,
 ) {
-  require part is not :stat
-
   found = cursor.fetch(state, target)
-  var block = Block(article_status(part, found))
+  var block = Block(article_status(part.code, found))
   if part is :head | :article {
     block.add_lines(edit connection, state.read_article(found.id, article => article.head()))
   }

@@ -77,25 +77,24 @@ fn respond(edit connection: Connection, edit cursor: Cursor, command: Command) -
   // A snapshot keeps removed posts in memory, so none is held while waiting for a student's input.
   claim before Connection.read_line(_, _) { saved_state.Database.state never called }
 
-  // Each response comes from one snapshot of what's on disk, however long it takes to send.
   match command {
-    :capabilities => send_block(edit connection, "101 Capabilities follow", capabilities)
-    :mode_reader => send_line(edit connection, greeting)
-    :help => send_block(edit connection, "100 Help follows", commands.usages)
+    // A response of one line is built in a glance, and sent once that's over. So however slow the
+    // student is, it keeps nothing in memory, and it never waits for a removal or is ended by one.
     :group(name) =>
       send_line(edit connection, glance(state => reading.group(edit cursor, state, name)))
-    :list_group(name, range) =>
-      with_snapshot(state => reading.list_group(edit connection, edit cursor, state, name, range))
     :step(direction) =>
       send_line(edit connection, glance(state => reading.step(edit cursor, state, direction)))
-    :fetch(:stat, target) =>
+    :stat(target) =>
       send_line(edit connection, glance(state => reading.stat(edit cursor, state, target)))
+
+    // A block may be too large to build first. So it's sent from one snapshot, which is held for as
+    // long as that takes, and which removals have to know of.
+    :list_group(name, range) =>
+      with_snapshot(state => reading.list_group(edit connection, edit cursor, state, name, range))
     :fetch(part, target) =>
       with_snapshot(state => reading.fetch(edit connection, edit cursor, state, part, target))
     :list_groups(kind, pattern) =>
       with_snapshot(state => group_lists.groups(edit connection, state, kind, pattern))
-    :list_overview_format => send_block(edit connection, "215 Fields follow", overview.format)
-    :list_hdr_fields => send_block(edit connection, "215 Fields follow", overview.hdr_fields)
     :over(selection) =>
       with_snapshot(state => overview.over(edit connection, cursor, state, selection))
     :xover(selection) =>
@@ -104,10 +103,17 @@ fn respond(edit connection: Connection, edit cursor: Cursor, command: Command) -
       with_snapshot(state => overview.hdr(edit connection, cursor, state, field, selection))
     :xhdr(field, selection) =>
       with_snapshot(state => overview.xhdr(edit connection, cursor, state, field, selection))
-    :date => whats_new.date(edit connection)
     :new_groups(since) => with_snapshot(state => whats_new.groups(edit connection, state, since))
     :new_articles(pattern, since) =>
       with_snapshot(state => whats_new.articles(edit connection, state, pattern, since))
+
+    // The rest hold no State.
+    :capabilities => send_block(edit connection, "101 Capabilities follow", capabilities)
+    :mode_reader => send_line(edit connection, greeting)
+    :help => send_block(edit connection, "100 Help follows", commands.usages)
+    :list_overview_format => send_block(edit connection, "215 Fields follow", overview.format)
+    :list_hdr_fields => send_block(edit connection, "215 Fields follow", overview.hdr_fields)
+    :date => whats_new.date(edit connection)
     :post => post_command.post(edit connection)
     :quit => {
       send_line(edit connection, "205 Goodbye")
@@ -128,7 +134,8 @@ spec fn is_right_move(command: Command, from: Cursor, to: Cursor) -> Bool {
       and from.number is some(start)
       and to.number is some(end)
       and is_beyond(direction, start, end)
-    :fetch(_, :number(wanted)) => to.group == from.group and to.number == some(wanted)
+    :stat(:number(wanted)) | :fetch(_, :number(wanted)) =>
+      to.group == from.group and to.number == some(wanted)
     else => to == from
   }
 }
