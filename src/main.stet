@@ -69,7 +69,8 @@ claim never uses State.set_pinned except [serve_teachers]
 claim never uses State.set_own_days except [serve_teachers]
 claim never uses State.trust_clock except [serve_teachers]
 
-// No snapshot outlasts its command, or is held across a wait unless removals know of it.
+// No snapshot is held across a wait unless removals know of it. talk.stet claims that none outlasts
+// its command.
 claim never uses saved_state.Database.state except [room.glance, room.with_snapshot]
 
 // No command can get past the test for posts that it would make due.

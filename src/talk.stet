@@ -43,6 +43,10 @@ pub fn handle_connection(edit connection: Connection) {
   // A newsreader can only make these two changes, and each claims that it keeps every article.
   claim never uses saved_state.Database.change except [post_command.save, timekeeping.tick]
 
+  // No snapshot outlasts its command. main.stet's claim lets off any call of `with_snapshot`, so
+  // it's this one that refuses a snapshot while the next command is awaited.
+  claim never uses saved_state.Database.state except [respond, timekeeping.now]
+
   send_line(edit connection, greeting)
   var cursor = Cursor()
   loop {
