@@ -17,8 +17,8 @@ inline fn State.hidden_numbers(self, group: Str) -> store.Iter<(Text, Int), Text
   @numbers.all().under(group).through((group, @highest_deleted_number(group)))
 }
 
-inline fn State.visible_numbers(self, group: Str) -> store.Iter<(Text, Int), Text> {
-  @numbers.all().under(group).after((group, @highest_deleted_number(group)))
+inline fn State.visible_numbers(self, group: Str, above: Int = 0) -> store.Iter<(Text, Int), Text> {
+  @numbers.all().under(group).after((group, max(above, @highest_deleted_number(group))))
 }
 
 pub fn State.still_has(self, place: Place) -> Bool { not @hides(place.group, place.number) }
@@ -57,7 +57,7 @@ pub fn State.number_after(self, group: Str, number: Int) -> Int? {
     if other > number and @has_number(group, other) { result is some(next) and next <= other }
   }
 
-  @visible_numbers(group).after((group, number)).limit(1).keys().first().map(key => key.1)
+  @visible_numbers(group, above: number).limit(1).keys().first().map(key => key.1)
 }
 
 // The highest number below this one that has an article.
@@ -85,7 +85,7 @@ pub fn State.numbers_between(
       == (name == group and low <= number <= high and @has_number(group, number))
   }
 
-  @visible_numbers(group).from((group, low)).through((group, high))
+  @visible_numbers(group, above: low - 1).through((group, high))
 }
 
 // ## Articles
